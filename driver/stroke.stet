@@ -1,0 +1,106 @@
+// One run of the motor in one direction, which is watched at every tick. Learning, locking,
+// unlocking and backing off are all made of strokes, and nothing else starts the motor.
+
+import ../motor { Angle, Direction, Milliamps, Motor, Reading }
+
+// A motor that's starting draws as much as one that's stalled, so these readings mean nothing.
+const inrush_ticks = 3
+
+// A turning motor takes a step much more often than this.
+const max_still_ticks = 25
+
+// Not even a flick of the wrist takes more steps in one tick.
+const max_steps_per_tick = 4
+
+// Noise and spring can take the sensor back by a step or two, but not by this many.
+const turned_back_steps = 3
+
+// Ten seconds, which is half as long again as the longest travel takes.
+pub const max_stroke_ticks = 1000
+
+// The effort at each angle, or 0 where there's none on record.
+pub type Efforts = [Milliamps; 256]
+
+pub type DoorRule = must_be_shut | must_be_open | either
+
+pub data Plan {
+  direction: Direction,
+  from: Angle,
+  max_steps: Int,
+  max_ticks: Size = max_stroke_ticks,
+  door: DoorRule = :either,
+}
+
+pub type Ending = resisted | went_the_distance | fault(Fault)
+
+pub type Fault = no_reading | sensor_jumped | wrong_door | turned_back | no_movement | too_slow
+
+pub type Stroke {
+  pub readonly furthest: Angle,
+  pub readonly steps: Int = 0,  // From the start to `furthest`.
+  pub readonly efforts: Efforts = [0; 256],
+  angle: Angle,
+  last_current: Milliamps = 0,
+  last_step_tick: Size = 0,
+} where 0 <= steps <= 1 << 20
+
+// Runs the motor until something ends the stroke, and then stops it. The clutch has to be engaged.
+// `limit_at` gives the most effort that's allowed at an angle.
+pub fn run(plan: Plan, limit_at: pure fn(Angle) -> Milliamps) -> (Stroke, Ending) {
+  var stroke = Stroke { furthest: plan.from, angle: plan.from }, ending = Ending.fault(:too_slow)
+  Motor.turn(plan.direction)
+  for tick in 0..plan.max_ticks {
+    Motor.wait_tick()
+    if stroke.observe(plan, tick, Motor.read(), limit_at) is some(reason) {
+      ending = reason
+      break
+    }
+  }
+
+  Motor.stop()
+  (stroke, ending)
+}
+
+// Takes in one tick's reading, and returns why the motor has to stop, if it does.
+fn Stroke.observe(
+  edit self,
+  plan: Plan,
+  tick: Size,
+  answer: Reading?,
+  limit_at: pure fn(Angle) -> Milliamps,
+) -> Ending? {
+  reading = answer else return :fault(:no_reading)
+  if plan.direction.offset(@angle, reading.angle).abs() > max_steps_per_tick {
+    return :fault(:sensor_jumped)
+  }
+
+  // Progress is measured at the furthest angle, so a sensor that flickers isn't taken for movement.
+  @angle = reading.angle
+  gained = plan.direction.offset(@furthest, reading.angle)
+  if gained > 0 {
+    @furthest = reading.angle
+    @steps += gained
+    @last_step_tick = tick
+  }
+
+  // Effort is a current that has lasted for two readings, so one spike from a brush isn't a jam.
+  effort = min(reading.current, @last_current)
+  if tick >= inrush_ticks { @last_current = reading.current }
+
+  if not plan.door.allows(reading.is_door_shut) { return :fault(:wrong_door) }
+  if gained <= -turned_back_steps { return :fault(:turned_back) }
+  if @steps >= plan.max_steps { return :went_the_distance }
+  if effort > limit_at(@furthest) { return :resisted }
+  if tick - @last_step_tick >= max_still_ticks { return :fault(:no_movement) }
+
+  @efforts[@furthest] = max(@efforts[@furthest], effort)
+  none
+}
+
+pub fn DoorRule.allows(self, is_door_shut: Bool) -> Bool {
+  match self {
+    :must_be_shut => is_door_shut
+    :must_be_open => not is_door_shut
+    :either => true
+  }
+}

@@ -1,0 +1,86 @@
+import ../simulator { Door, Event }
+
+const throw = Plan { direction: :clockwise, from: 0, max_steps: 100 }
+
+fn quiet_door() -> Door {
+  var door = Door.new()
+  door.angle_noise = 0.0
+  door
+}
+
+fn run_on(edit door: Door, plan: Plan) -> (Stroke, Ending) {
+  outcome = with Motor = edit door {
+    Motor.engage_clutch()
+    run(plan, _ => 500)
+  }
+
+  expect door.turning is none
+  outcome
+}
+
+test "a stroke ends soon after it meets the stop, and records the effort on the way" {
+  var door = quiet_door()
+  (stroke, ending) = run_on(edit door, throw)
+  expect ending == :resisted and stroke.furthest == 16 and stroke.steps == 16
+  expect door.pressing_ms <= 30
+  expect stroke.efforts[0] == 0  // The inrush isn't recorded.
+  expect 260 < stroke.efforts[8] < 300
+}
+
+test "a stroke ends when it has gone the distance" {
+  var door = quiet_door()
+  (stroke, ending) = run_on(edit door, Plan { ..throw, max_steps: 3 })
+  expect ending == :went_the_distance and stroke.furthest == 3
+}
+
+test "each fault stops the motor in time" {
+  (event, fault, deadline_ms) = each(
+    (Event.sensor(:silent), Fault.no_reading, 100),
+    (:sensor(:shifted(60.0)), :sensor_jumped, 100),
+    (:door_shuts, :wrong_door, 100),
+    (:clutch_slips(true), :no_movement, 350),
+    (:sensor(:frozen(4)), :no_movement, 350),
+  )
+
+  var door = quiet_door()
+  door.travel = 360.0
+  door.schedule(100, event)
+  expect run_on(edit door, Plan { ..throw, door: :must_be_open }).1 == :fault(fault)
+  expect door.awake_ms <= deadline_ms
+}
+
+test "a motor that's wired backward is stopped" {
+  var stroke = Stroke { furthest: 16, angle: 16 }
+  endings = [u8(15), 14, 13].map(angle => {
+    stroke.observe(throw, 5, Reading { angle, current: 200, is_door_shut: true }, _ => 500)
+  })
+
+  expect endings == [none, none, :fault(:turned_back)]
+}
+
+test "a motor that only creeps runs out of time" {
+  var door = quiet_door()
+  door.travel = 720.0
+  door.degrees_per_second = 40.0
+  expect run_on(edit door, throw).1 == :fault(:too_slow)
+  expect door.awake_ms == 10_000
+}
+
+test "one high reading is a spike, and two in a row are resistance" {
+  var stroke = Stroke { furthest: 0, angle: 0 }
+  endings = [u16(200), 1500, 200, 500, 501, 501].map(current => {
+    stroke.observe(throw, 5, Reading { angle: 0, current, is_door_shut: true }, _ => 500)
+  })
+
+  expect endings == [none, none, none, none, none, :resisted]
+  expect stroke.efforts[0] == 500
+}
+
+test "a sensor that flickers between two steps isn't movement" {
+  var stroke = Stroke { furthest: 0, angle: 0 }
+  for tick in 1..=26 {
+    reading = Reading { angle: u8(tick % 2), current: 100, is_door_shut: true }
+    ending = stroke.observe(throw, tick, reading, _ => 500)
+    expect ending == if tick == 26 { :fault(:no_movement) } else { none }
+  }
+}
