@@ -1,0 +1,34 @@
+const short = Travel { locking: :clockwise, unlocked_at: 10, locked_at: 18 }
+
+fn measured(from: Size, values: [Milliamps]) -> Efforts {
+  var efforts: Efforts = [0; 256]
+  for at, value in values { efforts[from + at] = value }
+  efforts
+}
+
+fn sample() -> Profile {
+  Profile.from_measured(
+    short,
+    measured(10, [0, 0, 200, 0, 400, 240, 220, 0, 1300, 1500]),
+    measured(10, [1400, 100, 110, 120, 130, 140, 150, 0, 0]),
+  ) else panic("both directions were measured")
+}
+
+test "gaps are filled, and pressing on the stop isn't learned as normal" {
+  expect sample().locking
+    == measured(7, [200, 200, 200, 200, 200, 200, 400, 400, 240, 220, 220, 220, 220, 220, 220])
+  expect sample().unlocking
+    == measured(7, [100, 100, 100, 100, 100, 110, 120, 130, 140, 150, 150, 150, 150, 150, 150])
+}
+
+test "a direction with no measurements makes no profile" {
+  expect Profile.from_measured(short, measured(18, [1300]), sample().unlocking) is none
+}
+
+test "the limit follows the angle and the direction, up to the most that's allowed" {
+  expect sample().limit_at(:locked, 15, Limits {}) == 650
+  expect sample().limit_at(:locked, 16, Limits {}) == 450
+  expect sample().limit_at(:unlocked, 10, Limits {}) == 275
+  expect sample().limit_at(:locked, 15, Limits { max_current: 600 }) == 600
+  expect sample().limit_at(:locked, 15, Limits { margin: 65_535 }) == 900
+}
