@@ -2,6 +2,7 @@
 // unlocking and backing off are all made of strokes, and nothing else starts the motor.
 
 import ../motor { Angle, Direction, Milliamps, Motor, Reading }
+import ./problem { Problem }
 
 // A motor that's starting draws as much as one that's stalled, so these readings mean nothing.
 const inrush_ticks = 3
@@ -14,6 +15,8 @@ const max_steps_per_tick = 4
 
 // Noise and spring can take the sensor back by a step or two, but not by this many.
 const turned_back_steps = 3
+
+const settle_ticks = 2
 
 // Ten seconds, which is half as long again as the longest travel takes.
 pub const max_stroke_ticks = 1000
@@ -31,9 +34,7 @@ pub data Plan {
   door: DoorRule = :either,
 }
 
-pub type Ending = resisted | went_the_distance | fault(Fault)
-
-pub type Fault = no_reading | sensor_jumped | wrong_door | turned_back | no_movement | too_slow
+pub type Ending = resisted | went_the_distance | fault(Problem)
 
 pub type Stroke {
   pub readonly furthest: Angle,
@@ -87,7 +88,7 @@ fn Stroke.observe(
   effort = min(reading.current, @last_current)
   if tick >= inrush_ticks { @last_current = reading.current }
 
-  if not plan.door.allows(reading.is_door_shut) { return :fault(:wrong_door) }
+  if plan.door.refusal(reading) is some(problem) { return :fault(problem) }
   if gained <= -turned_back_steps { return :fault(:turned_back) }
   if @steps >= plan.max_steps { return :went_the_distance }
   if effort > limit_at(@furthest) { return :resisted }
@@ -97,10 +98,21 @@ fn Stroke.observe(
   none
 }
 
-pub fn DoorRule.allows(self, is_door_shut: Bool) -> Bool {
+pub fn DoorRule.refusal(self, reading: Reading) -> Problem? {
   match self {
-    :must_be_shut => is_door_shut
-    :must_be_open => not is_door_shut
-    :either => true
+    :must_be_shut => if reading.is_door_shut { none } else { :door_open }
+    :must_be_open => if reading.is_door_shut { :door_shut } else { none }
+    :either => none
   }
+}
+
+// Gives the lock back to the resident, whatever state the motor was left in.
+pub fn let_go() {
+  Motor.stop()
+  Motor.release_clutch()
+}
+
+// Waits for the thumb turn to spring back after the clutch is released.
+pub fn settle() {
+  for _ in 0..settle_ticks { Motor.wait_tick() }
 }

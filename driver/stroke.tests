@@ -35,9 +35,9 @@ test "a stroke ends when it has gone the distance" {
 
 test "each fault stops the motor in time" {
   (event, fault, deadline_ms) = each(
-    (Event.sensor(:silent), Fault.no_reading, 100),
+    (Event.sensor(:silent), Problem.no_reading, 100),
     (:sensor(:shifted(60.0)), :sensor_jumped, 100),
-    (:door_shuts, :wrong_door, 100),
+    (:door_shuts, :door_shut, 100),
     (:clutch_slips(true), :no_movement, 350),
     (:sensor(:frozen(4)), :no_movement, 350),
   )

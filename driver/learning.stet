@@ -1,0 +1,114 @@
+// Measures a lock. A motor can't tell the end of the travel from the frame or any other obstacle,
+// so the door has to be open, and the bolt has to begin where a hand has fully thrown it.
+
+import ../motor { Angle, Direction, Motor, Reading }
+import ./problem { Problem }
+import ./profile { Limits, Profile }
+import ./stroke { DoorRule, Efforts, Ending, Plan, Stroke }
+import ./travel { Travel, overshoot_steps }
+
+// A hand may leave the thumb turn this many steps from where the motor does.
+const hand_slack_steps = 2
+
+// Enough to see a sensor flicker, if the end is on the boundary between two of its steps.
+const rest_readings = 16
+
+// One stroke to a stop, and where the thumb turn came to rest after it.
+data Pass { end: Angle, efforts: Efforts }
+
+// Visits each end three times, and leaves the bolt withdrawn.
+pub fn measure(locking: Direction, limits: Limits) -> Profile {
+  unlocking = locking.opposite()
+  thrown = confirm_thrown(locking, limits)
+  in_1 = run_to_stop(unlocking, thrown, limits)
+  out_1 = run_to_stop(locking, in_1.end, limits)
+  in_2 = run_to_stop(unlocking, out_1.end, limits)
+  out_2 = run_to_stop(locking, in_2.end, limits)
+  in_3 = run_to_stop(unlocking, out_2.end, limits)
+
+  locked_at = agreed_end(thrown, out_1.end, out_2.end) else fail Problem.ends_differ
+  unlocked_at = agreed_end(in_1.end, in_2.end, in_3.end) else fail Problem.ends_differ
+
+  // Noise can put the ends of a lock that doesn't turn at all the wrong way round.
+  if locking.offset(unlocked_at, locked_at).abs() < travel.min_steps {
+    fail Problem.travel_too_short
+  }
+
+  if locking.steps(unlocked_at, locked_at) > travel.max_steps { fail Problem.travel_too_long }
+
+  Profile.from_measured(
+    Travel { locking, unlocked_at, locked_at },
+    lighter(out_1.efforts, out_2.efforts),
+    lighter(lighter(in_1.efforts, in_2.efforts), in_3.efforts),
+  ) else fail Problem.travel_too_short
+}
+
+// Checks that the bolt goes no further in the direction that's said to lock it, and returns
+// where it rests.
+fn confirm_thrown(locking: Direction, limits: Limits) -> Angle {
+  by_hand = read_open_door().angle
+  max_steps = hand_slack_steps + overshoot_steps + 1
+  (_, ending) = run_once(locking, by_hand, max_steps, limits)
+  if ending is :fault(problem) { fail problem }
+
+  end = resting_angle(locking)
+  if ending is :resisted and locking.offset(by_hand, end) <= hand_slack_steps { return end }
+
+  // The bolt goes back further than it came, if it can. Otherwise tries with the wrong direction
+  // would walk it to the withdrawn end, and the next one would take that for the locked end.
+  _ = run_once(locking.opposite(), end, 2 * max_steps, limits)
+  fail Problem.not_thrown
+}
+
+fn run_to_stop(direction: Direction, from: Angle, limits: Limits) -> Pass {
+  (pass, ending) = run_once(direction, from, travel.max_steps + overshoot_steps + 1, limits)
+  match ending {
+    :resisted => Pass { end: resting_angle(direction), efforts: pass.efforts }
+    :went_the_distance => fail Problem.travel_too_long
+    :fault(problem) => fail problem
+  }
+}
+
+fn run_once(direction: Direction, from: Angle, max_steps: Int, limits: Limits) -> (Stroke, Ending) {
+  Motor.engage_clutch()
+  plan = Plan { direction, from, max_steps, door: :must_be_open }
+  outcome = stroke.run(plan, _ => limits.max_current)
+  stroke.let_go()
+  outcome
+}
+
+// Returns the least far that the sensor reads, once the thumb turn has sprung back from a stop.
+fn resting_angle(direction: Direction) -> Angle {
+  stroke.settle()
+  var nearest = read_open_door().angle
+  for _ in 1..rest_readings {
+    Motor.wait_tick()
+    angle = read_open_door().angle
+    if direction.offset(nearest, angle) < 0 { nearest = angle }
+  }
+
+  nearest
+}
+
+fn read_open_door() -> Reading {
+  reading = Motor.read() else fail Problem.no_reading
+  if DoorRule.must_be_open.refusal(reading) is some(problem) { fail problem }
+  reading
+}
+
+// Two visits have to agree exactly, and the other has to be within a step of them.
+fn agreed_end(a: Angle, b: Angle, c: Angle) -> Angle? {
+  if a != b and a != c and b != c { return none }
+  end = if a == b { a } else { c }
+  if [a, b, c].all(visit => Direction.clockwise.offset(end, visit).abs() <= 1) { end } else { none }
+}
+
+// Takes the lower effort at each angle, so that something that dragged on one pass isn't learned.
+fn lighter(a: Efforts, b: Efforts) -> Efforts {
+  var efforts = a
+  for angle, effort in b {
+    if effort > 0 and (a[angle] == 0 or effort < a[angle]) { efforts[angle] = effort }
+  }
+
+  efforts
+}

@@ -1,0 +1,21 @@
+// Why an attempt didn't work.
+
+pub table Problem  | message: Str {
+  door_open        | "the door is open"
+  turned_back      | "the thumb turn went the wrong way"
+  no_movement      | "the thumb turn didn't follow the motor: check the battery, clutch and sensor"
+  too_slow         | "the movement took too long"
+  no_reading       | "the sensors didn't answer"
+  sensor_jumped    | "the angle jumped further than the lock can turn"
+
+  // These only come from learning.
+  door_shut        | "the door has to be open for learning"
+  not_thrown       | "throw the bolt fully by hand first, and check which way locks"
+  ends_differ      | "the bolt didn't stop in the same places each time"
+  travel_too_short | "the lock turns less than an eighth of a turn"
+  travel_too_long  | "the lock turns more than three and a half turns"
+}
+
+pub Problem is Shown {
+  fn text(self) -> Text { @message }
+}

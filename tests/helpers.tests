@@ -1,0 +1,43 @@
+import ../carelock { Driver, Problem, State }
+import ../motor { Direction, Motor }
+import ../simulator { Door }
+
+// A driver and the door that it's fitted to. Every call checks that the lock is free afterward.
+pub data Home { driver: Driver, door: Door }
+
+// Returns a home that's ready for learning: the door is open, and the bolt is thrown.
+pub fn fitted(take door: Door = Door.new()) -> Home {
+  door.turn_by_hand(door.travel)
+  Home { driver: Driver.new(), door }
+}
+
+// Returns a home whose lock has been learned, and whose door is shut and unlocked.
+pub fn installed(take door: Door = Door.new()) -> Home {
+  var home = fitted(door)
+  _ = home.learn() catch problem { panic("learning failed: {problem}") }
+  home.door.is_shut = true
+  home
+}
+
+pub fn Home.learn(edit self) -> Int { @learn_with(@door.locking) }
+
+pub fn Home.learning_problem(edit self) -> Problem? {
+  _ = @learn() catch problem { return problem }
+  none
+}
+
+pub fn Home.learn_with(edit self, locking: Direction) -> Int {
+  degrees = with Motor = edit @door { @driver.learn(locking) } catch problem {
+    @expect_free()
+    fail problem
+  }
+
+  @expect_free()
+  degrees
+}
+
+pub fn Home.status(edit self) -> State {
+  with Motor = edit @door { @driver.status() }
+}
+
+fn Home.expect_free(self) { expect @door.turning is none and not @door.is_clutch_engaged }

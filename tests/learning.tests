@@ -1,0 +1,87 @@
+import ../motor { Direction }
+import ../simulator { Door, Event }
+import ../carelock { Problem }
+import ./helpers { fitted, installed }
+
+test "short and long locks are learned, either way round and across the sensor's zero" {
+  var door = Door.new()
+  door.travel = each(45.0, 90.0, 360.0, 720.0, 1260.0)
+  door.locking = each(Direction.all)
+  door.sensor_zero = each(3.0, 1420.0)
+  var home = fitted(door)
+  expect F64(home.learn()) == door.travel
+  expect home.door.bolt == 0.0 and home.status() == :unlocked
+}
+
+test "the status is uncertain until the lock is learned" {
+  var home = fitted()
+  home.door.is_shut = true
+  expect home.status() == :uncertain
+}
+
+test "the status follows the resident's hand and the door" {
+  var home = installed()
+  home.door.turn_by_hand(90.0)
+  expect home.status() == :locked
+  home.door.is_shut = false
+  expect home.status() == :uncertain
+  home.door.is_shut = true
+  home.door.turn_by_hand(80.0)
+  expect home.status() == :uncertain
+  home.door.turn_by_hand(0.0)
+  expect home.status() == :unlocked
+  home.door.sensor = :silent
+  expect home.status() == :uncertain
+}
+
+test "learning is refused with the door shut, where the frame could pass for the end" {
+  var home = fitted()
+  home.door.is_shut = true
+  expect home.learn() fails :door_shut
+  expect home.door.awake_ms == 0
+}
+
+test "learning is refused unless the bolt was thrown" {
+  var home = fitted()
+  home.door.turn_by_hand(each(0.0, 45.0, 68.0))
+  expect home.learn() fails :not_thrown
+}
+
+test "the wrong direction is refused, however often it's tried" {
+  var home = fitted()
+  for _ in 0..30 { expect home.learn_with(:counterclockwise) fails :not_thrown }
+  expect home.door.bolt == 90.0
+}
+
+test "a travel that the sensor can't follow is refused" {
+  (travel, problem) = each(
+    (0.1, Problem.travel_too_short),
+    (33.0, :travel_too_short),
+    (1272.0, :travel_too_long),
+    (3000.0, :travel_too_long),
+  )
+
+  var door = Door.new()
+  door.travel = travel
+  var home = fitted(door)
+  expect home.learning_problem() == problem
+}
+
+test "learning that goes wrong partway keeps what was learned before" {
+  (event, problem) = each(
+    (Event.door_shuts, Problem.door_shut),
+    (:sensor(:silent), :no_reading),
+    (:clutch_slips(true), :no_movement),
+    (:hand(:holding), :ends_differ),
+  )
+
+  var home = installed()
+  before = home.driver.profile
+  home.door.is_shut = false
+  home.door.turn_by_hand(90.0)
+  home.door.schedule(1000, event)
+  home.door.schedule(1200, :hand(:away))
+  expect home.learning_problem() == problem
+
+  expect home.driver.profile == before
+}
