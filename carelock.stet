@@ -7,15 +7,21 @@
 pub module
 
 import ./driver/learning
+import ./driver/movement { Outcome }
 import ./driver/problem
 import ./driver/profile { Profile }
 import ./driver/stroke
+import ./driver/travel { End }
 import ./motor { Direction, Motor, Reading }
 
 pub type Limits = profile.Limits
 pub type Problem = problem.Problem
 
 pub type State = locked | unlocked | uncertain
+
+// How an attempt ended. The state is read after letting go, so it holds whatever went wrong, and
+// there's no problem only if it's the state that was asked for.
+pub data Report { state: State, problem: Problem? }
 
 // A sensor may flicker at an end, or miss a reading, so "uncertain" takes this many looks.
 const status_readings = 4
@@ -27,16 +33,22 @@ pub fn Driver.new(limits: Limits = Limits {}) -> Driver { Driver { limits } }
 
 // Learns the lock, and returns its travel in degrees. Open the door and throw the bolt fully by
 // hand first. The bolt ends up withdrawn. If this fails, what was learned before is kept.
-pub fn Driver.learn(edit self, locking: Direction) -> Int fails Problem uses motor.Motor {
+pub fn Driver.learn(edit self, locking: Direction) -> Int fails Problem uses Motor {
   stroke.let_go()
   learned = learning.measure(locking, @limits)
   @profile = learned
   learned.travel.steps() * 360 / motor.steps_per_turn
 }
 
+// Throws the bolt, if the door is shut. It backs off from a jam, and doesn't try again.
+pub fn Driver.lock(edit self) -> Report uses Motor { @attempt(:locked) }
+
+// Withdraws the bolt. It backs off from a jam, and doesn't try again.
+pub fn Driver.unlock(edit self) -> Report uses Motor { @attempt(:unlocked) }
+
 // Reads the sensors, and doesn't move anything. The resident may have turned the lock by hand since
 // the last call, so no earlier answer is remembered.
-pub fn Driver.status(self) -> State uses motor.Motor {
+pub fn Driver.status(self) -> State uses Motor {
   for look in 0..status_readings {
     if look > 0 { Motor.wait_tick() }
     state = @state_at(Motor.read() else continue)
@@ -44,6 +56,25 @@ pub fn Driver.status(self) -> State uses motor.Motor {
   }
 
   :uncertain
+}
+
+fn Driver.attempt(edit self, goal: End) -> Report {
+  outcome = match @profile {
+    some(learned) => movement.move_to(goal, learned, @limits)
+    none => Outcome.refused(:not_learned)
+  }
+
+  stroke.let_go()
+  if outcome is :arrived | :stopped(_) { stroke.settle() }
+  state = @status()
+
+  // A frame with some give can let the thumb turn wind up to the end, and then push it back.
+  is_confirmed = state == if goal is :locked { :locked } else { :unlocked }
+  match outcome {
+    :refused(problem) | :stopped(problem) => Report { state, problem }
+    _ if not is_confirmed => Report { state, problem: :unconfirmed }
+    :already_there | :arrived => Report { state, problem: none }
+  }
 }
 
 fn Driver.state_at(self, reading: Reading) -> State {

@@ -1,6 +1,10 @@
 // Why an attempt didn't work.
 
 pub table Problem  | message: Str {
+  not_learned      | "the lock hasn't been learned yet"
+  jammed           | "the bolt met something before its end"
+  unconfirmed      | "the check after letting go didn't find the door as it should be"
+  out_of_range     | "the thumb turn is outside its learned travel: learn the lock again"
   door_open        | "the door is open"
   turned_back      | "the thumb turn went the wrong way"
   no_movement      | "the thumb turn didn't follow the motor: check the battery, clutch and sensor"

@@ -112,7 +112,7 @@ pub fn let_go() {
   Motor.release_clutch()
 }
 
-// Waits for the thumb turn to spring back after the clutch is released.
+// Waits for the motor to come to rest, and for the thumb turn to spring back if it's free to.
 pub fn settle() {
   for _ in 0..settle_ticks { Motor.wait_tick() }
 }

@@ -1,6 +1,11 @@
-import ../carelock { Driver, Problem, State }
+import ../carelock { Driver, Problem, Report, State }
 import ../motor { Direction, Motor }
 import ../simulator { Door }
+
+pub const locked = Report { state: :locked, problem: none }
+pub const unlocked = Report { state: :unlocked, problem: none }
+
+pub fn uncertain(problem: Problem) -> Report { Report { state: :uncertain, problem } }
 
 // A driver and the door that it's fitted to. Every call checks that the lock is free afterward.
 pub data Home { driver: Driver, door: Door }
@@ -34,6 +39,18 @@ pub fn Home.learn_with(edit self, locking: Direction) -> Int {
 
   @expect_free()
   degrees
+}
+
+pub fn Home.lock(edit self) -> Report {
+  report = with Motor = edit @door { @driver.lock() }
+  @expect_free()
+  report
+}
+
+pub fn Home.unlock(edit self) -> Report {
+  report = with Motor = edit @door { @driver.unlock() }
+  @expect_free()
+  report
 }
 
 pub fn Home.status(edit self) -> State {

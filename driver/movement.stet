@@ -1,0 +1,65 @@
+// Moves the bolt to one of its ends, comparing the effort with the profile all the way.
+
+import ../motor { Angle, Motor }
+import ./problem { Problem }
+import ./profile { Limits, Profile }
+import ./stroke { DoorRule, Plan }
+import ./travel { End, overshoot_steps }
+
+// The first step or so only unwinds the twist. The rest takes the bolt off whatever it met.
+const back_off_steps = 3
+const back_off_ticks = 50
+
+pub type Outcome = already_there | arrived | refused(Problem) | stopped(Problem)
+
+// This may leave the clutch engaged, so the caller has to let go afterward.
+pub fn move_to(goal: End, learned: Profile, limits: Limits) -> Outcome {
+  start = Motor.read() else return :refused(:no_reading)
+  if door_rule(goal).refusal(start) is some(problem) { return :refused(problem) }
+  if learned.travel.steps_to(goal, start.angle) is none { return :refused(:out_of_range) }
+  if learned.travel.is_at(goal, start.angle) { return :already_there }
+
+  Motor.engage_clutch()
+  drive_home(goal, start.angle, learned, limits)
+}
+
+// Drives until the bolt meets something, which is its stop if that's at the end and a jam if not.
+// Stopping as soon as the sensor showed the end would leave the bolt up to a step short.
+fn drive_home(goal: End, from: Angle, learned: Profile, limits: Limits) -> Outcome {
+  distance = learned.travel.steps_to(goal, from) else return :stopped(:out_of_range)
+  plan = Plan {
+    direction: learned.travel.direction_to(goal),
+    from,
+    max_steps: distance + overshoot_steps + 1,
+    door: door_rule(goal),
+  }
+
+  (run, ending) = stroke.run(plan, angle => learned.limit_at(goal, angle, limits))
+  match ending {
+    :resisted if learned.travel.is_at(goal, run.furthest) => :arrived
+    :resisted => {
+      back_off(goal, run.furthest, learned, limits)
+      :stopped(:jammed)
+    }
+    :went_the_distance => :stopped(:out_of_range)
+    :fault(problem) => :stopped(problem)
+  }
+}
+
+// Moves a little way back from the goal, and gives up if that meets resistance too.
+fn back_off(goal: End, from: Angle, learned: Profile, limits: Limits) {
+  stroke.settle()
+  plan = Plan {
+    direction: learned.travel.direction_to(goal.opposite()),
+    from,
+    max_steps: back_off_steps,
+    max_ticks: back_off_ticks,
+  }
+
+  _ = stroke.run(plan, angle => learned.limit_at(goal.opposite(), angle, limits))
+}
+
+// A worker may push the door open as soon as the bolt is clear, so unlocking carries on.
+fn door_rule(goal: End) -> DoorRule {
+  if goal is :locked { :must_be_shut } else { :either }
+}

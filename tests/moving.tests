@@ -1,0 +1,124 @@
+import ../carelock { Report }
+import ../motor { Direction }
+import ../simulator { Door, Hand }
+import ./helpers { fitted, installed, locked, uncertain, unlocked }
+
+test "it locks and unlocks, from wherever the resident left the bolt" {
+  var door = Door.new()
+  door.travel = each(90.0, 1260.0)
+  door.locking = each(Direction.all)
+  door.sensor_zero = 1420.0
+  var home = installed(door)
+  start = home.door.travel * each(0.0, 0.3, 0.9)
+  home.door.turn_by_hand(start)
+  expect home.lock() == locked and home.door.bolt == home.door.travel
+  home.door.turn_by_hand(home.door.travel - start)
+  expect home.unlock() == unlocked and home.door.bolt == 0.0
+}
+
+test "a quarter turn takes under half a second, and nothing to do takes no time" {
+  var home = installed()
+  start = home.door.awake_ms
+  expect home.lock() == locked
+  finish = home.door.awake_ms
+  expect finish - start < 500
+  expect home.lock() == locked and home.status() == :locked
+  expect home.door.awake_ms == finish
+}
+
+test "a bolt that meets the frame is backed off, and isn't called locked" {
+  var home = installed()
+  frame = each(30.0, 60.0, 80.0)
+  home.door.frame_at = frame
+  pressed = home.door.pressing_ms
+  expect home.lock() == uncertain(:jammed)
+  expect frame - 20.0 < home.door.bolt < frame - 8.0
+  expect home.door.pressing_ms - pressed <= 40
+
+  home.door.frame_at = none
+  expect home.lock() == locked
+}
+
+test "a bolt that the resident left on the frame is backed off too" {
+  var home = installed()
+  home.door.frame_at = 60.0
+  home.door.turn_by_hand(90.0)
+  expect home.status() == :uncertain
+  expect home.lock() == uncertain(:jammed) and home.door.bolt < 55.0
+}
+
+test "a frame that lets the thumb turn wind up to the end doesn't pass for locked" {
+  var home = installed()
+  home.door.frame_at = 82.0
+  home.door.stiffness = 20.0
+  expect home.lock() == uncertain(:unconfirmed)
+}
+
+test "an effort that's normal for a stiff lock is a jam for a light one" {
+  var stiff = Door.new()
+  stiff.friction = 300.0
+  var home = installed(stiff)
+  expect home.lock() == locked
+
+  home = installed()
+  home.door.friction = 300.0
+  expect home.lock().problem == :jammed
+}
+
+test "a little rubbing, which learning with the door open never met, isn't a jam" {
+  var home = installed()
+  home.door.rubbing = 150.0
+  expect home.lock() == locked and home.unlock() == unlocked
+}
+
+test "a jam while unlocking reports where the bolt ends up" {
+  (snag, report) =
+    each((40.0, uncertain(:jammed)), (90.0, Report { state: :locked, problem: :jammed }))
+
+  var home = installed()
+  home.door.turn_by_hand(90.0)
+  home.door.snag_at = snag
+  expect home.unlock() == report
+}
+
+test "it doesn't lock an open door, or one that opens as it turns" {
+  var home = installed()
+  home.door.is_shut = false
+  expect home.lock() == Report { state: :unlocked, problem: :door_open } and home.door.bolt == 0.0
+
+  home.door.is_shut = true
+  home.door.schedule(100, :door_opens)
+  expect home.lock() == uncertain(:door_open) and home.door.bolt < 30.0
+}
+
+test "unlocking carries on when the door is pushed open" {
+  var home = installed()
+  home.door.turn_by_hand(90.0)
+  home.door.schedule(250, :door_opens)
+  expect home.unlock() == unlocked
+}
+
+test "it yields to a resident who holds the thumb turn, or turns it back" {
+  var home = installed()
+  home.door.schedule(200, :hand(each(Hand.holding, :forcing_back)))
+  pressed = home.door.pressing_ms
+  expect home.lock().problem == :jammed
+  expect home.door.pressing_ms - pressed <= 100
+}
+
+test "nothing moves before learning, without sensors, or outside the travel" {
+  var home = fitted()
+  expect home.unlock() == uncertain(:not_learned) and home.door.bolt == 90.0
+
+  home = installed()
+  home.door.sensor = :silent
+  expect home.lock() == uncertain(:no_reading) and home.door.bolt == 0.0
+  home.door.sensor = :shifted(400.0)
+  expect home.lock() == uncertain(:out_of_range) and home.door.bolt == 0.0
+}
+
+test "a thumb turn that carries on past its learned end is stopped" {
+  var home = installed()
+  home.door.travel = 180.0
+  expect home.lock() == uncertain(:out_of_range) and home.door.bolt < 120.0
+}
