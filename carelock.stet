@@ -26,7 +26,13 @@ pub data Report { state: State, problem: Problem? }
 // A sensor may flicker at an end, or miss a reading, so "uncertain" takes this many looks.
 const status_readings = 4
 
-pub type Driver { limits: Limits, profile: Profile? = none }
+pub type Driver {
+  limits: Limits,
+  profile: Profile? = none,
+
+  // The angle has been caught not following the bolt, and hasn't been seen to work since.
+  is_in_doubt: Bool = false,
+}
 
 // Makes a driver that hasn't learned its lock yet.
 pub fn Driver.new(limits: Limits = Limits {}) -> Driver { Driver { limits } }
@@ -35,8 +41,13 @@ pub fn Driver.new(limits: Limits = Limits {}) -> Driver { Driver { limits } }
 // hand first. The bolt ends up withdrawn. If this fails, what was learned before is kept.
 pub fn Driver.learn(edit self, locking: Direction) -> Int fails Problem uses Motor {
   stroke.let_go()
-  learned = learning.measure(locking, @limits)
+  learned = learning.measure(locking, @limits) catch problem {
+    if problem.casts_doubt() { @is_in_doubt = true }
+    fail problem
+  }
+
   @profile = learned
+  @is_in_doubt = false
   learned.travel.steps() * 360 / motor.steps_per_turn
 }
 
@@ -60,12 +71,17 @@ pub fn Driver.status(self) -> State uses Motor {
 
 fn Driver.attempt(edit self, goal: End) -> Report {
   outcome = match @profile {
-    some(learned) => movement.move_to(goal, learned, @limits)
+    some(learned) => movement.move_to(goal, learned, @limits, @is_in_doubt)
     none => Outcome.refused(:not_learned)
   }
 
   stroke.let_go()
   if outcome is :arrived | :stopped(_) { stroke.settle() }
+  if outcome is :arrived { @is_in_doubt = false }
+  if outcome is :refused(problem) | :stopped(problem) and problem.casts_doubt() {
+    @is_in_doubt = true
+  }
+
   state = @status()
 
   // A frame with some give can let the thumb turn wind up to the end, and then push it back.
@@ -79,6 +95,7 @@ fn Driver.attempt(edit self, goal: End) -> Report {
 
 fn Driver.state_at(self, reading: Reading) -> State {
   learned = @profile else return :uncertain
+  if @is_in_doubt { return :uncertain }
   if learned.travel.is_at(:locked, reading.angle) and reading.is_door_shut { return :locked }
   if learned.travel.is_at(:unlocked, reading.angle) { :unlocked } else { :uncertain }
 }

@@ -3,7 +3,7 @@
 import ../motor { Angle, Motor }
 import ./problem { Problem }
 import ./profile { Limits, Profile }
-import ./stroke { DoorRule, Plan }
+import ./stroke { DoorRule, Ending, Plan, Stroke }
 import ./travel { End, overshoot_steps }
 
 // The first step or so only unwinds the twist. The rest takes the bolt off whatever it met.
@@ -13,14 +13,25 @@ const back_off_ticks = 50
 pub type Outcome = already_there | arrived | refused(Problem) | stopped(Problem)
 
 // This may leave the clutch engaged, so the caller has to let go afterward.
-pub fn move_to(goal: End, learned: Profile, limits: Limits) -> Outcome {
+pub fn move_to(goal: End, learned: Profile, limits: Limits, is_in_doubt: Bool) -> Outcome {
   start = Motor.read() else return :refused(:no_reading)
   if door_rule(goal).refusal(start) is some(problem) { return :refused(problem) }
-  if learned.travel.steps_to(goal, start.angle) is none { return :refused(:out_of_range) }
-  if learned.travel.is_at(goal, start.angle) { return :already_there }
+  distance = learned.travel.steps_to(goal, start.angle) else return :refused(:out_of_range)
+  if distance <= 0 and not is_in_doubt { return :already_there }
 
   Motor.engage_clutch()
-  drive_home(goal, start.angle, learned, limits)
+  if distance >= back_off_steps or not is_in_doubt {
+    return drive_home(goal, start.angle, learned, limits)
+  }
+
+  // Only seeing the sensor follow the motor removes a doubt, and that needs a run-up.
+  (run_up, ending) = back_off(goal, start.angle, learned, limits)
+  stroke.settle()
+  match ending {
+    :went_the_distance => drive_home(goal, run_up.furthest, learned, limits)
+    :resisted => :stopped(:jammed)
+    :fault(problem) => :stopped(problem)
+  }
 }
 
 // Drives until the bolt meets something, which is its stop if that's at the end and a jam if not.
@@ -38,8 +49,11 @@ fn drive_home(goal: End, from: Angle, learned: Profile, limits: Limits) -> Outco
   match ending {
     :resisted if learned.travel.is_at(goal, run.furthest) => :arrived
     :resisted => {
-      back_off(goal, run.furthest, learned, limits)
-      :stopped(:jammed)
+      stroke.settle()
+      match back_off(goal, run.furthest, learned, limits).1 {
+        :fault(problem) if problem.casts_doubt() => :stopped(problem)
+        _ => :stopped(:jammed)
+      }
     }
     :went_the_distance => :stopped(:out_of_range)
     :fault(problem) => :stopped(problem)
@@ -47,8 +61,7 @@ fn drive_home(goal: End, from: Angle, learned: Profile, limits: Limits) -> Outco
 }
 
 // Moves a little way back from the goal, and gives up if that meets resistance too.
-fn back_off(goal: End, from: Angle, learned: Profile, limits: Limits) {
-  stroke.settle()
+fn back_off(goal: End, from: Angle, learned: Profile, limits: Limits) -> (Stroke, Ending) {
   plan = Plan {
     direction: learned.travel.direction_to(goal.opposite()),
     from,
@@ -56,7 +69,7 @@ fn back_off(goal: End, from: Angle, learned: Profile, limits: Limits) {
     max_ticks: back_off_ticks,
   }
 
-  _ = stroke.run(plan, angle => learned.limit_at(goal.opposite(), angle, limits))
+  stroke.run(plan, angle => learned.limit_at(goal.opposite(), angle, limits))
 }
 
 // A worker may push the door open as soon as the bolt is clear, so unlocking carries on.

@@ -20,6 +20,10 @@ pub table Problem  | message: Str {
   travel_too_long  | "the lock turns more than three and a half turns"
 }
 
+// Whether this shows that the angle may not say where the bolt is. A slipping clutch and a frozen
+// sensor look the same to the driver, and with the second the bolt has moved unseen.
+pub fn Problem.casts_doubt(self) -> Bool { self is :no_movement | :sensor_jumped | :out_of_range }
+
 pub Problem is Shown {
   fn text(self) -> Text { @message }
 }

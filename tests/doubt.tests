@@ -1,0 +1,75 @@
+import ./helpers { installed, locked, uncertain, unlocked }
+
+test "a sensor that's frozen at the locked end isn't believed once the bolt has moved unseen" {
+  var home = installed()
+  expect home.lock() == locked
+  home.door.sensor = :frozen(16)
+  expect home.unlock() == uncertain(:no_movement) and home.door.bolt < 45.0
+  expect home.status() == :uncertain
+  expect home.lock() == uncertain(:jammed)  // The run-up meets the withdrawn end.
+
+  home.door.sensor = :working
+  expect home.status() == :uncertain
+  expect home.lock() == locked and home.status() == :locked
+}
+
+test "a frozen sensor is noticed while backing off from a jam" {
+  var home = installed()
+  expect home.lock() == locked
+  home.door.sensor = :frozen(16)
+  home.door.turn_by_hand(0.0)
+  expect home.unlock() == uncertain(:no_movement)
+}
+
+test "a sensor that jumps to the locked end isn't believed" {
+  var home = installed()
+  home.door.schedule(100, :sensor(:frozen(16)))
+  expect home.lock() == uncertain(:sensor_jumped)
+  expect home.status() == :uncertain
+}
+
+test "after a slip, a bolt that's already at the end is checked with a run-up" {
+  var home = installed()
+  home.door.is_clutch_slipping = true
+  expect home.lock() == uncertain(:no_movement)
+
+  home.door.is_clutch_slipping = false
+  (position, report) = each((90.0, locked), (0.0, unlocked))
+  home.door.turn_by_hand(position)
+  expect home.status() == :uncertain
+  expect (if report == locked { home.lock() } else { home.unlock() }) == report
+  expect home.door.bolt == position
+}
+
+test "a run-up that can't move the bolt leaves the doubt" {
+  var home = installed()
+  home.door.turn_by_hand(90.0)
+  home.door.is_clutch_slipping = true
+  expect home.unlock() == uncertain(:no_movement)
+
+  home.door.is_clutch_slipping = false
+  home.door.snag_at = 90.0
+  expect home.lock() == uncertain(:jammed)
+}
+
+test "learning raises a doubt if the sensor fails it, and removes one if it works" {
+  var home = installed()
+  home.door.is_shut = false
+  home.door.turn_by_hand(90.0)
+  home.door.sensor = :frozen(0)
+  expect home.learn() fails :no_movement
+  expect home.status() == :uncertain
+
+  home.door.sensor = :working
+  home.door.turn_by_hand(90.0)
+  expect home.learning_problem() is none and home.status() == :unlocked
+}
+
+test "a missed reading raises no doubt" {
+  var home = installed()
+  home.door.schedule(100, :sensor(:silent))
+  expect home.lock() == uncertain(:no_reading)
+  home.door.sensor = :working
+  home.door.turn_by_hand(90.0)
+  expect home.status() == :locked
+}
