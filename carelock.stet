@@ -76,8 +76,8 @@ fn Driver.attempt(edit self, goal: End) -> Report {
   }
 
   stroke.let_go()
-  if outcome is :arrived | :stopped(_) { stroke.settle() }
-  if outcome is :arrived { @is_in_doubt = false }
+  if outcome is :arrived(_) | :stopped(_) { stroke.settle() }
+  if outcome is :arrived(_) { @is_in_doubt = false }
   if outcome is :refused(problem) | :stopped(problem) and problem.casts_doubt() {
     @is_in_doubt = true
   }
@@ -89,7 +89,11 @@ fn Driver.attempt(edit self, goal: End) -> Report {
   match outcome {
     :refused(problem) | :stopped(problem) => Report { state, problem }
     _ if not is_confirmed => Report { state, problem: :unconfirmed }
-    :already_there | :arrived => Report { state, problem: none }
+    :already_there => Report { state, problem: none }
+    :arrived(run) => {
+      if edit @profile is some(learned) { learned.adapt(goal, run.steps, run.efforts) }
+      Report { state, problem: none }
+    }
   }
 }
 

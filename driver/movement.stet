@@ -10,7 +10,7 @@ import ./travel { End, overshoot_steps }
 const back_off_steps = 3
 const back_off_ticks = 50
 
-pub type Outcome = already_there | arrived | refused(Problem) | stopped(Problem)
+pub type Outcome = already_there | arrived(Stroke) | refused(Problem) | stopped(Problem)
 
 // This may leave the clutch engaged, so the caller has to let go afterward.
 pub fn move_to(goal: End, learned: Profile, limits: Limits, is_in_doubt: Bool) -> Outcome {
@@ -47,7 +47,7 @@ fn drive_home(goal: End, from: Angle, learned: Profile, limits: Limits) -> Outco
 
   (run, ending) = stroke.run(plan, angle => learned.limit_at(goal, angle, limits))
   match ending {
-    :resisted if learned.travel.is_at(goal, run.furthest) => :arrived
+    :resisted if learned.travel.is_at(goal, run.furthest) => :arrived(run)
     :resisted => {
       stroke.settle()
       match back_off(goal, run.furthest, learned, limits).1 {

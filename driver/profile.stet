@@ -14,6 +14,10 @@ pub data Limits {
   margin: Milliamps = 150,
 }
 
+// A helping hand makes a movement light. If that were soon learned as normal, the next movement
+// without help would be a jam, and jams teach nothing, so every later one would be too.
+const max_drop: Milliamps = 2
+
 pub data Profile { travel: Travel, locking: Efforts, unlocking: Efforts }
 
 // Makes a profile from measured efforts, or returns none if a direction has no measurements.
@@ -30,7 +34,31 @@ pub fn Profile.from_measured(travel: Travel, locking: Efforts, unlocking: Effort
 pub fn Profile.limit_at(self, goal: End, angle: Angle, limits: Limits) -> Milliamps {
   efforts = if goal is :locked { @locking } else { @unlocking }
   normal = Int(max(efforts[angle], max(efforts[angle -% 1], efforts[angle +% 1])))
-  u16(min(normal + normal / 4 + limits.margin, Int(limits.max_current)))
+
+  // Locking keeps some force in reserve, so that the motor doesn't lock a door it can't unlock.
+  reserve = if goal is :locked { limits.max_current / 8 } else { 0 }
+  u16(min(normal + normal / 4 + limits.margin, Int(limits.max_current - reserve)))
+}
+
+// Moves the normal effort toward that of a movement that reached its goal, so that the profile
+// follows wear and weather. The ends never change.
+pub fn Profile.adapt(edit self, goal: End, steps_moved: Int, measured: Efforts) {
+  // The angles that the inrush hid have to keep up too, since a slower start would measure them.
+  filled = fill_gaps(@travel, goal, measured) else return
+  direction = @travel.direction_to(goal)
+  end = @travel.angle_of(goal)
+  furthest_back = min(steps_moved, @travel.steps()) + overshoot_steps
+
+  edit efforts = if goal is :locked { @locking } else { @unlocking }
+  for before in -overshoot_steps..=furthest_back {
+    angle = direction.advance(end, -before)
+    efforts[angle] = adapted(efforts[angle], filled[angle])
+  }
+}
+
+fn adapted(normal: Milliamps, measured: Milliamps) -> Milliamps {
+  if measured > normal { return normal + (measured - normal) / 4 }
+  normal - min(normal - measured, max_drop)
 }
 
 // Some angles have no measurement, because the inrush hid them or the motor passed them between

@@ -29,6 +29,19 @@ test "the limit follows the angle and the direction, up to the most that's allow
   expect sample().limit_at(:locked, 15, Limits {}) == 650
   expect sample().limit_at(:locked, 16, Limits {}) == 450
   expect sample().limit_at(:unlocked, 10, Limits {}) == 275
-  expect sample().limit_at(:locked, 15, Limits { max_current: 600 }) == 600
-  expect sample().limit_at(:locked, 15, Limits { margin: 65_535 }) == 900
+  expect sample().limit_at(:locked, 15, Limits { max_current: 640 }) == 560
+  expect sample().limit_at(:unlocked, 15, Limits { margin: 65_535 }) == 900
+}
+
+test adapted {
+  200, 280 => 220
+  200, 199 => 199
+  200, 80  => 198
+}
+
+test "adapting changes one direction, around the part that was moved through" {
+  var profile = sample()
+  profile.adapt(:locked, 2, measured(17, [300, 1300]))
+  expect profile.locking[11..23] == [200, 200, 398, 398, 255, 240, 240, 240, 240, 240, 240, 0]
+  expect profile.unlocking == sample().unlocking and profile.travel == short
 }

@@ -1,0 +1,51 @@
+import ./helpers { installed, locked, uncertain, unlocked }
+
+test "a door that swells slowly keeps working, where a sudden change is a jam" {
+  var home = installed()
+  home.door.rubbing = 400.0
+  expect home.lock() == uncertain(:jammed) and home.unlock() == unlocked
+
+  for day in 1..=40 {
+    home.door.rubbing = 10.0 * F64(day)
+    expect home.lock() == locked and home.unlock() == unlocked
+  }
+
+  // A tired motor is still at its first angle when the inrush is over.
+  home.door.degrees_per_second = 120.0
+  expect home.lock() == locked and home.unlock() == unlocked
+}
+
+test "however slowly it swells, the motor never forces it, or locks what it can't unlock" {
+  var home = installed()
+  while home.lock() == locked {
+    expect home.door.rubbing < 530.0  // The lock's own 280 mA takes that past the 788 allowed.
+    expect home.unlock() == unlocked
+    home.door.rubbing += 10.0
+  }
+
+  expect home.door.rubbing > 480.0
+}
+
+test "a jam that's met again and again never becomes normal" {
+  var home = installed()
+  before = home.driver.profile
+  home.door.rubbing = 100.0  // This would be learned, if the movement weren't jammed.
+  (frame, stiffness) = each((70.0, 250.0), (82.0, 20.0))
+  home.door.frame_at = frame
+  home.door.stiffness = stiffness
+  for _ in 0..50 {
+    home.door.turn_by_hand(0.0)
+    expect home.lock().state == :uncertain
+  }
+
+  expect home.driver.profile == before
+}
+
+test "a month of helping hands doesn't make the lock's own effort a jam" {
+  var home = installed()
+  home.door.rubbing = 100.0
+  home.door.hand = :helping
+  for _ in 0..30 { expect home.lock() == locked and home.unlock() == unlocked }
+  home.door.hand = :away
+  expect home.lock() == locked and home.unlock() == unlocked
+}
