@@ -89,7 +89,6 @@ fn Driver.attempt(edit self, goal: End) -> Report {
   match outcome {
     :refused(problem) | :stopped(problem) => Report { state, problem }
     _ if not is_confirmed => Report { state, problem: :unconfirmed }
-    :already_there => Report { state, problem: none }
     :arrived(run) => {
       if edit @profile is some(learned) { learned.adapt(goal, run.steps, run.efforts) }
       Report { state, problem: none }

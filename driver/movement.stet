@@ -10,14 +10,13 @@ import ./travel { End, overshoot_steps }
 const back_off_steps = 3
 const back_off_ticks = 50
 
-pub type Outcome = already_there | arrived(Stroke) | refused(Problem) | stopped(Problem)
+pub type Outcome = arrived(Stroke) | refused(Problem) | stopped(Problem)
 
 // This may leave the clutch engaged, so the caller has to let go afterward.
 pub fn move_to(goal: End, learned: Profile, limits: Limits, is_in_doubt: Bool) -> Outcome {
   start = Motor.read() else return :refused(:no_reading)
   if door_rule(goal).refusal(start) is some(problem) { return :refused(problem) }
   distance = learned.travel.steps_to(goal, start.angle) else return :refused(:out_of_range)
-  if distance <= 0 and not is_in_doubt { return :already_there }
 
   Motor.engage_clutch()
   if distance >= back_off_steps or not is_in_doubt {
@@ -35,7 +34,8 @@ pub fn move_to(goal: End, learned: Profile, limits: Limits, is_in_doubt: Bool) -
 }
 
 // Drives until the bolt meets something, which is its stop if that's at the end and a jam if not.
-// Stopping as soon as the sensor showed the end would leave the bolt up to a step short.
+// Stopping as soon as the sensor showed the end would leave the bolt up to a step short. For the
+// same reason, a bolt that already seems to be at the end is still pressed home.
 fn drive_home(goal: End, from: Angle, learned: Profile, limits: Limits) -> Outcome {
   distance = learned.travel.steps_to(goal, from) else return :stopped(:out_of_range)
   plan = Plan {

@@ -16,14 +16,26 @@ test "it locks and unlocks, from wherever the resident left the bolt" {
   expect home.unlock() == unlocked and home.door.bolt == 0.0
 }
 
-test "a quarter turn takes under half a second, and nothing to do takes no time" {
+test "a quarter turn takes under half a second, and checking a thrown bolt takes less" {
   var home = installed()
   start = home.door.awake_ms
   expect home.lock() == locked
   finish = home.door.awake_ms
   expect finish - start < 500
-  expect home.lock() == locked and home.status() == :locked
-  expect home.door.awake_ms == finish
+  expect home.status() == :locked and home.door.awake_ms == finish
+  expect home.lock() == locked and home.door.awake_ms - finish <= 70
+}
+
+test "a bolt that a hand left where the sensor flickers into the end is pressed home" {
+  var door = Door.new(8)
+  door.travel = 52.0
+  door.locking = :counterclockwise
+  door.sensor_zero = 0.5
+  var home = installed(door)
+  for _ in 0..20 {
+    home.door.turn_by_hand(50.96)
+    expect home.lock() == locked and home.door.bolt == 52.0
+  }
 }
 
 test "a bolt that meets the frame is backed off, and isn't called locked" {
