@@ -10,12 +10,21 @@ import ./driver/learning
 import ./driver/movement { Outcome }
 import ./driver/problem
 import ./driver/profile { Profile }
+import ./driver/saved { Saved }
 import ./driver/stroke
 import ./driver/travel { End }
 import ./motor { Direction, Motor, Reading }
 
 pub type Limits = profile.Limits
 pub type Problem = problem.Problem
+pub type Block = saved.Block
+
+// The bytes aren't a whole, undamaged block from `save`.
+pub data Damaged {}
+
+pub Damaged is Shown {
+  fn text(self) -> Text { "the saved profile is damaged: learn the lock again" }
+}
 
 pub type State = locked | unlocked | uncertain
 
@@ -36,6 +45,17 @@ pub type Driver {
 
 // Makes a driver that hasn't learned its lock yet.
 pub fn Driver.new(limits: Limits = Limits {}) -> Driver { Driver { limits } }
+
+// Makes a driver that carries on from where `save` was called.
+pub fn Driver.restore(block: [u8], limits: Limits = Limits {}) -> Driver fails Damaged {
+  found = saved.decode(block) else fail Damaged {}
+  Driver { limits, profile: found.profile, is_in_doubt: found.is_in_doubt }
+}
+
+// Returns 1,033 bytes to keep through a change of battery, or none if nothing has been learned.
+pub fn Driver.save(self) -> Block? {
+  Saved { profile: try @profile, is_in_doubt: @is_in_doubt }.encode()
+}
 
 // Learns the lock, and returns its travel in degrees. Open the door and throw the bolt fully by
 // hand first. The bolt ends up withdrawn. If this fails, what was learned before is kept.

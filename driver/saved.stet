@@ -1,0 +1,63 @@
+// What a driver has learned, as a block of bytes for flash or backup memory. Damage to an end's
+// angle could make an open lock look locked, so the block has a checksum.
+//
+//   0     the format, which is 1
+//   1     1 if locking is clockwise, or else 0
+//   2, 3  the angles of the unlocked and the locked end
+//   4     1 if the angle is in doubt, or else 0
+//   5     for each of the 256 angles, the effort of locking and then of unlocking, as u16s
+//   1029  the CRC-32 of all the above
+//
+// Numbers are little-endian.
+
+import crc
+import ../motor { Direction }
+import ./profile { Profile }
+import ./stroke { Efforts }
+import ./travel { Travel }
+
+const format: u8 = 1
+const efforts_at = 5
+const checksum_at = efforts_at + 256 * 4
+
+pub type Block = [u8; checksum_at + 4]
+
+pub data Saved { profile: Profile, is_in_doubt: Bool }
+
+pub fn Saved.encode(self) -> Block {
+  var block: Block = [0; checksum_at + 4]
+  block[0] = format
+  block[1] = if @profile.travel.locking is :clockwise { 1 } else { 0 }
+  block[2] = @profile.travel.unlocked_at
+  block[3] = @profile.travel.locked_at
+  block[4] = if @is_in_doubt { 1 } else { 0 }
+  for angle in 0..256 {
+    block.store_le16(efforts_at + angle * 4, @profile.locking[angle])
+    block.store_le16(efforts_at + angle * 4 + 2, @profile.unlocking[angle])
+  }
+
+  block.store_le32(checksum_at, crc.crc32(0, block[..checksum_at]))
+  block
+}
+
+// Returns none for anything that `encode` couldn't have written.
+pub fn decode(block: [u8]) -> Saved? {
+  if block.size != checksum_at + 4 { return none }
+  if block.load_le32(checksum_at) != crc.crc32(0, block[..checksum_at]) { return none }
+  if block[0] != format or block[1] > 1 or block[4] > 1 { return none }
+
+  direction: Direction = if block[1] == 1 { :clockwise } else { :counterclockwise }
+  if not (travel.min_steps <= direction.steps(block[2], block[3]) <= travel.max_steps) {
+    return none
+  }
+
+  ends = Travel { locking: direction, unlocked_at: block[2], locked_at: block[3] }
+
+  var locking: Efforts = [0; 256], unlocking: Efforts = [0; 256]
+  for angle in 0..256 {
+    locking[angle] = block.load_le16(efforts_at + angle * 4)
+    unlocking[angle] = block.load_le16(efforts_at + angle * 4 + 2)
+  }
+
+  Saved { profile: Profile { travel: ends, locking, unlocking }, is_in_doubt: block[4] == 1 }
+}
