@@ -6,6 +6,9 @@
 
 pub module
 
+// A panic in the middle of a stroke would leave the motor running.
+must not panic
+
 import ./driver/learning
 import ./driver/movement { Outcome }
 import ./driver/problem
@@ -13,7 +16,7 @@ import ./driver/profile { Profile }
 import ./driver/saved { Saved }
 import ./driver/stroke
 import ./driver/travel { End }
-import ./motor { Direction, Motor, Reading }
+import ./motor { Direction, Motor, Reading, tick_ms }
 
 pub type Limits = profile.Limits
 pub type Problem = problem.Problem
@@ -48,18 +51,28 @@ pub fn Driver.new(limits: Limits = Limits {}) -> Driver { Driver { limits } }
 
 // Makes a driver that carries on from where `save` was called.
 pub fn Driver.restore(block: [u8], limits: Limits = Limits {}) -> Driver fails Damaged {
+  claim never allocates
+
   found = saved.decode(block) else fail Damaged {}
   Driver { limits, profile: found.profile, is_in_doubt: found.is_in_doubt }
 }
 
 // Returns 1,033 bytes to keep through a change of battery, or none if nothing has been learned.
 pub fn Driver.save(self) -> Block? {
+  claim never allocates
+
   Saved { profile: try @profile, is_in_doubt: @is_in_doubt }.encode()
 }
 
 // Learns the lock, and returns its travel in degrees. Open the door and throw the bolt fully by
 // hand first. The bolt ends up withdrawn. If this fails, what was learned before is kept.
 pub fn Driver.learn(edit self, locking: Direction) -> Int fails Problem uses Motor {
+  claim has_let_go()
+  claim if fails { @profile == old @profile }
+  claim if succeeds { learning.door_stayed_open() }
+  claim Motor.wait_tick.calls.size * tick_ms <= 61_020
+  claim terminates
+
   stroke.let_go()
   learned = learning.measure(locking, @limits) catch problem {
     if problem.casts_doubt() { @is_in_doubt = true }
@@ -72,14 +85,40 @@ pub fn Driver.learn(edit self, locking: Direction) -> Int fails Problem uses Mot
 }
 
 // Throws the bolt, if the door is shut. It backs off from a jam, and doesn't try again.
-pub fn Driver.lock(edit self) -> Report uses Motor { @attempt(:locked) }
+pub fn Driver.lock(edit self) -> Report uses Motor {
+  claim has_let_go()
+  claim @is_borne_out(result.state)
+  claim after Motor.release_clutch returned _ { Motor.read called }
+  claim if result.problem is none { result.state == :locked } else { @profile == old @profile }
+  claim @profile?.travel == (old @profile)?.travel
+  claim Motor.wait_tick.calls.size * tick_ms <= 11_090
+  claim terminates
+  claim before Motor.engage_clutch { last Motor.read returned some(seen) and seen.is_door_shut }
+
+  @attempt(:locked)
+}
 
 // Withdraws the bolt. It backs off from a jam, and doesn't try again.
-pub fn Driver.unlock(edit self) -> Report uses Motor { @attempt(:unlocked) }
+pub fn Driver.unlock(edit self) -> Report uses Motor {
+  claim has_let_go()
+  claim @is_borne_out(result.state)
+  claim after Motor.release_clutch returned _ { Motor.read called }
+  claim if result.problem is none { result.state == :unlocked } else { @profile == old @profile }
+  claim @profile?.travel == (old @profile)?.travel
+  claim Motor.wait_tick.calls.size * tick_ms <= 11_090
+  claim terminates
+
+  @attempt(:unlocked)
+}
 
 // Reads the sensors, and doesn't move anything. The resident may have turned the lock by hand since
 // the last call, so no earlier answer is remembered.
 pub fn Driver.status(self) -> State uses Motor {
+  claim @is_borne_out(result)
+  claim Motor.engage_clutch never called and Motor.turn never called
+  claim Motor.read called and Motor.wait_tick.calls.size * tick_ms <= 30
+  claim terminates
+
   for look in 0..status_readings {
     if look > 0 { Motor.wait_tick() }
     state = @state_at(Motor.read() else continue)
@@ -109,8 +148,8 @@ fn Driver.attempt(edit self, goal: End) -> Report {
   match outcome {
     :refused(problem) | :stopped(problem) => Report { state, problem }
     _ if not is_confirmed => Report { state, problem: :unconfirmed }
-    :arrived(run) => {
-      if edit @profile is some(learned) { learned.adapt(goal, run.steps, run.efforts) }
+    :arrived(arrival) => {
+      if edit @profile is some(learned) { learned.adapt(goal, arrival.distance, arrival.efforts) }
       Report { state, problem: none }
     }
   }
@@ -121,4 +160,44 @@ fn Driver.state_at(self, reading: Reading) -> State {
   if @is_in_doubt { return :uncertain }
   if learned.travel.is_at(:locked, reading.angle) and reading.is_door_shut { return :locked }
   if learned.travel.is_at(:unlocked, reading.angle) { :unlocked } else { :uncertain }
+}
+
+// The motor was stopped after each start, and the clutch was released after each time it engaged.
+// It's released even if it never did.
+spec fn has_let_go() -> Bool {
+  Motor.release_clutch called
+    and (after Motor.engage_clutch returned _ { Motor.release_clutch called })
+    and (after Motor.turn returned _ { Motor.stop called })
+}
+
+// The state is what the latest reading shows.
+spec fn Driver.is_borne_out(self, state: State) -> Bool {
+  match state {
+    :locked => last Motor.read returned some(seen) and @shows_locked(seen)
+    :unlocked => last Motor.read returned some(seen) and @shows_unlocked(seen)
+    :uncertain =>
+      not (last Motor.read returned some(seen) and (@shows_locked(seen) or @shows_unlocked(seen)))
+  }
+}
+
+spec fn Driver.shows_locked(self, seen: Reading) -> Bool {
+  seen.is_door_shut
+    and not @is_in_doubt
+    and @profile is some(learned)
+    and has_reached(seen.angle, learned.travel.locked_at, learned.travel.locking is :clockwise)
+}
+
+spec fn Driver.shows_unlocked(self, seen: Reading) -> Bool {
+  not @is_in_doubt
+    and @profile is some(learned)
+    and has_reached(
+      seen.angle,
+      learned.travel.unlocked_at,
+      learned.travel.locking is :counterclockwise,
+    )
+}
+
+// The angle is at the end or up to three steps past it, and not even one step short.
+spec fn has_reached(angle: Int, end: Int, is_clockwise: Bool) -> Bool {
+  (if is_clockwise { angle - end } else { end - angle }).floor_mod(256) <= 3
 }

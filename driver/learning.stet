@@ -13,11 +13,15 @@ const hand_slack_steps = 2
 // Enough to see a sensor flicker, if the end is on the boundary between two of its steps.
 const rest_readings = 16
 
+const max_pass_ticks = stroke.max_stroke_ticks + stroke.settle_ticks + rest_readings - 1
+
 // One stroke to a stop, and where the thumb turn came to rest after it.
 data Pass { end: Angle, efforts: Efforts }
 
 // Visits each end three times, and leaves the bolt withdrawn.
 pub fn measure(locking: Direction, limits: Limits) -> Profile {
+  claim if succeeds { door_stayed_open() }
+
   unlocking = locking.opposite()
   thrown = confirm_thrown(locking, limits)
   in_1 = run_to_stop(unlocking, thrown, limits)
@@ -46,6 +50,9 @@ pub fn measure(locking: Direction, limits: Limits) -> Profile {
 // Checks that the bolt goes no further in the direction that's said to lock it, and returns
 // where it rests.
 fn confirm_thrown(locking: Direction, limits: Limits) -> Angle {
+  claim if succeeds { door_stayed_open() }
+  claim Motor.wait_tick.calls.size <= if succeeds { max_pass_ticks } else { 2 * max_pass_ticks }
+
   by_hand = read_open_door().angle
   max_steps = hand_slack_steps + overshoot_steps + 1
   (_, ending) = run_once(locking, by_hand, max_steps, limits)
@@ -61,6 +68,9 @@ fn confirm_thrown(locking: Direction, limits: Limits) -> Angle {
 }
 
 fn run_to_stop(direction: Direction, from: Angle, limits: Limits) -> Pass {
+  claim if succeeds { door_stayed_open() }
+  claim Motor.wait_tick.calls.size <= max_pass_ticks
+
   (pass, ending) = run_once(direction, from, travel.max_steps + overshoot_steps + 1, limits)
   match ending {
     :resisted => Pass { end: resting_angle(direction), efforts: pass.efforts }
@@ -70,6 +80,8 @@ fn run_to_stop(direction: Direction, from: Angle, limits: Limits) -> Pass {
 }
 
 fn run_once(direction: Direction, from: Angle, max_steps: Int, limits: Limits) -> (Stroke, Ending) {
+  require max_steps <= 251
+
   Motor.engage_clutch()
   plan = Plan { direction, from, max_steps, door: :must_be_open }
   outcome = stroke.run(plan, _ => limits.max_current)
@@ -79,6 +91,9 @@ fn run_once(direction: Direction, from: Angle, max_steps: Int, limits: Limits) -
 
 // Returns the least far that the sensor reads, once the thumb turn has sprung back from a stop.
 fn resting_angle(direction: Direction) -> Angle {
+  claim if succeeds { door_stayed_open() }
+  claim Motor.wait_tick.calls.size <= stroke.settle_ticks + rest_readings - 1
+
   stroke.settle()
   var nearest = read_open_door().angle
   for _ in 1..rest_readings {
@@ -94,6 +109,10 @@ fn read_open_door() -> Reading {
   reading = Motor.read() else fail Problem.no_reading
   if DoorRule.must_be_open.refusal(reading) is some(problem) { fail problem }
   reading
+}
+
+pub spec fn door_stayed_open() -> Bool {
+  every Motor.read returned answer { answer is some(seen) and not seen.is_door_shut }
 }
 
 // Two visits have to agree exactly, and the other has to be within a step of them.

@@ -3,14 +3,17 @@
 import ../motor { Angle, Motor }
 import ./problem { Problem }
 import ./profile { Limits, Profile }
-import ./stroke { DoorRule, Ending, Plan, Stroke }
+import ./stroke { DoorRule, Efforts, Ending, Plan, Stroke }
 import ./travel { End, overshoot_steps }
 
 // The first step or so only unwinds the twist. The rest takes the bolt off whatever it met.
 const back_off_steps = 3
 const back_off_ticks = 50
 
-pub type Outcome = arrived(Stroke) | refused(Problem) | stopped(Problem)
+// How many steps the bolt had to go, and the effort that it took.
+pub data Arrival { distance: Int, efforts: Efforts }
+
+pub type Outcome = arrived(Arrival) | refused(Problem) | stopped(Problem)
 
 // This may leave the clutch engaged, so the caller has to let go afterward.
 pub fn move_to(goal: End, learned: Profile, limits: Limits, is_in_doubt: Bool) -> Outcome {
@@ -47,7 +50,8 @@ fn drive_home(goal: End, from: Angle, learned: Profile, limits: Limits) -> Outco
 
   (run, ending) = stroke.run(plan, angle => learned.limit_at(goal, angle, limits))
   match ending {
-    :resisted if learned.travel.is_at(goal, run.furthest) => :arrived(run)
+    :resisted if learned.travel.is_at(goal, run.furthest) =>
+      :arrived(Arrival { distance, efforts: run.efforts })
     :resisted => {
       stroke.settle()
       match back_off(goal, run.furthest, learned, limits).1 {

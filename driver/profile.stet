@@ -32,6 +32,8 @@ pub fn Profile.from_measured(travel: Travel, locking: Efforts, unlocking: Effort
 // Returns the most effort that isn't a jam. The sensor is coarse, so a stiff spot may show up a
 // step early or late, and the neighboring angles count too.
 pub fn Profile.limit_at(self, goal: End, angle: Angle, limits: Limits) -> Milliamps {
+  claim result <= limits.max_current
+
   efforts = if goal is :locked { @locking } else { @unlocking }
   normal = Int(max(efforts[angle], max(efforts[angle -% 1], efforts[angle +% 1])))
 
@@ -43,6 +45,8 @@ pub fn Profile.limit_at(self, goal: End, angle: Angle, limits: Limits) -> Millia
 // Moves the normal effort toward that of a movement that reached its goal, so that the profile
 // follows wear and weather. The ends never change.
 pub fn Profile.adapt(edit self, goal: End, steps_moved: Int, measured: Efforts) {
+  claim @travel == old @travel
+
   // The angles that the inrush hid have to keep up too, since a slower start would measure them.
   filled = fill_gaps(@travel, goal, measured) else return
   direction = @travel.direction_to(goal)

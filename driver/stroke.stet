@@ -16,7 +16,7 @@ const max_steps_per_tick = 4
 // Noise and spring can take the sensor back by a step or two, but not by this many.
 const turned_back_steps = 3
 
-const settle_ticks = 2
+pub const settle_ticks = 2
 
 // Ten seconds, which is half as long again as the longest travel takes.
 pub const max_stroke_ticks = 1000
@@ -32,22 +32,25 @@ pub data Plan {
   max_steps: Int,
   max_ticks: Size = max_stroke_ticks,
   door: DoorRule = :either,
-}
+} where max_steps <= 255 - max_steps_per_tick  // The count of steps mustn't wrap around.
 
 pub type Ending = resisted | went_the_distance | fault(Problem)
 
 pub type Stroke {
   pub readonly furthest: Angle,
-  pub readonly steps: Int = 0,  // From the start to `furthest`.
   pub readonly efforts: Efforts = [0; 256],
   angle: Angle,
   last_current: Milliamps = 0,
   last_step_tick: Size = 0,
-} where 0 <= steps <= 1 << 20
+}
 
 // Runs the motor until something ends the stroke, and then stops it. The clutch has to be engaged.
 // `limit_at` gives the most effort that's allowed at an angle.
 pub fn run(plan: Plan, limit_at: pure fn(Angle) -> Milliamps) -> (Stroke, Ending) {
+  claim Motor.wait_tick.calls.size <= plan.max_ticks
+  claim result.1 is :fault(_)
+    or every Motor.read returned answer { answer is some(seen) and plan.door.refusal(seen) is none }
+
   var stroke = Stroke { furthest: plan.from, angle: plan.from }, ending = Ending.fault(:too_slow)
   Motor.turn(plan.direction)
   for tick in 0..plan.max_ticks {
@@ -80,7 +83,6 @@ fn Stroke.observe(
   gained = plan.direction.offset(@furthest, reading.angle)
   if gained > 0 {
     @furthest = reading.angle
-    @steps += gained
     @last_step_tick = tick
   }
 
@@ -90,7 +92,7 @@ fn Stroke.observe(
 
   if plan.door.refusal(reading) is some(problem) { return :fault(problem) }
   if gained <= -turned_back_steps { return :fault(:turned_back) }
-  if @steps >= plan.max_steps { return :went_the_distance }
+  if plan.direction.steps(plan.from, @furthest) >= plan.max_steps { return :went_the_distance }
   if effort > limit_at(@furthest) { return :resisted }
   if tick - @last_step_tick >= max_still_ticks { return :fault(:no_movement) }
 

@@ -21,7 +21,7 @@ fn run_on(edit door: Door, plan: Plan) -> (Stroke, Ending) {
 test "a stroke ends soon after it meets the stop, and records the effort on the way" {
   var door = quiet_door()
   (stroke, ending) = run_on(edit door, throw)
-  expect ending == :resisted and stroke.furthest == 16 and stroke.steps == 16
+  expect ending == :resisted and stroke.furthest == 16
   expect door.pressing_ms <= 30
   expect stroke.efforts[0] == 0  // The inrush isn't recorded.
   expect 260 < stroke.efforts[8] < 300
