@@ -6,8 +6,9 @@
 
 pub module
 
-// A panic in the middle of a stroke would leave the motor running.
-must not panic
+// A panic in the middle of a stroke would leave the motor running, so the driver has none. The
+// stricter `must not panic` would also cover the simulator, which panics on purpose.
+must only panic explicitly
 
 import ./driver/learning
 import ./driver/movement { Outcome }
