@@ -85,3 +85,11 @@ test "learning that goes wrong partway keeps what was learned before" {
 
   expect home.driver.profile == before
 }
+
+test "a jam on one pass isn't learned as the unlocked end" {
+  var home = fitted()
+  home.door.schedule(350, :hand(:holding))
+  home.door.schedule(450, :hand(:away))
+  expect home.learn() fails :ends_differ
+  expect home.driver.profile is none
+}
