@@ -11,3 +11,15 @@
 3. A jammed movement never changes the learned profile.
 4. The motor doesn't keep forcing a jam, or my hand. It stops and backs off.
 5. Nothing keeps the driver awake for long, whatever the sensors say.
+
+## Other rules
+- **Doubt.** The angle is in doubt once the thumb turn has failed to follow the motor, or the angle has jumped or left the learned travel. The state is then uncertain, even across a save, until a movement reaches its end or the lock is learned again. If the bolt is already near that end, the movement first backs away from it.
+- A bolt that's already at its end is still pressed home, which takes about 70 ms.
+- A jam backs the thumb turn off by three steps, or less if that's resisted too. A hand that holds it or forces it back counts as a jam. Any other problem just stops the motor.
+- The current is ignored for the first 30 ms of each start, when the motor draws an inrush.
+- Locking stops an eighth below the most current that's allowed, so that there's force in reserve for unlocking.
+- Locking is refused on an open door, and stops if the door opens. Unlocking ignores the door.
+- Nothing moves if the angle is more than three steps outside the learned travel. The lock has to be learned again.
+- A movement stops at the first missed reading, after 250 ms without a step, or after 10 s.
+- A good movement raises the normal effort by a quarter of the difference, or lowers it by at most 2 mA.
+- Learning is refused unless the bolt was fully thrown. It visits each end three times, and fails unless two visits agree and the third is within a step.

@@ -18,7 +18,7 @@ const turned_back_steps = 3
 
 pub const settle_ticks = 2
 
-// Ten seconds, which is half as long again as the longest travel takes.
+// Ten seconds, which is about twice what the longest travel takes.
 pub const max_stroke_ticks = 1000
 
 // The effort at each angle, or 0 where there's none on record.
