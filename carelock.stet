@@ -6,8 +6,8 @@
 
 pub module
 
-// A panic in the middle of a stroke would leave the motor running, so the driver has none. The
-// stricter `must not panic` would also cover the simulator, which panics on purpose.
+// This rules out a failed index or sum, and proved.stet rules out a `panic` as well. The stricter
+// `must not panic` would also cover the simulator, which panics on purpose.
 must only panic explicitly
 
 import ./driver/learning
