@@ -120,6 +120,15 @@ pub fn Driver.status(self) -> State uses Motor {
   claim Motor.read called and Motor.wait_tick.calls.size * tick_ms <= 30
   claim terminates
 
+  // It's uncertain only after four looks, with a tick for each retry, that all showed neither end.
+  claim Motor.read.calls.size == Motor.wait_tick.calls.size + 1
+  claim if result is :uncertain {
+    Motor.read.calls.size == 4
+      and every Motor.read returned answer {
+        not (answer is some(seen) and (@shows_locked(seen) or @shows_unlocked(seen)))
+      }
+  }
+
   for look in 0..status_readings {
     if look > 0 { Motor.wait_tick() }
     state = @state_at(Motor.read() else continue)

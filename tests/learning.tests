@@ -1,6 +1,6 @@
 import ../motor { Direction }
-import ../simulator { Door, Event }
-import ../carelock { Problem }
+import ../simulator { Door, Event, Sensor }
+import ../carelock { Problem, State }
 import ./helpers { fitted, installed }
 
 test "short and long locks are learned, either way round and across the sensor's zero" {
@@ -32,6 +32,19 @@ test "the status follows the resident's hand and the door" {
   expect home.status() == :unlocked
   home.door.sensor = :silent
   expect home.status() == :uncertain
+}
+
+test "the status outlasts three missed or short readings, a tick apart, and not four" {
+  (fault_ms, state, awake_ms) =
+    each((10, State.locked, 10), (30, :locked, 30), (40, :uncertain, 30))
+
+  var home = installed()
+  home.door.angle_noise = 0.0
+  home.door.turn_by_hand(90.0)
+  home.door.sensor = each(Sensor.silent, :shifted(-6.0))
+  home.door.schedule(fault_ms, :sensor(:working))
+  start = home.door.awake_ms
+  expect home.status() == state and home.door.awake_ms - start == awake_ms
 }
 
 test "learning is refused with the door shut, where the frame could pass for the end" {
