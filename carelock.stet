@@ -70,7 +70,8 @@ pub fn Driver.save(self) -> Block? {
 pub fn Driver.learn(edit self, locking: Direction) -> Int fails Problem uses Motor {
   claim has_let_go()
   claim if fails { @profile == old @profile }
-  claim if succeeds { learning.door_stayed_open() }
+  claim if succeeds { learning.door_stayed_open() and not @is_in_doubt }
+  claim if fails :no_movement | :sensor_jumped or (fails and old @is_in_doubt) { @is_in_doubt }
   claim Motor.wait_tick.calls.size * tick_ms <= 61_020
   claim terminates
 
@@ -92,6 +93,7 @@ pub fn Driver.lock(edit self) -> Report uses Motor {
   claim after Motor.release_clutch returned _ { Motor.read called }
   claim if result.problem is none { result.state == :locked } else { @profile == old @profile }
   claim @profile?.travel == (old @profile)?.travel
+  claim @doubt_follows(result.problem, old @is_in_doubt)
   claim Motor.wait_tick.calls.size * tick_ms <= 11_090
   claim terminates
   claim before Motor.engage_clutch { last Motor.read returned some(seen) and seen.is_door_shut }
@@ -106,6 +108,7 @@ pub fn Driver.unlock(edit self) -> Report uses Motor {
   claim after Motor.release_clutch returned _ { Motor.read called }
   claim if result.problem is none { result.state == :unlocked } else { @profile == old @profile }
   claim @profile?.travel == (old @profile)?.travel
+  claim @doubt_follows(result.problem, old @is_in_doubt)
   claim Motor.wait_tick.calls.size * tick_ms <= 11_090
   claim terminates
 
@@ -178,6 +181,16 @@ spec fn has_let_go() -> Bool {
   Motor.release_clutch called
     and (after Motor.engage_clutch returned _ { Motor.release_clutch called })
     and (after Motor.turn returned _ { Motor.stop called })
+}
+
+// An angle that stood still, jumped or left the travel is in doubt, and stays so until a movement
+// reaches its end. `unconfirmed` is one that did, though the check afterward failed.
+spec fn Driver.doubt_follows(self, problem: Problem?, was_in_doubt: Bool) -> Bool {
+  match problem {
+    none | some(:unconfirmed) => not @is_in_doubt
+    some(:no_movement | :sensor_jumped | :out_of_range) => @is_in_doubt
+    _ => @is_in_doubt == was_in_doubt
+  }
 }
 
 // The state is what the latest reading shows.

@@ -28,6 +28,17 @@ test "a sensor that jumps to the locked end isn't believed" {
   expect home.status() == :uncertain
 }
 
+test "a sensor that was outside the travel isn't believed when it shows the locked end" {
+  var home = installed()
+  home.door.sensor = :shifted(45.0)
+
+  // It's outside either on the way to the end, or from the start.
+  home.door.turn_by_hand(each(0.0, 90.0))
+  expect home.lock() == uncertain(:out_of_range)
+  home.door.turn_by_hand(47.0)
+  expect home.status() == :uncertain
+}
+
 test "after a slip, a bolt that's already at the end is checked with a run-up" {
   var home = installed()
   home.door.is_clutch_slipping = true
