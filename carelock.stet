@@ -46,12 +46,18 @@ pub type Driver {
   // The angle has been caught not following the bolt, and hasn't been seen to work since.
   is_in_doubt: Bool = false,
 }
+  claim every pub method { @limits == old @limits }
 
 // Makes a driver that hasn't learned its lock yet.
-pub fn Driver.new(limits: Limits = Limits {}) -> Driver { Driver { limits } }
+pub fn Driver.new(limits: Limits = Limits {}) -> Driver {
+  claim result.limits == limits and result.profile is none
+
+  Driver { limits }
+}
 
 // Makes a driver that carries on from where `save` was called.
 pub fn Driver.restore(block: [u8], limits: Limits = Limits {}) -> Driver fails Damaged {
+  claim if succeeds { result.limits == limits }
   claim never allocates
 
   found = saved.decode(block) else fail Damaged {}

@@ -1,4 +1,4 @@
-import ../carelock { Driver, Problem, Report, State }
+import ../carelock { Driver, Limits, Problem, Report, State }
 import ../motor { Direction, Motor }
 import ../simulator { Door }
 
@@ -11,14 +11,14 @@ pub fn uncertain(problem: Problem) -> Report { Report { state: :uncertain, probl
 pub data Home { driver: Driver, door: Door }
 
 // Returns a home that's ready for learning: the door is open, and the bolt is thrown.
-pub fn fitted(take door: Door = Door.new()) -> Home {
+pub fn fitted(take door: Door = Door.new(), limits: Limits = Limits {}) -> Home {
   door.turn_by_hand(door.travel)
-  Home { driver: Driver.new(), door }
+  Home { driver: Driver.new(limits), door }
 }
 
 // Returns a home whose lock has been learned, and whose door is shut and unlocked.
-pub fn installed(take door: Door = Door.new()) -> Home {
-  var home = fitted(door)
+pub fn installed(take door: Door = Door.new(), limits: Limits = Limits {}) -> Home {
+  var home = fitted(door, limits)
   _ = home.learn() catch problem { panic("learning failed: {problem}") }
   home.door.is_shut = true
   home
@@ -55,6 +55,11 @@ pub fn Home.unlock(edit self) -> Report {
 
 pub fn Home.status(edit self) -> State {
   with Motor = edit @door { @driver.status() }
+}
+
+pub fn Home.change_battery(edit self, limits: Limits = Limits {}) {
+  block = @driver.save() else panic("the lock was learned")
+  @driver = Driver.restore(block, limits)
 }
 
 fn Home.expect_free(self) { expect @door.turning is none and not @door.is_clutch_engaged }

@@ -1,14 +1,9 @@
 import ../carelock { Damaged, Driver }
-import ./helpers { Home, installed, locked, uncertain, unlocked }
-
-fn change_battery(edit home: Home) {
-  block = home.driver.save() else panic("the lock was learned")
-  home.driver = Driver.restore(block)
-}
+import ./helpers { installed, locked, uncertain, unlocked }
 
 test "a restored driver needs no learning, and sees what a hand did meanwhile" {
   var home = installed()
-  change_battery(edit home)
+  home.change_battery()
   home.door.turn_by_hand(90.0)
   expect home.status() == :locked
   expect home.unlock() == unlocked and home.lock() == locked
@@ -19,7 +14,7 @@ test "a doubt outlasts a change of battery" {
   expect home.lock() == locked
   home.door.sensor = :frozen(16)
   expect home.unlock() == uncertain(:no_movement)
-  change_battery(edit home)
+  home.change_battery()
   expect home.status() == :uncertain
 }
 
