@@ -10,6 +10,7 @@ pub module
 // `must not panic` would also cover the simulator, which panics on purpose.
 must only panic explicitly
 
+import ./driver/force
 import ./driver/learning
 import ./driver/movement { Outcome }
 import ./driver/problem
@@ -78,6 +79,7 @@ pub fn Driver.learn(edit self, locking: Direction) -> Int fails Problem uses Mot
   claim if fails { @profile == old @profile }
   claim if succeeds { learning.door_stayed_open() and not @is_in_doubt }
   claim if fails :no_movement | :sensor_jumped or (fails and old @is_in_doubt) { @is_in_doubt }
+  claim before Motor.wait_tick { force.is_within(old @limits.max_current) }
   claim Motor.wait_tick.calls.size * tick_ms <= 61_020
   claim terminates
 
@@ -100,6 +102,7 @@ pub fn Driver.lock(edit self) -> Report uses Motor {
   claim if result.problem is none { result.state == :locked } else { @profile == old @profile }
   claim @profile?.travel == (old @profile)?.travel
   claim @doubt_follows(result.problem, old @is_in_doubt)
+  claim before Motor.wait_tick { (old self).is_gentle() }
   claim Motor.wait_tick.calls.size * tick_ms <= 11_090
   claim terminates
   claim before Motor.engage_clutch { last Motor.read returned some(seen) and seen.is_door_shut }
@@ -115,6 +118,7 @@ pub fn Driver.unlock(edit self) -> Report uses Motor {
   claim if result.problem is none { result.state == :unlocked } else { @profile == old @profile }
   claim @profile?.travel == (old @profile)?.travel
   claim @doubt_follows(result.problem, old @is_in_doubt)
+  claim before Motor.wait_tick { (old self).is_gentle() }
   claim Motor.wait_tick.calls.size * tick_ms <= 11_090
   claim terminates
 
@@ -187,6 +191,11 @@ spec fn has_let_go() -> Bool {
   Motor.release_clutch called
     and (after Motor.engage_clutch returned _ { Motor.release_clutch called })
     and (after Motor.turn returned _ { Motor.stop called })
+}
+
+// The motor isn't left running against a jam. With no profile to judge by, it doesn't run at all.
+spec fn Driver.is_gentle(self) -> Bool {
+  if @profile is some(learned) { force.is_normal(learned, @limits) } else { not Motor.turn called }
 }
 
 // An angle that stood still, jumped or left the travel is in doubt, and stays so until a movement

@@ -1,6 +1,7 @@
 // Moves the bolt to one of its ends, comparing the effort with the profile all the way.
 
 import ../motor { Angle, Motor }
+import ./force
 import ./problem { Problem }
 import ./profile { Limits, Profile }
 import ./stroke { DoorRule, Efforts, Ending, Plan, Stroke }
@@ -17,6 +18,11 @@ pub type Outcome = arrived(Arrival) | refused(Problem) | stopped(Problem)
 
 // This may leave the clutch engaged, so the caller has to let go afterward.
 pub fn move_to(goal: End, learned: Profile, limits: Limits, is_in_doubt: Bool) -> Outcome {
+  claim before Motor.wait_tick { force.is_normal(learned, limits) }
+  claim after Motor.turn returned _ { Motor.stop called }
+  claim Motor.wait_tick.calls.size
+    <= stroke.max_stroke_ticks + 2 * (stroke.settle_ticks + back_off_ticks)
+
   start = Motor.read() else return :refused(:no_reading)
   if door_rule(goal).refusal(start) is some(problem) { return :refused(problem) }
   distance = learned.travel.steps_to(goal, start.angle) else return :refused(:out_of_range)
@@ -40,6 +46,9 @@ pub fn move_to(goal: End, learned: Profile, limits: Limits, is_in_doubt: Bool) -
 // Stopping as soon as the sensor showed the end would leave the bolt up to a step short. For the
 // same reason, a bolt that already seems to be at the end is still pressed home.
 fn drive_home(goal: End, from: Angle, learned: Profile, limits: Limits) -> Outcome {
+  claim before Motor.wait_tick { force.is_normal(learned, limits) }
+  claim Motor.wait_tick.calls.size <= stroke.max_stroke_ticks + stroke.settle_ticks + back_off_ticks
+
   distance = learned.travel.steps_to(goal, from) else return :stopped(:out_of_range)
   plan = Plan {
     direction: learned.travel.direction_to(goal),
@@ -66,6 +75,9 @@ fn drive_home(goal: End, from: Angle, learned: Profile, limits: Limits) -> Outco
 
 // Moves a little way back from the goal, and gives up if that meets resistance too.
 fn back_off(goal: End, from: Angle, learned: Profile, limits: Limits) -> (Stroke, Ending) {
+  claim before Motor.wait_tick { force.is_normal(learned, limits) }
+  claim Motor.wait_tick.calls.size <= back_off_ticks
+
   plan = Plan {
     direction: learned.travel.direction_to(goal.opposite()),
     from,

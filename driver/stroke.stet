@@ -2,6 +2,7 @@
 // unlocking and backing off are all made of strokes, and nothing else starts the motor.
 
 import ../motor { Angle, Direction, Milliamps, Motor, Reading }
+import ./force
 import ./problem { Problem }
 
 // A motor that's starting draws as much as one that's stalled, so these readings mean nothing.
@@ -54,6 +55,20 @@ pub fn run(plan: Plan, limit_at: pure fn(Angle) -> Milliamps) -> (Stroke, Ending
   var stroke = Stroke { furthest: plan.from, angle: plan.from }, ending = Ending.fault(:too_slow)
   Motor.turn(plan.direction)
   for tick in 0..plan.max_ticks {
+    // The stroke's own record agrees with the readings since this start, and they show no jam.
+    invariant after Motor.turn returned _ {
+      Motor.stop called
+        or (force.is_watched()
+          and Motor.read.calls.size == tick
+          and stroke.last_current
+            == (if tick <= inrush_ticks { 0 } else { force.current_of(Motor.read.calls[tick - 1]) })
+          and force.latest_effort(Motor.read.calls) <= limit_at(stroke.furthest))
+    }
+
+    invariant tick == 0
+      or (last Motor.read returned some(seen)
+        and plan.direction.steps(seen.angle, stroke.furthest) < turned_back_steps)
+
     Motor.wait_tick()
     if stroke.observe(plan, tick, Motor.read(), limit_at) is some(reason) {
       ending = reason

@@ -93,6 +93,15 @@ test "a jam while unlocking reports where the bolt ends up" {
   expect home.unlock() == report
 }
 
+test "backing off stops at an effort that isn't normal, though the motor could push through" {
+  var home = installed()
+  home.door.turn_by_hand(43.0)
+  home.door.snag_at = 42.0
+  home.door.rubbing = 400.0  // This starts at 45 degrees, and takes the effort to 680 mA.
+  expect home.unlock() == uncertain(:jammed)
+  expect 45.0 < home.door.bolt < 50.0
+}
+
 test "it doesn't lock an open door, or one that opens as it turns" {
   var home = installed()
   home.door.is_shut = false

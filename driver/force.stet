@@ -1,0 +1,62 @@
+// What it means not to force a jam, in terms of the calls to the motor. Only claims use this. Its
+// numbers are written out again on purpose, so that a slip in the code's can't change them too.
+
+import ../motor { Angle, Direction, Motor, Reading }
+import ./profile { Limits, Profile }
+
+// If the motor is running, it was read at every tick, and its latest effort is at most this.
+pub spec fn is_within(most: Int) -> Bool {
+  after Motor.turn returned _ {
+    Motor.stop called or (is_watched() and latest_effort(Motor.read.calls) <= most)
+  }
+}
+
+// Like `is_within`, but the effort is judged by the profile, for its direction and its angle.
+pub spec fn is_normal(learned: Profile, limits: Limits) -> Bool {
+  after Motor.turn(direction) returned _ {
+    Motor.stop called
+      or (is_watched()
+        and (Motor.read.calls.size == 0
+          or (last Motor.read returned some(seen)
+            and is_allowed(
+              latest_effort(Motor.read.calls),
+              seen.angle,
+              direction,
+              learned,
+              limits,
+            ))))
+  }
+}
+
+pub spec fn is_watched() -> Bool {
+  Motor.read.calls.size == Motor.wait_tick.calls.size and Motor.read never returned none
+}
+
+// The current that has lasted for the latest two readings of a start. Its first three are inrush.
+pub spec fn latest_effort(reads: [CallOf<Motor.read>]) -> Int {
+  if reads.size < 5 { return 0 }
+  min(current_of(reads[reads.size - 2]), current_of(reads[reads.size - 1]))
+}
+
+pub spec fn current_of(call: CallOf<Motor.read>) -> Int {
+  if call.result is some(some(seen)) { seen.current } else { 0 }
+}
+
+// The normal effort may be that of an angle up to a step behind, or three ahead: the sensor is
+// coarse, and may have slipped back two steps from the furthest that it showed.
+spec fn is_allowed(
+  effort: Int,
+  angle: Angle,
+  direction: Direction,
+  learned: Profile,
+  limits: Limits,
+) -> Bool {
+  is_locking = direction == learned.travel.locking
+  normal = if is_locking { learned.locking } else { learned.unlocking }
+  reserve = if is_locking { limits.max_current / 8 } else { 0 }
+  sign = if direction is :clockwise { 1 } else { -1 }
+
+  effort <= limits.max_current - reserve and any ahead in -1..=3 {
+    effort <= normal[(angle + sign * ahead).floor_mod(256)] * 5 / 4 + limits.margin
+  }
+}
