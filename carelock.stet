@@ -153,7 +153,7 @@ pub fn Driver.status(self) -> State uses Motor {
 
 fn Driver.attempt(edit self, goal: End) -> Report {
   outcome = match @profile {
-    some(learned) => movement.move_to(goal, learned, @limits, @is_in_doubt)
+    some(learned) => movement.move_to(goal, learned, @limits)
     none => Outcome.refused(:not_learned)
   }
 

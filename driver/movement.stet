@@ -17,7 +17,7 @@ pub data Arrival { distance: Int, efforts: Efforts }
 pub type Outcome = arrived(Arrival) | refused(Problem) | stopped(Problem)
 
 // This may leave the clutch engaged, so the caller has to let go afterward.
-pub fn move_to(goal: End, learned: Profile, limits: Limits, is_in_doubt: Bool) -> Outcome {
+pub fn move_to(goal: End, learned: Profile, limits: Limits) -> Outcome {
   claim before Motor.wait_tick { force.is_normal(learned, limits) }
   claim after Motor.turn returned _ { Motor.stop called }
   claim Motor.wait_tick.calls.size
@@ -28,23 +28,21 @@ pub fn move_to(goal: End, learned: Profile, limits: Limits, is_in_doubt: Bool) -
   distance = learned.travel.steps_to(goal, start.angle) else return :refused(:out_of_range)
 
   Motor.engage_clutch()
-  if distance >= back_off_steps or not is_in_doubt {
-    return drive_home(goal, start.angle, learned, limits)
-  }
+  if distance >= back_off_steps { return drive_home(goal, start.angle, learned, limits) }
 
-  // Only seeing the sensor follow the motor removes a doubt, and that needs a run-up.
+  // A sensor that froze at the end would make any jam look like the stop. So it has to be seen
+  // following the motor, and that needs a run-up.
   (run_up, ending) = back_off(goal, start.angle, learned, limits)
   stroke.settle()
   match ending {
     :went_the_distance => drive_home(goal, run_up.furthest, learned, limits)
-    :resisted => :stopped(:jammed)
+    :resisted => give_way(goal.opposite(), run_up, learned, limits)
     :fault(problem) => :stopped(problem)
   }
 }
 
 // Drives until the bolt meets something, which is its stop if that's at the end and a jam if not.
-// Stopping as soon as the sensor showed the end would leave the bolt up to a step short. For the
-// same reason, a bolt that already seems to be at the end is still pressed home.
+// Stopping as soon as the sensor showed the end would leave the bolt up to a step short.
 fn drive_home(goal: End, from: Angle, learned: Profile, limits: Limits) -> Outcome {
   claim before Motor.wait_tick { force.is_normal(learned, limits) }
   claim Motor.wait_tick.calls.size <= stroke.max_stroke_ticks + stroke.settle_ticks + back_off_ticks
@@ -63,13 +61,18 @@ fn drive_home(goal: End, from: Angle, learned: Profile, limits: Limits) -> Outco
       :arrived(Arrival { distance, efforts: run.efforts })
     :resisted => {
       stroke.settle()
-      match back_off(goal, run.furthest, learned, limits).1 {
-        :fault(problem) if problem.casts_doubt() => :stopped(problem)
-        _ => :stopped(:jammed)
-      }
+      give_way(goal, run, learned, limits)
     }
     :went_the_distance => :stopped(:out_of_range)
     :fault(problem) => :stopped(problem)
+  }
+}
+
+// Backs off from the jam that ended a stroke toward `goal`.
+fn give_way(goal: End, jammed: Stroke, learned: Profile, limits: Limits) -> Outcome {
+  match back_off(goal, jammed.furthest, learned, limits).1 {
+    :fault(problem) if problem.casts_doubt() => :stopped(problem)
+    _ => :stopped(:jammed)
   }
 }
 

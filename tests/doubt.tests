@@ -6,11 +6,20 @@ test "a sensor that's frozen at the locked end isn't believed once the bolt has 
   home.door.sensor = :frozen(16)
   expect home.unlock() == uncertain(:no_movement) and home.door.bolt < 45.0
   expect home.status() == :uncertain
-  expect home.lock() == uncertain(:jammed)  // The run-up meets the withdrawn end.
+  expect home.lock() == uncertain(:no_movement)  // The run-up jams, and backing off isn't seen.
 
   home.door.sensor = :working
   expect home.status() == :uncertain
   expect home.lock() == locked and home.status() == :locked
+}
+
+test "a sensor that froze at the locked end doesn't make a frame pass for the stop" {
+  var home = installed()
+  expect home.lock() == locked
+  home.door.sensor = :frozen(16)
+  home.door.turn_by_hand(0.0)
+  home.door.frame_at = 80.0
+  expect home.lock() == uncertain(:no_movement)
 }
 
 test "a frozen sensor is noticed while backing off from a jam" {

@@ -23,7 +23,7 @@ test "a quarter turn takes under half a second, and checking a thrown bolt takes
   finish = home.door.awake_ms
   expect finish - start < 500
   expect home.status() == :locked and home.door.awake_ms == finish
-  expect home.lock() == locked and home.door.awake_ms - finish <= 70
+  expect home.lock() == locked and home.door.awake_ms - finish <= 200
 }
 
 test "a bolt that a hand left where the sensor flickers into the end is pressed home" {
@@ -36,6 +36,12 @@ test "a bolt that a hand left where the sensor flickers into the end is pressed 
     home.door.turn_by_hand(50.96)
     expect home.lock() == locked and home.door.bolt == 52.0
   }
+}
+
+test "a run-up that meets something puts the bolt back" {
+  var home = installed()
+  home.door.frame_at = 13.0
+  expect home.unlock() == Report { state: :unlocked, problem: :jammed } and home.door.bolt == 0.0
 }
 
 test "a bolt that meets the frame is backed off, and isn't called locked" {
