@@ -5,6 +5,7 @@
 - **What is a thrown bolt on an open door?** It isn't locked, and the door can't be shut on it either, so it's reported as uncertain.
 - **How hard may the motor push to let a worker in?** Unlocking backs off from a jam just as locking does, and isn't retried. So a badly pinched bolt keeps a worker out until the door is eased or a key is used.
 - **Is a run-up worth its 130 ms?** Without one, a sensor that froze at the locked end makes a bolt on the frame pass for locked. Rule 1 was put first, and unlocking does the same. So unlocking a door that's already unlocked throws the bolt by 17 degrees for a moment, and reports a jam if the frame is that near.
+- **Should a thumb turn that can't move either way cast doubt?** It looks just like a frozen sensor, so it does. A resident who holds it from the start leaves the status uncertain until the motor next reaches an end.
 
 ## Rules that must always hold
 1. I'm told "locked" only when the bolt has reached its learned end and the door is shut.
@@ -14,7 +15,7 @@
 5. Nothing keeps the driver awake for long, whatever the sensors say.
 
 ## Other rules
-- **Doubt.** The angle is in doubt once the thumb turn has failed to follow the motor, or the angle has jumped or left the learned travel. The state is then uncertain, even across a save, until a movement reaches its end or the lock is learned again.
+- **Doubt.** The angle is in doubt once the thumb turn has failed to follow the motor, or the angle has jumped or left the learned travel. That includes any attempt that runs the motor and never sees the angle go two steps with it, and any learning that fails after the motor has run. The state is then uncertain, even across a save, until a movement reaches its end or the lock is learned again.
 - A bolt that's already within two steps of its end takes a run-up: it's moved three steps away and pressed home again, in about 200 ms. That shows that the sensor works. A run-up that's resisted is a jam.
 - A jam backs the thumb turn off by three steps, or less if that's resisted too. A hand that holds it or forces it back counts as a jam. Any other problem just stops the motor.
 - The current is ignored for the first 30 ms of each start, when the motor draws an inrush.

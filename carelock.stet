@@ -78,17 +78,18 @@ pub fn Driver.learn(edit self, locking: Direction) -> Int fails Problem uses Mot
   claim has_let_go()
   claim if fails { @profile == old @profile }
   claim if succeeds { learning.door_stayed_open() and not @is_in_doubt }
-  claim if fails :no_movement | :sensor_jumped or (fails and old @is_in_doubt) { @is_in_doubt }
+  claim if fails :no_movement | :sensor_jumped { @is_in_doubt }
+  claim if fails { @is_in_doubt == (old @is_in_doubt or Motor.turn called) }
   claim before Motor.wait_tick { force.is_within(old @limits.max_current) }
   claim Motor.wait_tick.calls.size * tick_ms <= 61_020
   claim terminates
 
   stroke.let_go()
-  learned = learning.measure(locking, @limits) catch problem {
-    if problem.casts_doubt() { @is_in_doubt = true }
-    fail problem
-  }
+  by_hand = learning.read_open_door().angle
 
+  // The bolt is about to move, and a frozen sensor can make learning fail in many ways.
+  @is_in_doubt = true
+  learned = learning.measure(locking, by_hand, @limits)
   @profile = learned
   @is_in_doubt = false
   learned.travel.steps() * 360 / motor.steps_per_turn
@@ -102,6 +103,7 @@ pub fn Driver.lock(edit self) -> Report uses Motor {
   claim if result.problem is none { result.state == :locked } else { @profile == old @profile }
   claim @profile?.travel == (old @profile)?.travel
   claim @doubt_follows(result.problem, old @is_in_doubt)
+  claim @is_in_doubt or not Motor.turn called or stroke.angle_changed()
   claim before Motor.wait_tick { (old self).is_gentle() }
   claim Motor.wait_tick.calls.size * tick_ms <= 11_090
   claim terminates
@@ -118,6 +120,7 @@ pub fn Driver.unlock(edit self) -> Report uses Motor {
   claim if result.problem is none { result.state == :unlocked } else { @profile == old @profile }
   claim @profile?.travel == (old @profile)?.travel
   claim @doubt_follows(result.problem, old @is_in_doubt)
+  claim @is_in_doubt or not Motor.turn called or stroke.angle_changed()
   claim before Motor.wait_tick { (old self).is_gentle() }
   claim Motor.wait_tick.calls.size * tick_ms <= 11_090
   claim terminates
@@ -158,18 +161,16 @@ fn Driver.attempt(edit self, goal: End) -> Report {
   }
 
   stroke.let_go()
-  if outcome is :arrived(_) | :stopped(_) { stroke.settle() }
+  if outcome is not :refused(_) { stroke.settle() }
   if outcome is :arrived(_) { @is_in_doubt = false }
-  if outcome is :refused(problem) | :stopped(problem) and problem.casts_doubt() {
-    @is_in_doubt = true
-  }
+  if outcome.casts_doubt() { @is_in_doubt = true }
 
   state = @status()
 
   // A frame with some give can let the thumb turn wind up to the end, and then push it back.
   is_confirmed = state == if goal is :locked { :locked } else { :unlocked }
   match outcome {
-    :refused(problem) | :stopped(problem) => Report { state, problem }
+    :refused(problem) | :stopped(problem) | :stuck(problem) => Report { state, problem }
     _ if not is_confirmed => Report { state, problem: :unconfirmed }
     :arrived(arrival) => {
       if edit @profile is some(learned) { learned.adapt(goal, arrival.distance, arrival.efforts) }
@@ -204,7 +205,7 @@ spec fn Driver.doubt_follows(self, problem: Problem?, was_in_doubt: Bool) -> Boo
   match problem {
     none | some(:unconfirmed) => not @is_in_doubt
     some(:no_movement | :sensor_jumped | :out_of_range) => @is_in_doubt
-    _ => @is_in_doubt == was_in_doubt
+    _ => @is_in_doubt == was_in_doubt or (@is_in_doubt and Motor.turn called)
   }
 }
 

@@ -18,12 +18,13 @@ const max_pass_ticks = stroke.max_stroke_ticks + stroke.settle_ticks + rest_read
 // One stroke to a stop, and where the thumb turn came to rest after it.
 data Pass { end: Angle, efforts: Efforts }
 
-// Visits each end three times, and leaves the bolt withdrawn.
-pub fn measure(locking: Direction, limits: Limits) -> Profile {
+// Starts from where a hand threw the bolt, visits each end three times, and leaves the bolt
+// withdrawn.
+pub fn measure(locking: Direction, by_hand: Angle, limits: Limits) -> Profile {
   claim if succeeds { door_stayed_open() }
 
   unlocking = locking.opposite()
-  thrown = confirm_thrown(locking, limits)
+  thrown = confirm_thrown(locking, by_hand, limits)
   in_1 = run_to_stop(unlocking, thrown, limits)
   out_1 = run_to_stop(locking, in_1.end, limits)
   in_2 = run_to_stop(unlocking, out_1.end, limits)
@@ -49,11 +50,10 @@ pub fn measure(locking: Direction, limits: Limits) -> Profile {
 
 // Checks that the bolt goes no further in the direction that's said to lock it, and returns
 // where it rests.
-fn confirm_thrown(locking: Direction, limits: Limits) -> Angle {
+fn confirm_thrown(locking: Direction, by_hand: Angle, limits: Limits) -> Angle {
   claim if succeeds { door_stayed_open() }
   claim Motor.wait_tick.calls.size <= if succeeds { max_pass_ticks } else { 2 * max_pass_ticks }
 
-  by_hand = read_open_door().angle
   max_steps = hand_slack_steps + overshoot_steps + 1
   (_, ending) = run_once(locking, by_hand, max_steps, limits)
   if ending is :fault(problem) { fail problem }
@@ -105,7 +105,7 @@ fn resting_angle(direction: Direction) -> Angle {
   nearest
 }
 
-fn read_open_door() -> Reading {
+pub fn read_open_door() -> Reading {
   reading = Motor.read() else fail Problem.no_reading
   if DoorRule.must_be_open.refusal(reading) is some(problem) { fail problem }
   reading

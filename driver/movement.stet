@@ -14,12 +14,25 @@ const back_off_ticks = 50
 // How many steps the bolt had to go, and the effort that it took.
 pub data Arrival { distance: Int, efforts: Efforts }
 
-pub type Outcome = arrived(Arrival) | refused(Problem) | stopped(Problem)
+// `stuck` is like `stopped`, but the angle was never seen to move, so the sensor may be frozen.
+pub type Outcome = arrived(Arrival) | refused(Problem) | stopped(Problem) | stuck(Problem)
+
+pub fn Outcome.casts_doubt(self) -> Bool {
+  match self {
+    :arrived(_) => false
+    :refused(problem) | :stopped(problem) => problem.casts_doubt()
+    :stuck(_) => true
+  }
+}
 
 // This may leave the clutch engaged, so the caller has to let go afterward.
 pub fn move_to(goal: End, learned: Profile, limits: Limits) -> Outcome {
   claim before Motor.wait_tick { force.is_normal(learned, limits) }
   claim after Motor.turn returned _ { Motor.stop called }
+  claim result is :stuck(_)
+    or not Motor.turn called
+    or result.casts_doubt()
+    or stroke.angle_changed()
   claim Motor.wait_tick.calls.size
     <= stroke.max_stroke_ticks + 2 * (stroke.settle_ticks + back_off_ticks)
 
@@ -35,9 +48,12 @@ pub fn move_to(goal: End, learned: Profile, limits: Limits) -> Outcome {
   (run_up, ending) = back_off(goal, start.angle, learned, limits)
   stroke.settle()
   match ending {
-    :went_the_distance => drive_home(goal, run_up.furthest, learned, limits)
+    :went_the_distance => match drive_home(goal, run_up.furthest, learned, limits) {
+      :stuck(problem) => :stopped(problem)  // The run-up moved.
+      outcome => outcome
+    }
     :resisted => give_way(goal.opposite(), run_up, learned, limits)
-    :fault(problem) => :stopped(problem)
+    :fault(problem) => failed(problem, run_up.has_moved)
   }
 }
 
@@ -64,16 +80,22 @@ fn drive_home(goal: End, from: Angle, learned: Profile, limits: Limits) -> Outco
       give_way(goal, run, learned, limits)
     }
     :went_the_distance => :stopped(:out_of_range)
-    :fault(problem) => :stopped(problem)
+    :fault(problem) => failed(problem, run.has_moved)
   }
 }
 
 // Backs off from the jam that ended a stroke toward `goal`.
 fn give_way(goal: End, jammed: Stroke, learned: Profile, limits: Limits) -> Outcome {
-  match back_off(goal, jammed.furthest, learned, limits).1 {
-    :fault(problem) if problem.casts_doubt() => :stopped(problem)
-    _ => :stopped(:jammed)
+  (retreat, ending) = back_off(goal, jammed.furthest, learned, limits)
+  has_moved = jammed.has_moved or retreat.has_moved
+  match ending {
+    :fault(problem) if problem.casts_doubt() => failed(problem, has_moved)
+    _ => failed(:jammed, has_moved)
   }
+}
+
+fn failed(problem: Problem, has_moved: Bool) -> Outcome {
+  if has_moved { :stopped(problem) } else { :stuck(problem) }
 }
 
 // Moves a little way back from the goal, and gives up if that meets resistance too.

@@ -17,6 +17,9 @@ const max_steps_per_tick = 4
 // Noise and spring can take the sensor back by a step or two, but not by this many.
 const turned_back_steps = 3
 
+// A sensor that isn't following the thumb turn may still flicker by one step.
+const moved_steps = 2
+
 pub const settle_ticks = 2
 
 // Ten seconds, which is about twice what the longest travel takes.
@@ -40,6 +43,7 @@ pub type Ending = resisted | went_the_distance | fault(Problem)
 pub type Stroke {
   pub readonly furthest: Angle,
   pub readonly efforts: Efforts = [0; 256],
+  pub readonly has_moved: Bool = false,
   angle: Angle,
   last_current: Milliamps = 0,
   last_step_tick: Size = 0,
@@ -49,6 +53,8 @@ pub type Stroke {
 // `limit_at` gives the most effort that's allowed at an angle.
 pub fn run(plan: Plan, limit_at: pure fn(Angle) -> Milliamps) -> (Stroke, Ending) {
   claim Motor.wait_tick.calls.size <= plan.max_ticks
+  claim result.0.furthest == plan.from or was_read_at(result.0.furthest)
+  claim if result.0.has_moved { was_read_far_from(plan.from) }
   claim result.1 is :fault(_)
     or every Motor.read returned answer { answer is some(seen) and plan.door.refusal(seen) is none }
 
@@ -65,6 +71,10 @@ pub fn run(plan: Plan, limit_at: pure fn(Angle) -> Milliamps) -> (Stroke, Ending
           and force.latest_effort(Motor.read.calls) <= limit_at(stroke.furthest))
     }
 
+    invariant stroke.furthest == plan.from or was_read_at(stroke.furthest)
+    invariant if stroke.has_moved { was_read_far_from(plan.from) }
+    invariant plan.direction.steps(plan.from, stroke.furthest) <= 250
+    invariant plan.direction.steps(stroke.angle, stroke.furthest) < turned_back_steps
     invariant tick == 0
       or (last Motor.read returned some(seen)
         and plan.direction.steps(seen.angle, stroke.furthest) < turned_back_steps)
@@ -101,13 +111,16 @@ fn Stroke.observe(
     @last_step_tick = tick
   }
 
+  steps = plan.direction.steps(plan.from, @furthest)
+  if steps >= moved_steps { @has_moved = true }
+
   // Effort is a current that has lasted for two readings, so one spike from a brush isn't a jam.
   effort = min(reading.current, @last_current)
   if tick >= inrush_ticks { @last_current = reading.current }
 
   if plan.door.refusal(reading) is some(problem) { return :fault(problem) }
   if gained <= -turned_back_steps { return :fault(:turned_back) }
-  if plan.direction.steps(plan.from, @furthest) >= plan.max_steps { return :went_the_distance }
+  if steps >= plan.max_steps { return :went_the_distance }
   if effort > limit_at(@furthest) { return :resisted }
   if tick - @last_step_tick >= max_still_ticks { return :fault(:no_movement) }
 
@@ -132,4 +145,17 @@ pub fn let_go() {
 // Waits for the motor to come to rest, and for the thumb turn to spring back if it's free to.
 pub fn settle() {
   for _ in 0..settle_ticks { Motor.wait_tick() }
+}
+
+// Two of the readings were at least two steps apart, which is more than a flicker.
+pub spec fn angle_changed() -> Bool {
+  any Motor.read returned some(one) { was_read_far_from(one.angle) }
+}
+
+pub spec fn was_read_far_from(angle: Angle) -> Bool {
+  any Motor.read returned some(other) { 2 <= other.angle -% angle <= 254 }
+}
+
+pub spec fn was_read_at(angle: Angle) -> Bool {
+  any Motor.read returned some(seen) { seen.angle == angle }
 }

@@ -1,3 +1,4 @@
+import ../simulator { Door, Hand }
 import ./helpers { installed, locked, uncertain, unlocked }
 
 test "a sensor that's frozen at the locked end isn't believed once the bolt has moved unseen" {
@@ -20,6 +21,30 @@ test "a sensor that froze at the locked end doesn't make a frame pass for the st
   home.door.turn_by_hand(0.0)
   home.door.frame_at = 80.0
   expect home.lock() == uncertain(:no_movement)
+}
+
+test "a frozen sensor isn't believed when a hand or a frame stops the motor both ways" {
+  var home = installed()
+  expect home.lock() == locked
+  home.door.sensor = :frozen(16)
+  home.door.turn_by_hand(0.0)
+  home.door.frame_at = 40.0
+  home.door.hand = each(Hand.away, :holding)
+  expect (if each(true, false) { home.lock() } else { home.unlock() }) == uncertain(:jammed)
+  expect home.status() == :uncertain
+}
+
+test "a jam raises no doubt if the angle moved, whether before it or in backing off" {
+  var home = installed()
+  (start, frame, snag) = each((0.0, 60.0, 59.0), (60.0, 60.0, 0.0))
+  home.door.turn_by_hand(start)
+  home.door.frame_at = frame
+  home.door.snag_at = snag
+  expect home.lock() == uncertain(:jammed)
+
+  home.door.frame_at = none
+  home.door.turn_by_hand(90.0)
+  expect home.status() == :locked
 }
 
 test "a frozen sensor is noticed while backing off from a jam" {
@@ -85,8 +110,23 @@ test "learning raises a doubt if the sensor fails it, and removes one if it work
   expect home.learning_problem() is none and home.status() == :unlocked
 }
 
-test "a missed reading raises no doubt" {
+test "learning that withdraws a short bolt unseen doesn't leave it looking locked" {
+  var door = Door.new()
+  door.travel = 52.0
+  var home = installed(door)
+  home.door.is_shut = false
+  home.door.turn_by_hand(52.0)
+  home.door.sensor = :frozen(9)
+  expect home.learn() fails :travel_too_short
+  home.door.is_shut = true
+  expect home.door.bolt == 0.0 and home.status() == :uncertain
+}
+
+test "a missed reading raises no doubt, once the angle has moved" {
   var home = installed()
+
+  // From the locked end, the reading is missed just after the run-up.
+  home.door.turn_by_hand(each(0.0, 90.0))
   home.door.schedule(100, :sensor(:silent))
   expect home.lock() == uncertain(:no_reading)
   home.door.sensor = :working

@@ -90,8 +90,11 @@ test "a little rubbing, which learning with the door open never met, isn't a jam
 }
 
 test "a jam while unlocking reports where the bolt ends up" {
-  (snag, report) =
-    each((40.0, uncertain(:jammed)), (90.0, Report { state: :locked, problem: :jammed }))
+  (snag, report) = each(
+    (40.0, uncertain(:jammed)),
+    (78.0, Report { state: :locked, problem: :jammed }),
+    (90.0, uncertain(:jammed)),  // A bolt that can't move at all looks like a frozen sensor.
+  )
 
   var home = installed()
   home.door.turn_by_hand(90.0)
