@@ -105,6 +105,8 @@ pub fn Driver.lock(edit self) -> Report uses Motor {
   claim @doubt_follows(result.problem, old @is_in_doubt)
   claim @is_in_doubt or not Motor.turn called or stroke.angle_changed()
   claim before Motor.wait_tick { (old self).is_gentle() }
+  claim before Motor.turn(direction) { (old self).may_start(direction, :locked) }
+  claim if result.problem is some(:jammed) { movement.has_backed_off() }
   claim Motor.wait_tick.calls.size * tick_ms <= 11_090
   claim terminates
   claim before Motor.engage_clutch { last Motor.read returned some(seen) and seen.is_door_shut }
@@ -122,6 +124,8 @@ pub fn Driver.unlock(edit self) -> Report uses Motor {
   claim @doubt_follows(result.problem, old @is_in_doubt)
   claim @is_in_doubt or not Motor.turn called or stroke.angle_changed()
   claim before Motor.wait_tick { (old self).is_gentle() }
+  claim before Motor.turn(direction) { (old self).may_start(direction, :unlocked) }
+  claim if result.problem is some(:jammed) { movement.has_backed_off() }
   claim Motor.wait_tick.calls.size * tick_ms <= 11_090
   claim terminates
 
@@ -197,6 +201,10 @@ spec fn has_let_go() -> Bool {
 // The motor isn't left running against a jam. With no profile to judge by, it doesn't run at all.
 spec fn Driver.is_gentle(self) -> Bool {
   if @profile is some(learned) { force.is_normal(learned, @limits) } else { not Motor.turn called }
+}
+
+spec fn Driver.may_start(self, direction: Direction, goal: End) -> Bool {
+  @profile is some(learned) and force.is_no_retry(direction, learned.travel.direction_to(goal))
 }
 
 // An angle that stood still, jumped or left the travel is in doubt, and stays so until a movement

@@ -60,3 +60,11 @@ spec fn is_allowed(
     effort <= normal[(angle + sign * ahead).floor_mod(256)] * 5 / 4 + limits.margin
   }
 }
+
+// The motor never goes the same way twice running, and only its first or second start is toward
+// the goal. So it pushes that way once, with at most a run-up before and a retreat after.
+pub spec fn is_no_retry(direction: Direction, toward_goal: Direction) -> Bool {
+  starts = Motor.turn.calls
+  (starts.size == 0 or starts[starts.size - 1].args.direction != direction)
+    and starts.size <= if direction == toward_goal { 1 } else { 2 }
+}

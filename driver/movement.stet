@@ -28,6 +28,11 @@ pub fn Outcome.casts_doubt(self) -> Bool {
 // This may leave the clutch engaged, so the caller has to let go afterward.
 pub fn move_to(goal: End, learned: Profile, limits: Limits) -> Outcome {
   claim before Motor.wait_tick { force.is_normal(learned, limits) }
+  claim before Motor.turn(direction) {
+    force.is_no_retry(direction, learned.travel.direction_to(goal))
+  }
+
+  claim if result is :stopped(:jammed) | :stuck(:jammed) { has_backed_off() }
   claim after Motor.turn returned _ { Motor.stop called }
   claim result is :stuck(_)
     or not Motor.turn called
@@ -62,6 +67,7 @@ pub fn move_to(goal: End, learned: Profile, limits: Limits) -> Outcome {
 fn drive_home(goal: End, from: Angle, learned: Profile, limits: Limits) -> Outcome {
   claim before Motor.wait_tick { force.is_normal(learned, limits) }
   claim Motor.wait_tick.calls.size <= stroke.max_stroke_ticks + stroke.settle_ticks + back_off_ticks
+  claim if result is :stopped(:jammed) | :stuck(:jammed) { has_backed_off() }
 
   distance = learned.travel.steps_to(goal, from) else return :stopped(:out_of_range)
   plan = Plan {
@@ -116,4 +122,10 @@ fn back_off(goal: End, from: Angle, learned: Profile, limits: Limits) -> (Stroke
 // A worker may push the door open as soon as the bolt is clear, so unlocking carries on.
 fn door_rule(goal: End) -> DoorRule {
   if goal is :locked { :must_be_shut } else { :either }
+}
+
+// The last stroke but one was resisted, so the last, which goes the other way, backed off from it.
+pub spec fn has_backed_off() -> Bool {
+  strokes = stroke.run.calls
+  strokes.size >= 2 and strokes[strokes.size - 2].result is some((_, :resisted))
 }

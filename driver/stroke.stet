@@ -53,6 +53,7 @@ pub type Stroke {
 // `limit_at` gives the most effort that's allowed at an angle.
 pub fn run(plan: Plan, limit_at: pure fn(Angle) -> Milliamps) -> (Stroke, Ending) {
   claim Motor.wait_tick.calls.size <= plan.max_ticks
+  claim Motor.turn.calls.size == 1 and Motor.turn.calls[0].args.direction == plan.direction
   claim result.0.furthest == plan.from or was_read_at(result.0.furthest)
   claim if result.0.has_moved { was_read_far_from(plan.from) }
   claim result.1 is :fault(_)
