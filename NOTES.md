@@ -1,6 +1,7 @@
 # Notes
 
 ## Open questions
+- **Can the sensor shift on its shaft?** Rule 1 then fails if the bolt is stopped short by as much as the sensor has shifted. Only withdrawing the bolt fully before each lock could show that, and it would unlock a locked door and double the waking time. So the driver doesn't.
 - **How does the driver know that the door is shut?** SPEC.md lists no door sensor, and angle and current can't tell. The driver assumes a door contact, which is read with the other sensors.
 - **What is a thrown bolt on an open door?** It isn't locked, and the door can't be shut on it either, so it's reported as uncertain.
 - **How hard may the motor push to let a worker in?** Unlocking backs off from a jam just as locking does, and isn't retried. So a badly pinched bolt keeps a worker out until the door is eased or a key is used.

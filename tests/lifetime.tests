@@ -1,6 +1,6 @@
 // Generated locks and histories, judged by where the simulated bolt really is.
 
-import ../carelock { Report, State }
+import ../carelock { State }
 import ../motor { Direction }
 import ../simulator { Door, Hand }
 import ./helpers { Home, installed, locked, unlocked }
@@ -9,6 +9,7 @@ import ./helpers { Home, installed, locked, unlocked }
 const resolution = 5.625 + 1.0
 
 type Percent = Int where 0 <= it <= 100
+type Shift = Int where -90 <= it <= 90
 type TenthsOfDegrees = Int where 520 <= it <= 12_540
 
 data Build {
@@ -60,75 +61,184 @@ type Step =
   | lock
   | unlock
   | learn_again
+  | change_battery
   | turn_by_hand(Percent)
   | door(Percent, Bool)
   | hand(Percent, Hand)
   | sensor_silent(Percent, Bool)
+  | freezes(Percent, Percent)  // The sensor sticks at one place, and a hand turns to another.
+  | shifts(Shift)
+  | sensor_mended
   | clutch_slips(Percent, Bool)
   | frame(Percent?)
   | snag(Percent?)
   | rubbing(Percent)
   | battery(Percent)
 
+// A home, and what its driver has had no way to know.
+data History {
+  home: Home,
+
+  // How far the sensor has shifted toward the locked end since the lock was learned, in degrees.
+  shift: F64 = 0.0,
+
+  has_run_since_freezing: Bool = false,
+}
+
 test "the rules hold through any history" (build: Build, steps: List<Step>) {
-  var home = build.install()
-  travel = home.door.travel
+  var history = History { home: build.install() }
   for step in steps {
-    match step {
-      :lock | :unlock => {}
-      :learn_again => learn_again(edit home)
-      :turn_by_hand(part) => home.door.turn_by_hand(share(travel, part))
-      :door(ticks, is_shut) => {
-        home.door.schedule(ticks * 10, if is_shut { :door_shuts } else { :door_opens })
-      }
-      :hand(ticks, hand) => home.door.schedule(ticks * 10, :hand(hand))
-      :sensor_silent(ticks, is_silent) => {
-        home.door.schedule(ticks * 10, :sensor(if is_silent { :silent } else { :working }))
-      }
-      :clutch_slips(ticks, slips) => home.door.schedule(ticks * 10, :clutch_slips(slips))
-      :frame(part) => home.door.frame_at = part.map(percent => share(travel, percent))
-      :snag(part) => home.door.snag_at = part.map(percent => share(travel, percent))
-      :rubbing(part) => home.door.rubbing = share(800.0, part)
-      :battery(part) => home.door.stall_current = 300.0 + share(1300.0, part)
-    }
+    history.take_step(step)
 
     // Every step is followed by an attempt, so that mishaps seldom go unmet.
-    is_at_locked_side = home.door.bolt > travel / 2.0
+    is_at_locked_side = history.home.door.bolt > history.home.door.travel / 2.0
     wants_locked = step is :lock or (step is not :unlock and not is_at_locked_side)
-    attempt(edit home, if wants_locked { :locked } else { :unlocked })
-    state = home.status()
-    expect_truthful(state, home.door)
+    history.attempt(if wants_locked { :locked } else { :unlocked })
   }
 }
 
-fn attempt(edit home: Home, goal: State) {
-  before = home
-  report = if goal is :locked { home.lock() } else { home.unlock() }
-  expect_truthful(report.state, home.door)
+// A history seldom brings all of these together before the motor next runs.
+test "a sensor that fails during sleep meets a hand, a frame and a snag" (
+  build: Build,
+  bolt: Percent,
+  frame: Percent?,
+  snag: Percent?,
+  shift: Shift,
+) {
+  var asleep = History { home: build.install() }
+  for step in [Step.turn_by_hand(bolt), :frame(frame), :snag(snag)] { asleep.take_step(step) }
+
+  for failure in [Step.freezes(100, bolt), :freezes(0, bolt), :shifts(shift)] {
+    for hand in Hand.all {
+      for goal in [State.locked, :unlocked] {
+        var history = copy asleep
+        history.take_step(failure)
+        history.home.door.hand = hand
+        history.attempt(goal)
+        history.take_step(:change_battery)
+        history.expect_status_truthful()
+      }
+    }
+  }
+}
+
+test "a sensor that shifted by five steps fails the next attempt on a free bolt" (
+  build: Build,
+  bolt: Percent,
+  shift: Shift,
+) {
+  var history = History { home: build.install() }
+  history.take_step(:turn_by_hand(bolt))
+  history.shift_sensor(F64(shift) + if shift < 0 { -5.0 * 5.625 } else { 5.0 * 5.625 })
+  report = if each(true, false) { history.home.lock() } else { history.home.unlock() }
+  expect report.problem is some(:jammed | :out_of_range)
+}
+
+fn History.take_step(edit self, step: Step) {
+  travel = @home.door.travel
+  match step {
+    :lock | :unlock => {}
+    :learn_again => @learn_again()
+    :change_battery => {
+      before = @home.driver
+      @home.change_battery()
+      expect @home.driver == before
+    }
+    :turn_by_hand(part) => @home.door.turn_by_hand(share(travel, part))
+    :door(ticks, is_shut) => {
+      @home.door.schedule(ticks * 10, if is_shut { :door_shuts } else { :door_opens })
+    }
+    :hand(ticks, hand) => @home.door.schedule(ticks * 10, :hand(hand))
+    :sensor_silent(ticks, is_silent) => {
+      @home.door.schedule(ticks * 10, :sensor(if is_silent { :silent } else { :working }))
+    }
+    :freezes(frozen_at, turned_to) => {
+      learned = @home.driver.profile else panic("the lock was learned")
+      steps = learned.travel.steps() * frozen_at / 100
+      @home.door.sensor = :frozen(learned.travel.locking.advance(learned.travel.unlocked_at, steps))
+      @has_run_since_freezing = false
+      @home.door.turn_by_hand(share(travel, turned_to))
+    }
+    :shifts(degrees) => @shift_sensor(F64(degrees))
+    :sensor_mended => {
+      @home.door.sensor = :working
+      @shift_sensor(0.0)
+    }
+    :clutch_slips(ticks, slips) => @home.door.schedule(ticks * 10, :clutch_slips(slips))
+    :frame(part) => @home.door.frame_at = part.map(percent => share(travel, percent))
+    :snag(part) => @home.door.snag_at = part.map(percent => share(travel, percent))
+    :rubbing(part) => @home.door.rubbing = share(800.0, part)
+    :battery(part) => @home.door.stall_current = 300.0 + share(1300.0, part)
+  }
+}
+
+// This moves the sensor's zero, so that the shift outlasts a spell of silence.
+fn History.shift_sensor(edit self, shift: F64) {
+  @home.door.sensor_zero += if @home.door.locking is :clockwise {
+    shift - @shift
+  } else {
+    @shift - shift
+  }
+
+  @shift = shift
+}
+
+fn History.attempt(edit self, goal: State) {
+  before = @home
+  report = if goal is :locked { @home.lock() } else { @home.unlock() }
+  @note_run_since(before.door)
+  @expect_truthful(report.state)
   expect report.problem is not none or report.state == goal
-  expect home.driver.profile?.travel == before.driver.profile?.travel
-  expect report.problem is none or home.driver.profile == before.driver.profile
-  expect home.door.awake_ms - before.door.awake_ms <= 11_200
+  expect @home.driver.profile?.travel == before.driver.profile?.travel
+  expect report.problem is none or @home.driver.profile == before.driver.profile
+  expect @home.door.awake_ms - before.door.awake_ms <= 11_200
 
   // A flat battery can't reach the current that shows a jam, so it presses until the motor is seen
   // to be still.
-  pressed = home.door.pressing_ms - before.door.pressing_ms
-  expect pressed <= if home.door.stall_current >= 1600.0 { 200 } else { 800 }
+  pressed = @home.door.pressing_ms - before.door.pressing_ms
+  expect pressed <= if @home.door.stall_current >= 1600.0 { 200 } else { 800 }
+  @expect_status_truthful()
 }
 
 // The installer opens the door and frees the bolt, but mishaps that are already due still happen.
-fn learn_again(edit home: Home) {
-  before = home.driver.profile
-  home.door.is_shut = false
-  home.door.snag_at = none
-  home.door.turn_by_hand(home.door.travel)
-  expect home.learning_problem() is none or home.driver.profile == before
-  home.door.is_shut = true
+fn History.learn_again(edit self) {
+  before = @home
+  @home.door.is_shut = false
+  @home.door.snag_at = none
+  @home.door.turn_by_hand(@home.door.travel)
+  if @home.learning_problem() is none {
+    @shift = 0.0
+  } else {
+    expect @home.driver.profile == before.driver.profile
+  }
+
+  @note_run_since(before.door)
+  @home.door.is_shut = true
+  @expect_status_truthful()
 }
 
-fn expect_truthful(state: State, door: Door) {
-  if state is :locked { expect door.is_shut and door.bolt > door.travel - resolution }
-  if state is :unlocked { expect door.bolt < resolution }
+fn History.note_run_since(edit self, before: Door) {
+  if @home.door.started_at_ms >= before.awake_ms { @has_run_since_freezing = true }
+}
+
+fn History.expect_status_truthful(edit self) {
+  state = @home.status()
+  @expect_truthful(state)
+}
+
+fn History.expect_truthful(self, state: State) {
+  door = @home.door
+  if state is :locked { expect door.is_shut }
+
+  // No driver can know that the sensor has frozen until the motor runs.
+  if door.sensor is :frozen(_) {
+    if @has_run_since_freezing { expect state == :uncertain }
+    return
+  }
+
+  // Nor can it tell a shifted sensor from a bolt that's really that much further on.
+  if state is :locked { expect door.bolt + @shift > door.travel - resolution }
+  if state is :unlocked { expect door.bolt + @shift < resolution }
 }
 
 fn share(whole: F64, percent: Percent) -> F64 { whole * F64(percent) / 100.0 }
