@@ -100,6 +100,7 @@ pub fn Driver.lock(edit self) -> Report uses Motor {
   claim has_let_go()
   claim @is_borne_out(result.state)
   claim after Motor.release_clutch returned _ { Motor.read called }
+  claim before Motor.read { has_sprung_back() }
   claim if result.problem is none { result.state == :locked } else { @profile == old @profile }
   claim @profile?.travel == (old @profile)?.travel
   claim @doubt_follows(result.problem, old @is_in_doubt)
@@ -119,6 +120,7 @@ pub fn Driver.unlock(edit self) -> Report uses Motor {
   claim has_let_go()
   claim @is_borne_out(result.state)
   claim after Motor.release_clutch returned _ { Motor.read called }
+  claim before Motor.read { has_sprung_back() }
   claim if result.problem is none { result.state == :unlocked } else { @profile == old @profile }
   claim @profile?.travel == (old @profile)?.travel
   claim @doubt_follows(result.problem, old @is_in_doubt)
@@ -196,6 +198,12 @@ spec fn has_let_go() -> Bool {
   Motor.release_clutch called
     and (after Motor.engage_clutch returned _ { Motor.release_clutch called })
     and (after Motor.turn returned _ { Motor.stop called })
+}
+
+// If the clutch was released after a movement, the thumb turn has had 20 ms to spring back.
+spec fn has_sprung_back() -> Bool {
+  not Motor.turn called
+    or (after Motor.release_clutch returned _ { Motor.wait_tick.calls.size * tick_ms >= 20 })
 }
 
 // The motor isn't left running against a jam. With no profile to judge by, it doesn't run at all.

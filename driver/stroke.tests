@@ -58,6 +58,13 @@ test "a motor that's wired backward is stopped" {
   expect endings == [none, none, :fault(:turned_back)]
 }
 
+test "four steps in one tick are movement, and five are a jump" {
+  (angle, ending) = each((4, none), (5, some(Ending.fault(:sensor_jumped))))
+  var stroke = Stroke { furthest: 0, angle: 0 }
+  reading = Reading { angle: u8(angle), current: 200, is_door_shut: true }
+  expect stroke.observe(throw, 5, reading, _ => 500) == ending
+}
+
 test "a motor that only creeps runs out of time" {
   var door = quiet_door()
   door.travel = 720.0

@@ -49,3 +49,14 @@ test "a month of helping hands doesn't make the lock's own effort a jam" {
   home.door.hand = :away
   expect home.lock() == locked and home.unlock() == unlocked
 }
+
+test "a short movement changes the profile only near its own path" {
+  var home = installed()
+  before = home.driver.profile else panic("the lock was learned")
+  home.door.rubbing = 100.0
+  home.door.turn_by_hand(70.0)
+  expect home.lock() == locked
+
+  after = home.driver.profile else panic("the lock was learned")
+  expect after.locking[..8] == before.locking[..8] and after.locking[15] > before.locking[15]
+}

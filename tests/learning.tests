@@ -1,4 +1,4 @@
-import ../motor { Direction }
+import ../motor { Direction, Motor, Reading }
 import ../simulator { Door, Event, Sensor }
 import ../carelock { Problem, State }
 import ./helpers { fitted, installed }
@@ -105,4 +105,34 @@ test "a jam on one pass isn't learned as the unlocked end" {
   home.door.schedule(450, :hand(:away))
   expect home.learn() fails :ends_differ
   expect home.driver.profile is none
+}
+
+// Adds 400 mA to one start of the motor, which is too little to stop it.
+type Drag { on_start: Int, starts: Int = 0 }
+
+Drag is Motor {
+  forward engage_clutch, release_clutch, stop, wait_tick
+
+  fn turn(edit self, direction: Direction) {
+    @starts += 1
+    Motor.turn(direction)
+  }
+
+  fn read(self) -> Reading? {
+    seen = try Motor.read()
+    if @starts == @on_start { Reading { ..seen, current: seen.current + 400 } } else { seen }
+  }
+}
+
+test "something that drags on any one pass isn't learned as normal" {
+  var home = fitted(), drag = Drag { on_start: each(2..=6) }
+  _ = with Motor = edit home.door {
+    with Motor = edit drag { home.driver.learn(:clockwise) }
+  }
+
+  // The lock's own effort is at most 280 mA, and the noise is 15.
+  learned = home.driver.profile else panic("the lock was learned")
+  expect drag.starts == 6
+  expect learned.locking.all(effort => effort <= 295)
+    and learned.unlocking.all(effort => effort <= 295)
 }

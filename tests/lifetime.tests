@@ -40,6 +40,13 @@ test "any lock in good order is learned, locked and unlocked" (build: Build, sta
   }
 }
 
+test "run-ups alone don't wear down the profile of a lock in good order" (build: Build) {
+  var home = build.install()
+  for _ in 0..150 { expect home.unlock() == unlocked }
+  for _ in 0..150 { expect home.lock() == locked }
+  expect home.unlock() == unlocked and home.lock() == locked
+}
+
 test "no frame that the sensor can tell from the end passes for it" {
   for seed in 0..60 {
     var door = Door.new(seed)
