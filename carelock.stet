@@ -58,7 +58,7 @@ pub fn Driver.new(limits: Limits = Limits {}) -> Driver {
 
 // Makes a driver that carries on from where `save` was called.
 pub fn Driver.restore(block: [u8], limits: Limits = Limits {}) -> Driver fails Damaged {
-  claim if succeeds { result.limits == limits }
+  claim if succeeds { result.limits == limits and result.is_saved_in(block) }
   claim never allocates
 
   found = saved.decode(block) else fail Damaged {}
@@ -67,6 +67,7 @@ pub fn Driver.restore(block: [u8], limits: Limits = Limits {}) -> Driver fails D
 
 // Returns 1,033 bytes to keep through a change of battery, or none if nothing has been learned.
 pub fn Driver.save(self) -> Block? {
+  claim if result is some(block) { @is_saved_in(block) } else { @profile is none }
   claim never allocates
 
   Saved { profile: try @profile, is_in_doubt: @is_in_doubt }.encode()
@@ -223,6 +224,10 @@ spec fn Driver.doubt_follows(self, problem: Problem?, was_in_doubt: Bool) -> Boo
     some(:no_movement | :sensor_jumped | :out_of_range) => @is_in_doubt
     _ => @is_in_doubt == was_in_doubt or (@is_in_doubt and Motor.turn called)
   }
+}
+
+spec fn Driver.is_saved_in(self, block: [u8]) -> Bool {
+  @profile is some(learned) and saved.keeps_state(block, learned.travel, @is_in_doubt)
 }
 
 // The state is what the latest reading shows.

@@ -25,6 +25,8 @@ pub type Block = [u8; checksum_at + 4]
 pub data Saved { profile: Profile, is_in_doubt: Bool }
 
 pub fn Saved.encode(self) -> Block {
+  claim keeps_state(result, @profile.travel, @is_in_doubt)
+
   var block: Block = [0; checksum_at + 4]
   block[0] = format
   block[1] = if @profile.travel.locking is :clockwise { 1 } else { 0 }
@@ -42,6 +44,8 @@ pub fn Saved.encode(self) -> Block {
 
 // Returns none for anything that `encode` couldn't have written.
 pub fn decode(block: [u8]) -> Saved? {
+  claim if result is some(found) { keeps_state(block, found.profile.travel, found.is_in_doubt) }
+
   if block.size != checksum_at + 4 { return none }
   if block.load_le32(checksum_at) != crc.crc32(0, block[..checksum_at]) { return none }
   if block[0] != format or block[1] > 1 or block[4] > 1 { return none }
@@ -60,4 +64,13 @@ pub fn decode(block: [u8]) -> Saved? {
   }
 
   Saved { profile: Profile { travel: ends, locking, unlocking }, is_in_doubt: block[4] == 1 }
+}
+
+// The block's header holds all that the reported state depends on: these ends and this doubt.
+pub spec fn keeps_state(block: [u8], ends: Travel, is_in_doubt: Bool) -> Bool {
+  block.size >= 5
+    and (block[1] == 1) == (ends.locking is :clockwise)
+    and block[2] == ends.unlocked_at
+    and block[3] == ends.locked_at
+    and (block[4] == 1) == is_in_doubt
 }
