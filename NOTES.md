@@ -5,7 +5,7 @@
 - **How does the driver know that the door is shut?** SPEC.md lists no door sensor, and angle and current can't tell. The driver assumes a door contact, which is read with the other sensors.
 - **What is a thrown bolt on an open door?** It isn't locked, and the door can't be shut on it either, so it's reported as uncertain.
 - **How hard may the motor push to let a worker in?** Unlocking backs off from a jam just as locking does, and isn't retried. So a badly pinched bolt keeps a worker out until the door is eased or a key is used.
-- **Is a run-up worth its 130 ms?** Without one, a sensor that froze at the locked end makes a bolt on the frame pass for locked. Rule 1 was put first, and unlocking does the same. So unlocking a door that's already unlocked throws the bolt by 17 degrees for a moment, and reports a jam if the frame is that near.
+- **Is a run-up worth its 130 ms?** Without one, a sensor that froze at the locked end makes a bolt on the frame pass for locked. Rule 1 was put first, and unlocking does the same. So unlocking a door that's already unlocked throws the bolt by 17 degrees for a moment, and reports a jam if the frame is that near. A problem during a run-up can leave the bolt that far from its end, and the state uncertain.
 - **Should a thumb turn that can't move either way cast doubt?** It looks just like a frozen sensor, so it does. A resident who holds it from the start leaves the status uncertain until the motor next reaches an end.
 
 ## Rules that must always hold
@@ -21,8 +21,8 @@
 - A jam backs the thumb turn off by three steps, or less if that's resisted too. A hand that holds it or forces it back counts as a jam. Any other problem just stops the motor.
 - The current is ignored for the first 30 ms of each start, when the motor draws an inrush.
 - Locking stops an eighth below the most current that's allowed, so that there's force in reserve for unlocking.
-- Locking is refused on an open door, and stops if the door opens. Unlocking ignores the door.
+- Locking is refused on an open door, and stops if the door opens, though a run-up or backing off finishes first. Unlocking ignores the door.
 - Nothing moves if the angle is more than three steps outside the learned travel. The lock has to be learned again.
 - A movement stops at the first missed reading, after 250 ms without a step, or after 10 s.
 - A good movement raises the normal effort by a quarter of the difference, or lowers it by at most 2 mA.
-- Learning is refused unless the bolt was fully thrown. It visits each end three times, and fails unless two visits agree and the third is within a step.
+- Learning is refused unless the bolt was fully thrown. It visits each end three times, and fails unless two visits agree and the third is within a step. It takes any resistance above `max_current` for an end, so it lets go there, and its next pass goes the other way.

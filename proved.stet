@@ -19,6 +19,7 @@ pub fn moving_never_panics(edit driver: Driver, locking: Direction) uses Motor {
 
 pub fn saving_never_panics(driver: Driver, block: [u8], limits: Limits) {
   claim never panics
+  claim terminates
 
   _ = Driver.new(limits)
   _ = driver.save()
