@@ -73,6 +73,16 @@ test "a sensor that was outside the travel isn't believed when it shows the lock
   expect home.status() == :uncertain
 }
 
+test "a sensor that was caught shifted doesn't make a frame pass for the stop" {
+  var home = installed()
+  home.door.sensor = :shifted(45.0)
+  expect home.lock() == uncertain(:out_of_range)
+
+  home.door.turn_by_hand(0.0)
+  home.door.frame_at = 50.0
+  expect home.lock().state == :uncertain and home.status() == :uncertain
+}
+
 test "after a slip, a bolt that's already at the end is checked with a run-up" {
   var home = installed()
   home.door.is_clutch_slipping = true
