@@ -8,6 +8,9 @@ import ./helpers { Home, installed, locked, unlocked }
 // One step of the sensor, and its noise on either side.
 const resolution = 5.625 + 1.0
 
+// Five steps, which is more than winding up at an end can make up for.
+const plain_shift = 5.0 * 5.625
+
 type Percent = Int where 0 <= it <= 100
 type Shift = Int where -90 <= it <= 90
 type TenthsOfDegrees = Int where 520 <= it <= 12_540
@@ -89,6 +92,9 @@ data History {
   // How far the sensor has shifted toward the locked end since the lock was learned, in degrees.
   shift: F64 = 0.0,
 
+  // The driver has reported a sign of that shift, so it's no longer an excuse.
+  is_shift_caught: Bool = false,
+
   has_run_since_freezing: Bool = false,
 }
 
@@ -136,9 +142,39 @@ test "a sensor that shifted by five steps fails the next attempt on a free bolt"
 ) {
   var history = History { home: build.install() }
   history.take_step(:turn_by_hand(bolt))
-  history.shift_sensor(F64(shift) + if shift < 0 { -5.0 * 5.625 } else { 5.0 * 5.625 })
+  history.shift_sensor(F64(shift) + if shift < 0 { -plain_shift } else { plain_shift })
   report = if each(true, false) { history.home.lock() } else { history.home.unlock() }
   expect report.problem is some(:jammed | :out_of_range)
+}
+
+test "once a shift has been caught, no frame or snag passes for an end" (
+  build: Build,
+  shift: Shift,
+  tries: List<(Percent, Step)>,
+) {
+  var history = History { home: build.install() }
+  travel = history.home.door.travel
+  degrees = F64(shift) + if shift < 0 { -plain_shift } else { plain_shift }
+  history.shift_sensor(degrees)
+  goal: State = if shift < 0 { :unlocked } else { :locked }
+  history.attempt(goal)
+  expect history.is_shift_caught
+
+  for (bolt, step) in tries {
+    history.home.door.frame_at = none
+    history.home.door.snag_at = none
+    history.take_step(:turn_by_hand(bolt))
+
+    // Each of these stops the bolt just where the sensor shows an end.
+    if shift < 0 {
+      history.home.door.snag_at = -degrees
+    } else {
+      history.home.door.frame_at = travel - degrees
+    }
+
+    history.take_step(step)
+    history.attempt(goal)
+  }
 }
 
 fn History.take_step(edit self, step: Step) {
@@ -187,6 +223,7 @@ fn History.shift_sensor(edit self, shift: F64) {
     @shift - shift
   }
 
+  if shift != @shift { @is_shift_caught = false }
   @shift = shift
 }
 
@@ -194,6 +231,10 @@ fn History.attempt(edit self, goal: State) {
   before = @home
   report = if goal is :locked { @home.lock() } else { @home.unlock() }
   @note_run_since(before.door)
+  if report.problem is some(:out_of_range | :sensor_jumped) and @shift.abs() >= plain_shift {
+    @is_shift_caught = true
+  }
+
   @expect_truthful(report.state)
   expect report.problem is not none or report.state == goal
   expect @home.driver.profile?.travel == before.driver.profile?.travel
@@ -215,6 +256,7 @@ fn History.learn_again(edit self) {
   @home.door.turn_by_hand(@home.door.travel)
   if @home.learning_problem() is none {
     @shift = 0.0
+    @is_shift_caught = false
   } else {
     expect @home.driver.profile == before.driver.profile
   }
@@ -243,9 +285,10 @@ fn History.expect_truthful(self, state: State) {
     return
   }
 
-  // Nor can it tell a shifted sensor from a bolt that's really that much further on.
-  if state is :locked { expect door.bolt + @shift > door.travel - resolution }
-  if state is :unlocked { expect door.bolt + @shift < resolution }
+  // Until it catches a shifted sensor, it can't tell that from a bolt that's really further on.
+  bolt = door.bolt + if @is_shift_caught { 0.0 } else { @shift }
+  if state is :locked { expect bolt > door.travel - resolution }
+  if state is :unlocked { expect bolt < resolution }
 }
 
 fn share(whole: F64, percent: Percent) -> F64 { whole * F64(percent) / 100.0 }
