@@ -1,7 +1,7 @@
 # Notes
 
 ## Open questions
-- **Can the sensor shift on its shaft?** Rule 1 then fails if the bolt is stopped short by as much as the sensor has shifted. Only withdrawing the bolt fully before each lock could show that, and it would unlock a locked door and double the waking time. So the driver doesn't.
+- **Can the sensor shift on its shaft?** Until an attempt catches that, rule 1 fails if the bolt is stopped short by as much as the sensor has shifted. Only withdrawing the bolt fully before each lock could show that, and it would unlock a locked door and double the waking time. So the driver doesn't.
 - **How does the driver know that the door is shut?** SPEC.md lists no door sensor, and angle and current can't tell. The driver assumes a door contact, which is read with the other sensors.
 - **What is a thrown bolt on an open door?** It isn't locked, and the door can't be shut on it either, so it's reported as uncertain.
 - **How hard may the motor push to let a worker in?** Unlocking backs off from a jam just as locking does, and isn't retried. So a badly pinched bolt keeps a worker out until the door is eased or a key is used.
@@ -16,7 +16,9 @@
 5. Nothing keeps the driver awake for long, whatever the sensors say.
 
 ## Other rules
-- **Doubt.** The angle is in doubt once the thumb turn has failed to follow the motor, or the angle has jumped or left the learned travel. That includes any attempt that runs the motor and never sees the angle go two steps with it, and any learning that fails after the motor has run. The state is then uncertain, even across a save, until a movement reaches its end or the lock is learned again.
+- **Doubt.** While the angle is in doubt the state is uncertain, even across a save. Learning the lock again removes any doubt.
+  - The sensor *may be frozen* once the thumb turn has failed to follow the motor. That includes any attempt that runs the motor and never sees the angle go two steps with it. Any movement that reaches its end removes this doubt.
+  - It *may have shifted* once an attempt has seen the angle jump or leave the learned travel, or learning has failed after the motor ran. Only a movement from one end to the other removes this doubt. A shorter one still moves the bolt, and reports `sensor_in_doubt`.
 - A bolt that's already within two steps of its end takes a run-up: it's moved three steps away and pressed home again, in about 200 ms. That shows that the sensor works. A run-up that's resisted is a jam.
 - A jam backs the thumb turn off by three steps, or less if that's resisted too. A hand that holds it or forces it back counts as a jam. Any other problem just stops the motor.
 - The current is ignored for the first 30 ms of each start, when the motor draws an inrush.

@@ -10,6 +10,7 @@ pub module
 // `must not panic` would also cover the simulator, which panics on purpose.
 must only panic explicitly
 
+import ./driver/doubt { Doubt }
 import ./driver/force
 import ./driver/learning
 import ./driver/movement { Outcome }
@@ -40,13 +41,7 @@ pub data Report { state: State, problem: Problem? }
 // A sensor may flicker at an end, or miss a reading, so "uncertain" takes this many looks.
 const status_readings = 4
 
-pub type Driver {
-  limits: Limits,
-  profile: Profile? = none,
-
-  // The angle has been caught not following the bolt, and hasn't been seen to work since.
-  is_in_doubt: Bool = false,
-}
+pub type Driver { limits: Limits, profile: Profile? = none, doubt: Doubt = :trusted }
   claim every pub method { @limits == old @limits }
 
 // Makes a driver that hasn't learned its lock yet.
@@ -62,7 +57,7 @@ pub fn Driver.restore(block: [u8], limits: Limits = Limits {}) -> Driver fails D
   claim never allocates
 
   found = saved.decode(block) else fail Damaged {}
-  Driver { limits, profile: found.profile, is_in_doubt: found.is_in_doubt }
+  Driver { limits, profile: found.profile, doubt: found.doubt }
 }
 
 // Returns 1,033 bytes to keep through a change of battery, or none if nothing has been learned.
@@ -70,7 +65,7 @@ pub fn Driver.save(self) -> Block? {
   claim if result is some(block) { @is_saved_in(block) } else { @profile is none }
   claim never allocates
 
-  Saved { profile: try @profile, is_in_doubt: @is_in_doubt }.encode()
+  Saved { profile: try @profile, doubt: @doubt }.encode()
 }
 
 // Learns the lock, and returns its travel in degrees. Open the door and throw the bolt fully by
@@ -78,9 +73,12 @@ pub fn Driver.save(self) -> Block? {
 pub fn Driver.learn(edit self, locking: Direction) -> Int fails Problem uses Motor {
   claim has_let_go()
   claim if fails { @profile == old @profile }
-  claim if succeeds { learning.door_stayed_open() and not @is_in_doubt }
-  claim if fails :no_movement | :sensor_jumped { @is_in_doubt }
-  claim if fails { @is_in_doubt == (old @is_in_doubt or Motor.turn called) }
+  claim if succeeds { learning.door_stayed_open() and @doubt is :trusted }
+  claim if fails :no_movement | :sensor_jumped { @doubt is :may_have_shifted }
+  claim if fails {
+    @doubt == if Motor.turn called { :may_have_shifted } else { old @doubt }
+  }
+
   claim before Motor.wait_tick { force.is_within(old @limits.max_current) }
   claim Motor.wait_tick.calls.size * tick_ms <= 61_020
   claim terminates
@@ -88,11 +86,11 @@ pub fn Driver.learn(edit self, locking: Direction) -> Int fails Problem uses Mot
   stroke.let_go()
   by_hand = learning.read_open_door().angle
 
-  // The bolt is about to move, and a frozen sensor can make learning fail in many ways.
-  @is_in_doubt = true
+  // A frozen sensor can make learning fail in many ways, and a shifted one may be why it's needed.
+  @doubt = :may_have_shifted
   learned = learning.measure(locking, by_hand, @limits)
   @profile = learned
-  @is_in_doubt = false
+  @doubt = :trusted
   learned.travel.steps() * 360 / motor.steps_per_turn
 }
 
@@ -104,8 +102,8 @@ pub fn Driver.lock(edit self) -> Report uses Motor {
   claim before Motor.read { has_sprung_back() }
   claim if result.problem is none { result.state == :locked } else { @profile == old @profile }
   claim @profile?.travel == (old @profile)?.travel
-  claim @doubt_follows(result.problem, old @is_in_doubt)
-  claim @is_in_doubt or not Motor.turn called or stroke.angle_changed()
+  claim @doubt_follows(result.problem, old @doubt, :locked)
+  claim @doubt is not :trusted or not Motor.turn called or stroke.angle_changed()
   claim before Motor.wait_tick { (old self).is_gentle() }
   claim before Motor.turn(direction) { (old self).may_start(direction, :locked) }
   claim if result.problem is some(:jammed) { movement.has_backed_off() }
@@ -124,8 +122,8 @@ pub fn Driver.unlock(edit self) -> Report uses Motor {
   claim before Motor.read { has_sprung_back() }
   claim if result.problem is none { result.state == :unlocked } else { @profile == old @profile }
   claim @profile?.travel == (old @profile)?.travel
-  claim @doubt_follows(result.problem, old @is_in_doubt)
-  claim @is_in_doubt or not Motor.turn called or stroke.angle_changed()
+  claim @doubt_follows(result.problem, old @doubt, :unlocked)
+  claim @doubt is not :trusted or not Motor.turn called or stroke.angle_changed()
   claim before Motor.wait_tick { (old self).is_gentle() }
   claim before Motor.turn(direction) { (old self).may_start(direction, :unlocked) }
   claim if result.problem is some(:jammed) { movement.has_backed_off() }
@@ -169,8 +167,7 @@ fn Driver.attempt(edit self, goal: End) -> Report {
 
   stroke.let_go()
   if outcome is not :refused(_) { stroke.settle() }
-  if outcome is :arrived(_) { @is_in_doubt = false }
-  if outcome.casts_doubt() { @is_in_doubt = true }
+  @doubt = outcome.doubt_after(@doubt)
 
   state = @status()
 
@@ -178,6 +175,7 @@ fn Driver.attempt(edit self, goal: End) -> Report {
   is_confirmed = state == if goal is :locked { :locked } else { :unlocked }
   match outcome {
     :refused(problem) | :stopped(problem) | :stuck(problem) => Report { state, problem }
+    _ if @doubt is not :trusted => Report { state, problem: :sensor_in_doubt }
     _ if not is_confirmed => Report { state, problem: :unconfirmed }
     :arrived(arrival) => {
       if edit @profile is some(learned) { learned.adapt(goal, arrival.distance, arrival.efforts) }
@@ -188,7 +186,7 @@ fn Driver.attempt(edit self, goal: End) -> Report {
 
 fn Driver.state_at(self, reading: Reading) -> State {
   learned = @profile else return :uncertain
-  if @is_in_doubt { return :uncertain }
+  if @doubt is not :trusted { return :uncertain }
   if learned.travel.is_at(:locked, reading.angle) and reading.is_door_shut { return :locked }
   if learned.travel.is_at(:unlocked, reading.angle) { :unlocked } else { :uncertain }
 }
@@ -216,18 +214,33 @@ spec fn Driver.may_start(self, direction: Direction, goal: End) -> Bool {
   @profile is some(learned) and force.is_no_retry(direction, learned.travel.direction_to(goal))
 }
 
-// An angle that stood still, jumped or left the travel is in doubt, and stays so until a movement
-// reaches its end. `unconfirmed` is one that did, though the check afterward failed.
-spec fn Driver.doubt_follows(self, problem: Problem?, was_in_doubt: Bool) -> Bool {
+// An angle that stood still is in doubt until a movement reaches its end. One that jumped or left
+// the travel is until a movement goes from end to end. `unconfirmed` is a movement that reached its
+// end, though the check afterward failed.
+spec fn Driver.doubt_follows(self, problem: Problem?, was: Doubt, goal: End) -> Bool {
   match problem {
-    none | some(:unconfirmed) => not @is_in_doubt
-    some(:no_movement | :sensor_jumped | :out_of_range) => @is_in_doubt
-    _ => @is_in_doubt == was_in_doubt or (@is_in_doubt and Motor.turn called)
+    none | some(:unconfirmed) =>
+      @doubt is :trusted and (was is not :may_have_shifted or @was_seen_at(goal.opposite()))
+    some(:sensor_jumped | :out_of_range) => @doubt is :may_have_shifted
+    some(:sensor_in_doubt) => @doubt is :may_have_shifted and was is :may_have_shifted
+    some(:no_movement) => @doubt == if was is :trusted { :may_be_frozen } else { was }
+    _ => @doubt == was or (was is :trusted and @doubt is :may_be_frozen and Motor.turn called)
   }
 }
 
+spec fn Driver.was_seen_at(self, end: End) -> Bool {
+  @profile is some(learned)
+    and any Motor.read returned some(seen) {
+      has_reached(
+        seen.angle,
+        learned.travel.angle_of(end),
+        learned.travel.direction_to(end) is :clockwise,
+      )
+    }
+}
+
 spec fn Driver.is_saved_in(self, block: [u8]) -> Bool {
-  @profile is some(learned) and saved.keeps_state(block, learned.travel, @is_in_doubt)
+  @profile is some(learned) and saved.keeps_state(block, learned.travel, @doubt)
 }
 
 // The state is what the latest reading shows.
@@ -242,13 +255,13 @@ spec fn Driver.is_borne_out(self, state: State) -> Bool {
 
 spec fn Driver.shows_locked(self, seen: Reading) -> Bool {
   seen.is_door_shut
-    and not @is_in_doubt
+    and @doubt is :trusted
     and @profile is some(learned)
     and has_reached(seen.angle, learned.travel.locked_at, learned.travel.locking is :clockwise)
 }
 
 spec fn Driver.shows_unlocked(self, seen: Reading) -> Bool {
-  not @is_in_doubt
+  @doubt is :trusted
     and @profile is some(learned)
     and has_reached(
       seen.angle,

@@ -1,6 +1,7 @@
 // Moves the bolt to one of its ends, comparing the effort with the profile all the way.
 
 import ../motor { Angle, Motor }
+import ./doubt { Doubt }
 import ./force
 import ./problem { Problem }
 import ./profile { Limits, Profile }
@@ -12,16 +13,19 @@ const back_off_steps = 3
 const back_off_ticks = 50
 
 // How many steps the bolt had to go, and the effort that it took.
-pub data Arrival { distance: Int, efforts: Efforts }
+pub data Arrival { distance: Int, is_from_other_end: Bool, efforts: Efforts }
 
 // `stuck` is like `stopped`, but the angle was never seen to move, so the sensor may be frozen.
 pub type Outcome = arrived(Arrival) | refused(Problem) | stopped(Problem) | stuck(Problem)
 
-pub fn Outcome.casts_doubt(self) -> Bool {
+// Returns the doubt that's left after this outcome, given the doubt before it.
+pub fn Outcome.doubt_after(self, doubt: Doubt) -> Doubt {
   match self {
-    :arrived(_) => false
-    :refused(problem) | :stopped(problem) => problem.casts_doubt()
-    :stuck(_) => true
+    // A sensor that has shifted can show one end, but never both.
+    :arrived(arrival) if doubt is :may_have_shifted and not arrival.is_from_other_end => doubt
+    :arrived(_) => :trusted
+    :refused(problem) | :stopped(problem) => doubt.raised_to(problem.doubt())
+    :stuck(problem) => doubt.raised_to(problem.doubt()).raised_to(:may_be_frozen)
   }
 }
 
@@ -33,11 +37,19 @@ pub fn move_to(goal: End, learned: Profile, limits: Limits) -> Outcome {
   }
 
   claim if result is :stopped(:jammed) | :stuck(:jammed) { has_backed_off() }
+  claim if result is :refused(problem) { problem is :no_reading | :door_open | :out_of_range }
+  claim if result is :stopped(problem) | :stuck(problem) {
+    problem is not (:unconfirmed | :sensor_in_doubt)
+  }
+
   claim after Motor.turn returned _ { Motor.stop called }
-  claim result is :stuck(_)
-    or not Motor.turn called
-    or result.casts_doubt()
+  claim not Motor.turn called
+    or result.doubt_after(:trusted) is not :trusted
     or stroke.angle_changed()
+  claim if result is :arrived(arrival) and arrival.is_from_other_end {
+    any Motor.read returned some(seen) { learned.travel.is_at(goal.opposite(), seen.angle) }
+  }
+
   claim Motor.wait_tick.calls.size
     <= stroke.max_stroke_ticks + 2 * (stroke.settle_ticks + back_off_ticks)
 
@@ -79,8 +91,10 @@ fn drive_home(goal: End, from: Angle, learned: Profile, limits: Limits) -> Outco
 
   (run, ending) = stroke.run(plan, angle => learned.limit_at(goal, angle, limits))
   match ending {
-    :resisted if learned.travel.is_at(goal, run.furthest) =>
-      :arrived(Arrival { distance, efforts: run.efforts })
+    :resisted if learned.travel.is_at(goal, run.furthest) => {
+      is_from_other_end = learned.travel.is_at(goal.opposite(), from)
+      :arrived(Arrival { distance, is_from_other_end, efforts: run.efforts })
+    }
     :resisted => {
       stroke.settle()
       give_way(goal, run, learned, limits)

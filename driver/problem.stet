@@ -1,5 +1,7 @@
 // Why an attempt didn't work.
 
+import ./doubt { Doubt }
+
 pub table Problem  | message: Str {
   not_learned      | "the lock hasn't been learned yet"
   jammed           | "the bolt met something before its end"
@@ -11,6 +13,7 @@ pub table Problem  | message: Str {
   too_slow         | "the movement took too long"
   no_reading       | "the sensors didn't answer"
   sensor_jumped    | "the angle jumped further than the lock can turn"
+  sensor_in_doubt  | "the sensor may have shifted: unlock and lock fully, or learn the lock again"
 
   // These only come from learning.
   door_shut        | "the door has to be open for learning"
@@ -20,9 +23,17 @@ pub table Problem  | message: Str {
   travel_too_long  | "the lock turns more than three and a half turns"
 }
 
-// Whether this shows that the angle may not say where the bolt is. A slipping clutch and a frozen
-// sensor look the same to the driver, and with the second the bolt has moved unseen.
-pub fn Problem.casts_doubt(self) -> Bool { self is :no_movement | :sensor_jumped | :out_of_range }
+// The doubt that this casts on the angle. A slipping clutch and a frozen sensor look the same to
+// the driver, and with the second the bolt has moved unseen.
+internal fn Problem.doubt(self) -> Doubt {
+  match self {
+    :no_movement => :may_be_frozen
+    :sensor_jumped | :out_of_range => :may_have_shifted
+    else => :trusted
+  }
+}
+
+pub fn Problem.casts_doubt(self) -> Bool { @doubt() is not :trusted }
 
 pub Problem is Shown {
   fn text(self) -> Text { @message }

@@ -4,7 +4,7 @@
 //   0     the format, which is 1
 //   1     1 if locking is clockwise, or else 0
 //   2, 3  the angles of the unlocked and the locked end
-//   4     1 if the angle is in doubt, or else 0
+//   4     0 if the angle is trusted, 1 if the sensor may have shifted, or 2 if it may be frozen
 //   5     for each of the 256 angles, the effort of locking and then of unlocking, as u16s
 //   1029  the CRC-32 of all the above
 //
@@ -12,6 +12,7 @@
 
 import crc
 import ../motor { Direction }
+import ./doubt { Doubt }
 import ./profile { Profile }
 import ./stroke { Efforts }
 import ./travel { Travel }
@@ -22,17 +23,17 @@ const checksum_at = efforts_at + 256 * 4
 
 pub type Block = [u8; checksum_at + 4]
 
-pub data Saved { profile: Profile, is_in_doubt: Bool }
+pub data Saved { profile: Profile, doubt: Doubt }
 
 pub fn Saved.encode(self) -> Block {
-  claim keeps_state(result, @profile.travel, @is_in_doubt)
+  claim keeps_state(result, @profile.travel, @doubt)
 
   var block: Block = [0; checksum_at + 4]
   block[0] = format
   block[1] = if @profile.travel.locking is :clockwise { 1 } else { 0 }
   block[2] = @profile.travel.unlocked_at
   block[3] = @profile.travel.locked_at
-  block[4] = if @is_in_doubt { 1 } else { 0 }
+  block[4] = doubt_byte(@doubt)
   for angle in 0..256 {
     block.store_le16(efforts_at + angle * 4, @profile.locking[angle])
     block.store_le16(efforts_at + angle * 4 + 2, @profile.unlocking[angle])
@@ -44,11 +45,12 @@ pub fn Saved.encode(self) -> Block {
 
 // Returns none for anything that `encode` couldn't have written.
 pub fn decode(block: [u8]) -> Saved? {
-  claim if result is some(found) { keeps_state(block, found.profile.travel, found.is_in_doubt) }
+  claim if result is some(found) { keeps_state(block, found.profile.travel, found.doubt) }
 
   if block.size != checksum_at + 4 { return none }
   if block.load_le32(checksum_at) != crc.crc32(0, block[..checksum_at]) { return none }
-  if block[0] != format or block[1] > 1 or block[4] > 1 { return none }
+  if block[0] != format or block[1] > 1 { return none }
+  doubt = try Doubt.all.first_where(doubt => doubt_byte(doubt) == block[4])
 
   direction: Direction = if block[1] == 1 { :clockwise } else { :counterclockwise }
   if not (travel.min_steps <= direction.steps(block[2], block[3]) <= travel.max_steps) {
@@ -63,14 +65,22 @@ pub fn decode(block: [u8]) -> Saved? {
     unlocking[angle] = block.load_le16(efforts_at + angle * 4 + 2)
   }
 
-  Saved { profile: Profile { travel: ends, locking, unlocking }, is_in_doubt: block[4] == 1 }
+  Saved { profile: Profile { travel: ends, locking, unlocking }, doubt }
+}
+
+// Older blocks have 1 for any doubt, so that stands for the greater one.
+table doubt_byte(doubt: Doubt) -> u8 {
+  :trusted          => 0
+  :may_have_shifted => 1
+  :may_be_frozen    => 2
 }
 
 // The block's header holds all that the reported state depends on: these ends and this doubt.
-pub spec fn keeps_state(block: [u8], ends: Travel, is_in_doubt: Bool) -> Bool {
+pub spec fn keeps_state(block: [u8], ends: Travel, doubt: Doubt) -> Bool {
   block.size >= 5
     and (block[1] == 1) == (ends.locking is :clockwise)
     and block[2] == ends.unlocked_at
     and block[3] == ends.locked_at
-    and (block[4] == 1) == is_in_doubt
+    and (block[4] == 0) == (doubt is :trusted)
+    and (block[4] == 1) == (doubt is :may_have_shifted)
 }

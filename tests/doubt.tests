@@ -80,7 +80,29 @@ test "a sensor that was caught shifted doesn't make a frame pass for the stop" {
 
   home.door.turn_by_hand(0.0)
   home.door.frame_at = 50.0
-  expect home.lock().state == :uncertain and home.status() == :uncertain
+  expect home.lock() == uncertain(:sensor_in_doubt) and home.status() == :uncertain
+}
+
+test "after a sign of a shift, a sensor that's sound is believed once it has shown both ends" {
+  var home = installed()
+  home.door.schedule(100, :sensor(:shifted(60.0)))
+  expect home.lock() == uncertain(:sensor_jumped)
+
+  home.door.sensor = :working
+  expect home.lock() == uncertain(:sensor_in_doubt)
+  expect home.lock() == uncertain(:sensor_in_doubt)  // Nor is a run-up enough.
+  expect home.unlock() == unlocked and home.lock() == locked
+}
+
+test "learning that fails doesn't leave a shifted sensor trusted with the old ends" {
+  var home = installed()
+  home.door.sensor = :shifted(45.0)
+  home.door.is_shut = false
+  expect home.learn() fails :not_thrown
+
+  home.door.is_shut = true
+  home.door.frame_at = 50.0
+  expect home.lock() == uncertain(:sensor_in_doubt)
 }
 
 test "after a slip, a bolt that's already at the end is checked with a run-up" {

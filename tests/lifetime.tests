@@ -157,6 +157,7 @@ test "once a shift has been caught, no frame or snag passes for an end" (
   degrees = F64(shift) + if shift < 0 { -plain_shift } else { plain_shift }
   history.shift_sensor(degrees)
   goal: State = if shift < 0 { :unlocked } else { :locked }
+  history.take_step(:turn_by_hand(if shift < 0 { 0 } else { 100 }))  // This reads past the end.
   history.attempt(goal)
   expect history.is_shift_caught
 
