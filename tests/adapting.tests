@@ -26,6 +26,17 @@ test "however slowly it swells, the motor never forces it, or locks what it can'
   expect home.door.rubbing > 480.0
 }
 
+test "a door that swells while only the resident unlocks it still lets a worker in" {
+  var home = installed()
+  for day in 1..=40 {
+    home.door.turn_by_hand(0.0)
+    home.door.rubbing = 10.0 * F64(day)
+    expect home.lock() == locked
+  }
+
+  expect home.unlock() == unlocked
+}
+
 test "a jam that's met again and again never becomes normal" {
   var home = installed()
   before = home.driver.profile
