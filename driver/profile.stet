@@ -42,6 +42,12 @@ pub fn Profile.limit_at(self, goal: End, angle: Angle, limits: Limits) -> Millia
   u16(min(normal + normal / 4 + limits.margin, Int(limits.max_current - reserve)))
 }
 
+// Whatever has been learned, an effort that the motor would use to lock a door is one that it would
+// use to unlock it.
+pub proof fn unlocks_as_hard_as_it_locks(profile: Profile, angle: Angle, limits: Limits) {
+  claim profile.limit_at(:unlocked, angle, limits) >= profile.limit_at(:locked, angle, limits)
+}
+
 // Moves the normal effort toward that of a movement that reached its goal, so that the profile
 // follows wear and weather. The ends never change.
 pub fn Profile.adapt(edit self, goal: End, steps_moved: Int, measured: Efforts) {

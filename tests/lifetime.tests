@@ -50,6 +50,22 @@ test "run-ups alone don't wear down the profile of a lock in good order" (build:
   expect home.unlock() == unlocked and home.lock() == locked
 }
 
+test "a swelling door that the motor has locked is one that it can unlock, whoever usually does" (
+  build: Build,
+  growth: Percent,
+  days_by_hand: Percent,
+) {
+  var home = build.install()
+  for day in 1..=30 {
+    home.door.rubbing += 10.0 + share(40.0, growth)
+    if home.lock() != locked { return }
+
+    var with_worker = copy home
+    expect with_worker.unlock() == unlocked
+    if day % (days_by_hand + 1) == 0 { home = with_worker } else { home.door.turn_by_hand(0.0) }
+  }
+}
+
 test "no frame that the sensor can tell from the end passes for it" {
   for seed in 0..60 {
     var door = Door.new(seed)
