@@ -43,7 +43,8 @@ pub spec fn current_of(call: CallOf<Motor.read>) -> Int {
 }
 
 // The normal effort may be that of an angle up to a step behind, or three ahead: the sensor is
-// coarse, and may have slipped back two steps from the furthest that it showed.
+// coarse, and may have slipped back two steps from the furthest that it showed. Unlocking may use
+// the effort that's normal for locking, from up to two steps behind.
 spec fn is_allowed(
   effort: Int,
   angle: Angle,
@@ -56,8 +57,10 @@ spec fn is_allowed(
   reserve = if is_locking { limits.max_current / 8 } else { 0 }
   sign = if direction is :clockwise { 1 } else { -1 }
 
-  effort <= limits.max_current - reserve and any ahead in -1..=3 {
-    effort <= normal[(angle + sign * ahead).floor_mod(256)] * 5 / 4 + limits.margin
+  effort <= limits.max_current - reserve and any ahead in -2..=3 {
+    near = (angle + sign * ahead).floor_mod(256)
+    (ahead >= -1 and effort <= normal[near] * 5 / 4 + limits.margin)
+      or (not is_locking and effort <= learned.locking[near] * 5 / 4 + limits.margin)
   }
 }
 

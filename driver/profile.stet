@@ -29,17 +29,26 @@ pub fn Profile.from_measured(travel: Travel, locking: Efforts, unlocking: Effort
   }
 }
 
-// Returns the most effort that isn't a jam. The sensor is coarse, so a stiff spot may show up a
-// step early or late, and the neighboring angles count too.
+// Returns the most effort that isn't a jam.
 pub fn Profile.limit_at(self, goal: End, angle: Angle, limits: Limits) -> Milliamps {
   claim result <= limits.max_current
 
-  efforts = if goal is :locked { @locking } else { @unlocking }
-  normal = Int(max(efforts[angle], max(efforts[angle -% 1], efforts[angle +% 1])))
+  var normal = highest_near(@locking, angle)
+  if goal is :unlocked {
+    // If a hand does all the unlocking, only the locking effort follows a door that swells. An
+    // effort takes two readings, so locking records the start of a stiff stretch a step late.
+    late = @locking[@travel.locking.advance(angle, 2)]
+    normal = max(max(normal, late), highest_near(@unlocking, angle))
+  }
 
   // Locking keeps some force in reserve, so that the motor doesn't lock a door it can't unlock.
   reserve = if goal is :locked { limits.max_current / 8 } else { 0 }
   u16(min(normal + normal / 4 + limits.margin, Int(limits.max_current - reserve)))
+}
+
+// The sensor is coarse, so a stiff spot may show up a step early or late.
+fn highest_near(efforts: Efforts, angle: Angle) -> Int {
+  max(efforts[angle], max(efforts[angle -% 1], efforts[angle +% 1]))
 }
 
 // Whatever has been learned, an effort that the motor would use to lock a door is one that it would

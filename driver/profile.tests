@@ -28,9 +28,17 @@ test "a direction with no measurements makes no profile" {
 test "the limit follows the angle and the direction, up to the most that's allowed" {
   expect sample().limit_at(:locked, 15, Limits {}) == 650
   expect sample().limit_at(:locked, 16, Limits {}) == 450
-  expect sample().limit_at(:unlocked, 10, Limits {}) == 275
+  expect sample().limit_at(:unlocked, 9, Limits {}) == 400
+  expect sample().limit_at(:unlocked, 11, Limits {}) == 650
   expect sample().limit_at(:locked, 15, Limits { max_current: 640 }) == 560
   expect sample().limit_at(:unlocked, 15, Limits { margin: 65_535 }) == 900
+}
+
+test "a latch that only unlocking has to pull doesn't raise the limit for locking" {
+  var profile = sample()
+  profile.unlocking[10] = 400
+  expect profile.limit_at(:unlocked, 10, Limits {}) == 650
+  expect profile.limit_at(:locked, 10, Limits {}) == 400
 }
 
 test adapted {

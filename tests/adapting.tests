@@ -1,3 +1,4 @@
+import ../simulator { Door }
 import ./helpers { installed, locked, uncertain, unlocked }
 
 test "a door that swells slowly keeps working, where a sudden change is a jam" {
@@ -35,6 +36,24 @@ test "a door that swells while only the resident unlocks it still lets a worker 
   }
 
   expect home.unlock() == unlocked
+}
+
+test "a fast motor unlocks right through a stretch that only locking has learned" {
+  var door = Door.new()
+  door.travel = 1250.8  // The rubbing starts just where the sensor flickers.
+  door.locking = :counterclockwise
+  door.sensor_zero = 0.4
+  door.friction = 22.0
+  door.degrees_per_second = 450.0
+  var home = installed(door)
+  for day in 1..=30 {
+    home.door.rubbing += 10.0
+    expect home.lock() == locked
+
+    var with_worker = copy home
+    expect with_worker.unlock() == unlocked
+    if day % 11 == 0 { home = with_worker } else { home.door.turn_by_hand(0.0) }
+  }
 }
 
 test "a jam that's met again and again never becomes normal" {
