@@ -38,6 +38,17 @@ test "a bolt that a hand left where the sensor flickers into the end is pressed 
   }
 }
 
+test "a bolt that's home is confirmed, though the sensor flickers short now and then" {
+  var door = Door.new(10)
+  door.travel = 1253.8  // About one reading in 13 is a step short here.
+  door.sensor_zero = 1.0
+  door.friction = 24.0
+  door.degrees_per_second = 260.0
+  var home = installed(door)
+  for _ in 0..150 { expect home.unlock() == unlocked }
+  for _ in 0..150 { expect home.lock() == locked }
+}
+
 test "a run-up that meets something puts the bolt back" {
   var home = installed()
   home.door.frame_at = 13.0
