@@ -1,6 +1,6 @@
 import ../carelock { Report }
 import ../motor { Direction }
-import ../simulator { Door, Hand }
+import ../simulator { Door, Hand, Sensor }
 import ./helpers { fitted, installed, locked, uncertain, unlocked }
 
 test "it locks and unlocks, from wherever the resident left the bolt" {
@@ -47,6 +47,19 @@ test "a bolt that's home is confirmed, though the sensor flickers short now and 
   var home = installed(door)
   for _ in 0..150 { expect home.unlock() == unlocked }
   for _ in 0..150 { expect home.lock() == locked }
+}
+
+test "the check after an arrival outlasts seven missed or short readings, and not eight" {
+  var home = installed()
+  home.door.angle_noise = 0.0
+  var rehearsal = copy home
+  expect rehearsal.lock() == locked
+  check_ms = rehearsal.door.awake_ms - home.door.awake_ms
+
+  bad_readings = each(1..=8)
+  home.door.schedule(check_ms, :sensor(each(Sensor.silent, :shifted(-6.0))))
+  home.door.schedule(check_ms + 10 * bad_readings, :sensor(:working))
+  expect home.lock() == if bad_readings < 8 { locked } else { uncertain(:unconfirmed) }
 }
 
 test "a run-up that meets something puts the bolt back" {
