@@ -21,6 +21,7 @@
   - It *may have shifted* once an attempt has seen the angle jump or leave the learned travel, or learning has failed after the motor ran. Only a movement from one end to the other removes this doubt. A shorter one still moves the bolt, and reports `sensor_in_doubt`.
 - A bolt that's already within two steps of its end takes a run-up: it's moved three steps away and pressed home again, in about 200 ms. That shows that the sensor works. A run-up that's resisted is a jam.
 - A jam backs the thumb turn off by three steps, or less if that's resisted too. A hand that holds it or forces it back counts as a jam. Any other problem just stops the motor.
+- A bolt that reached its end gets up to eight looks after letting go, before the attempt is called `unconfirmed`. The motor doesn't back off from that.
 - The current is ignored for the first 30 ms of each start, when the motor draws an inrush.
 - Locking stops an eighth below the most current that's allowed, so that there's force in reserve for unlocking. An effort that's normal for locking is normal for unlocking too, but not the other way round.
 - Locking is refused on an open door, and stops if the door opens, though a run-up or backing off finishes first. Unlocking ignores the door.

@@ -169,7 +169,13 @@ fn Driver.attempt(edit self, goal: End) -> Report {
   if outcome is not :refused(_) { stroke.settle() }
   @doubt = outcome.doubt_after(@doubt)
 
-  state = @status()
+  var state = @status()
+
+  // A bolt that arrived is most likely home, so it's worth staying awake to rule out a flicker.
+  if state is :uncertain and outcome is :arrived(_) and @doubt is :trusted {
+    Motor.wait_tick()
+    state = @status()
+  }
 
   // A frame with some give can let the thumb turn wind up to the end, and then push it back.
   is_confirmed = state == if goal is :locked { :locked } else { :unlocked }

@@ -51,7 +51,8 @@ pub fn move_to(goal: End, learned: Profile, limits: Limits) -> Outcome {
   }
 
   claim Motor.wait_tick.calls.size
-    <= stroke.max_stroke_ticks + 2 * (stroke.settle_ticks + back_off_ticks)
+    <= stroke.max_stroke_ticks
+      + (if result is :arrived(_) { 1 } else { 2 }) * (stroke.settle_ticks + back_off_ticks)
 
   start = Motor.read() else return :refused(:no_reading)
   if door_rule(goal).refusal(start) is some(problem) { return :refused(problem) }
@@ -78,7 +79,9 @@ pub fn move_to(goal: End, learned: Profile, limits: Limits) -> Outcome {
 // Stopping as soon as the sensor showed the end would leave the bolt up to a step short.
 fn drive_home(goal: End, from: Angle, learned: Profile, limits: Limits) -> Outcome {
   claim before Motor.wait_tick { force.is_normal(learned, limits) }
-  claim Motor.wait_tick.calls.size <= stroke.max_stroke_ticks + stroke.settle_ticks + back_off_ticks
+  claim Motor.wait_tick.calls.size
+    <= stroke.max_stroke_ticks
+      + if result is :arrived(_) { 0 } else { stroke.settle_ticks + back_off_ticks }
   claim if result is :stopped(:jammed) | :stuck(:jammed) { has_backed_off() }
 
   distance = learned.travel.steps_to(goal, from) else return :stopped(:out_of_range)
