@@ -1,7 +1,7 @@
 import ../motor { Direction, Motor, Reading }
 import ../simulator { Door, Event, Sensor }
 import ../carelock { Problem, State }
-import ./helpers { fitted, installed }
+import ./helpers { fitted, installed, locked, unlocked }
 
 test "short and long locks are learned, either way round and across the sensor's zero" {
   var door = Door.new()
@@ -105,6 +105,19 @@ test "a jam on one pass isn't learned as the unlocked end" {
   home.door.schedule(450, :hand(:away))
   expect home.learn() fails :ends_differ
   expect home.driver.profile is none
+}
+
+test "a hand that helps on one pass of learning doesn't make the lock's own effort a jam" {
+  var door = Door.new()
+  door.friction = 200.0
+  var home = fitted(door)
+  from_ms = each(0, 600)  // These are the first pass each way.
+  home.door.schedule(from_ms, :hand(:helping))
+  home.door.schedule(from_ms + 500, :hand(:away))
+  _ = home.learn()
+
+  home.door.is_shut = true
+  expect home.lock() == locked and home.unlock() == unlocked
 }
 
 // Adds 400 mA to one start of the motor, which is too little to stop it.
