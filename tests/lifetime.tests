@@ -1,9 +1,9 @@
 // Generated locks and histories, judged by where the simulated bolt really is.
 
 import ../carelock { State }
-import ../motor { Direction }
+import ../motor { Direction, Motor }
 import ../simulator { Door, Hand }
-import ./helpers { Home, installed, locked, unlocked }
+import ./helpers { Home, fitted, installed, locked, unlocked }
 
 // One step of the sensor, and its noise on either side.
 const resolution = 5.625 + 1.0
@@ -24,14 +24,16 @@ data Build {
   seed: u16,
 }
 
-fn Build.install(self) -> Home {
+fn Build.install(self) -> Home { installed(@door()) }
+
+fn Build.door(self) -> Door {
   var door = Door.new(@seed)
   door.travel = F64(@travel) / 10.0
   door.locking = @locking
   door.sensor_zero = F64(@sensor_zero) / 10.0
   door.friction = 20.0 + 2.0 * F64(@friction)
   door.degrees_per_second = 250.0 + 2.0 * F64(@speed)
-  installed(door)
+  door
 }
 
 test "any lock in good order is learned, locked and unlocked" (build: Build, start: Percent) {
@@ -41,6 +43,24 @@ test "any lock in good order is learned, locked and unlocked" (build: Build, sta
     expect home.lock() == locked and home.door.bolt > home.door.travel - resolution
     expect home.unlock() == unlocked and home.door.bolt == 0.0
   }
+}
+
+test "help for up to a pass, at any time in learning, isn't learned" (build: Build, from: Percent) {
+  var home = fitted(build.door()), unhelped = fitted(build.door())
+  _ = unhelped.learn()
+  learning_ms = unhelped.door.awake_ms
+  from_ms = learning_ms * from / 100
+  home.door.schedule(from_ms, :hand(:helping))
+  home.door.schedule(from_ms + learning_ms / 8, :hand(:away))
+  _ = home.learn()
+
+  // The hand may still be there, or yet to come.
+  with Motor = edit home.door {
+    for _ in 0..learning_ms / 10 { Motor.wait_tick() }
+  }
+
+  home.door.is_shut = true
+  expect home.lock() == locked and home.unlock() == unlocked
 }
 
 test "run-ups alone don't wear down the profile of a lock in good order" (build: Build) {
