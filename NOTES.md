@@ -28,4 +28,4 @@
 - Nothing moves if the angle is more than three steps outside the learned travel. The lock has to be learned again.
 - A movement stops at the first missed reading, after 250 ms without a step, or after 10 s.
 - A good movement raises the normal effort by a quarter of the difference, or lowers it by at most 2 mA.
-- Learning is refused unless the bolt was fully thrown. It visits each end three times, and fails unless two visits agree and the third is within a step. It takes any resistance above `max_current` for an end, so it lets go there, and its next pass goes the other way.
+- Learning is refused unless the bolt was fully thrown. It visits each end four times, and fails unless two of the first three visits agree and the others are within a step. The normal effort is the middle one of three passes each way. It takes any resistance above `max_current` for an end, so it lets go there, and its next pass goes the other way.

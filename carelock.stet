@@ -80,7 +80,7 @@ pub fn Driver.learn(edit self, locking: Direction) -> Int fails Problem uses Mot
   }
 
   claim before Motor.wait_tick { force.is_within(old @limits.max_current) }
-  claim Motor.wait_tick.calls.size * tick_ms <= 61_020
+  claim Motor.wait_tick.calls.size * tick_ms <= 81_360
   claim terminates
 
   stroke.let_go()

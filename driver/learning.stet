@@ -18,7 +18,7 @@ const max_pass_ticks = stroke.max_stroke_ticks + stroke.settle_ticks + rest_read
 // One stroke to a stop, and where the thumb turn came to rest after it.
 data Pass { end: Angle, efforts: Efforts }
 
-// Starts from where a hand threw the bolt, visits each end three times, and leaves the bolt
+// Starts from where a hand threw the bolt, visits each end four times, and leaves the bolt
 // withdrawn.
 pub fn measure(locking: Direction, by_hand: Angle, limits: Limits) -> Profile {
   claim if succeeds { door_stayed_open() }
@@ -30,9 +30,14 @@ pub fn measure(locking: Direction, by_hand: Angle, limits: Limits) -> Profile {
   in_2 = run_to_stop(unlocking, out_1.end, limits)
   out_2 = run_to_stop(locking, in_2.end, limits)
   in_3 = run_to_stop(unlocking, out_2.end, limits)
+  out_3 = run_to_stop(locking, in_3.end, limits)
+  in_4 = run_to_stop(unlocking, out_3.end, limits)
 
   locked_at = agreed_end(thrown, out_1.end, out_2.end) else fail Problem.ends_differ
   unlocked_at = agreed_end(in_1.end, in_2.end, in_3.end) else fail Problem.ends_differ
+  if not (is_near(locked_at, out_3.end) and is_near(unlocked_at, in_4.end)) {
+    fail Problem.ends_differ
+  }
 
   // Noise can put the ends of a lock that doesn't turn at all the wrong way round.
   if locking.offset(unlocked_at, locked_at).abs() < travel.min_steps {
@@ -41,11 +46,19 @@ pub fn measure(locking: Direction, by_hand: Angle, limits: Limits) -> Profile {
 
   if locking.steps(unlocked_at, locked_at) > travel.max_steps { fail Problem.travel_too_long }
 
-  Profile.from_measured(
-    Travel { locking, unlocked_at, locked_at },
-    lighter(out_1.efforts, out_2.efforts),
-    lighter(lighter(in_1.efforts, in_2.efforts), in_3.efforts),
-  ) else fail Problem.travel_too_short
+  ends = Travel { locking, unlocked_at, locked_at }
+  a = round_trip(ends, out_1, in_2)
+  b = round_trip(ends, out_2, in_3)
+  c = round_trip(ends, out_3, in_4)
+  Profile {
+    travel: ends,
+    locking: middle(a.locking, b.locking, c.locking),
+    unlocking: middle(a.unlocking, b.unlocking, c.unlocking),
+  }
+}
+
+fn round_trip(ends: Travel, out: Pass, back: Pass) -> Profile {
+  Profile.from_measured(ends, out.efforts, back.efforts) else fail Problem.travel_too_short
 }
 
 // Checks that the bolt goes no further in the direction that's said to lock it, and returns
@@ -119,14 +132,16 @@ pub spec fn door_stayed_open() -> Bool {
 fn agreed_end(a: Angle, b: Angle, c: Angle) -> Angle? {
   if a != b and a != c and b != c { return none }
   end = if a == b { a } else { c }
-  if [a, b, c].all(visit => Direction.clockwise.offset(end, visit).abs() <= 1) { end } else { none }
+  if [a, b, c].all(visit => is_near(end, visit)) { end } else { none }
 }
 
-// Takes the lower effort at each angle, so that something that dragged on one pass isn't learned.
-fn lighter(a: Efforts, b: Efforts) -> Efforts {
+fn is_near(end: Angle, visit: Angle) -> Bool { Direction.clockwise.offset(end, visit).abs() <= 1 }
+
+// Takes the middle effort at each angle, so that neither drag nor help on one pass is learned.
+fn middle(a: Efforts, b: Efforts, c: Efforts) -> Efforts {
   var efforts = a
-  for angle, effort in b {
-    if effort > 0 and (a[angle] == 0 or effort < a[angle]) { efforts[angle] = effort }
+  for angle in 0..256 {
+    efforts[angle] = a[angle].clamp(min(b[angle], c[angle]), max(b[angle], c[angle]))
   }
 
   efforts

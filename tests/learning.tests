@@ -107,6 +107,14 @@ test "a jam on one pass isn't learned as the unlocked end" {
   expect home.driver.profile is none
 }
 
+test "a jam on any pass fails learning, so one that succeeds has withdrawn the bolt" {
+  var home = fitted()
+  from_ms = 400 + 540 * each(0..7)
+  home.door.schedule(from_ms, :hand(:holding))
+  home.door.schedule(from_ms + 100, :hand(:away))
+  expect home.learn() fails :ends_differ
+}
+
 test "a hand that helps on one pass of learning doesn't make the lock's own effort a jam" {
   var door = Door.new()
   door.friction = 200.0
@@ -138,14 +146,14 @@ Drag is Motor {
 }
 
 test "something that drags on any one pass isn't learned as normal" {
-  var home = fitted(), drag = Drag { on_start: each(2..=6) }
+  var home = fitted(), drag = Drag { on_start: each(2..=8) }
   _ = with Motor = edit home.door {
     with Motor = edit drag { home.driver.learn(:clockwise) }
   }
 
   // The lock's own effort is at most 280 mA, and the noise is 15.
   learned = home.driver.profile else panic("the lock was learned")
-  expect drag.starts == 6
+  expect drag.starts == 8
   expect learned.locking.all(effort => effort <= 295)
     and learned.unlocking.all(effort => effort <= 295)
 }
