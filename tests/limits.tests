@@ -30,6 +30,22 @@ test "learning doesn't push through an effort that's above its limit" {
   expect home.door.bolt > 45.0
 }
 
+test "a lock that's too stiff to lock isn't learned" {
+  var door = Door.new()
+  door.friction = 380.0  // This takes 840 mA, which learning may use and locking may not.
+  var home = fitted(door)
+  expect home.learning_problem() is not none
+}
+
+test "the stiff middle of a long lock isn't learned as its unlocked end" {
+  var door = Door.new()
+  door.travel = 360.0
+  door.friction = 450.0  // This passes 900 mA with the bolt still 70% thrown.
+  var home = fitted(door)
+  _ = home.learning_problem()
+  expect home.door.bolt > 180.0 and home.status() == :uncertain
+}
+
 test "a restored driver keeps to the limits that it's given, and not those it was saved with" {
   var door = Door.new()
   door.friction = 300.0
