@@ -45,6 +45,20 @@ test "any lock in good order is learned, locked and unlocked" (build: Build, sta
   }
 }
 
+test "however stiff a lock is, it works if it was learned" (build: Build, stiffness: Percent) {
+  var door = build.door()
+  door.friction += share(500.0, stiffness)
+  var home = fitted(door)
+  if home.learning_problem() is not none {
+    expect door.friction > 320.0  // Up to there, it takes no more than 720 mA.
+    return
+  }
+
+  expect home.door.bolt == 0.0
+  home.door.is_shut = true
+  for _ in 0..2 { expect home.lock() == locked and home.unlock() == unlocked }
+}
+
 test "help for up to a pass, at any time in learning, isn't learned" (build: Build, from: Percent) {
   var home = fitted(build.door()), unhelped = fitted(build.door())
   _ = unhelped.learn()
