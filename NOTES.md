@@ -29,3 +29,4 @@
 - A movement stops at the first missed reading, after 250 ms without a step, or after 10 s.
 - A good movement raises the normal effort by a quarter of the difference, or lowers it by at most 2 mA.
 - Learning is refused unless the bolt was fully thrown. It visits each end four times, and fails unless two of the first three visits agree and the others are within a step. The normal effort is the middle one of three passes each way. It takes any resistance above `max_current` for an end, so it lets go there, and its next pass goes the other way.
+- Learning fails as `too_stiff` if a normal effort comes within a 24th of `max_current` of its direction's limit: by default, above 751 mA for locking or 863 mA for unlocking. A lock that stops the motor outright may fail as `travel_too_short` or `ends_differ` first.

@@ -21,6 +21,7 @@ pub table Problem  | message: Str {
   ends_differ      | "the bolt didn't stop in the same places each time"
   travel_too_short | "the lock turns less than an eighth of a turn"
   travel_too_long  | "the lock turns more than three and a half turns"
+  too_stiff        | "the lock takes too much force: ease it, or raise max_current"
 }
 
 // The doubt that this casts on the angle. A slipping clutch and a frozen sensor look the same to

@@ -41,9 +41,19 @@ pub fn Profile.limit_at(self, goal: End, angle: Angle, limits: Limits) -> Millia
     normal = max(max(normal, late), highest_near(@unlocking, angle))
   }
 
-  // Locking keeps some force in reserve, so that the motor doesn't lock a door it can't unlock.
-  reserve = if goal is :locked { limits.max_current / 8 } else { 0 }
-  u16(min(normal + normal / 4 + limits.margin, Int(limits.max_current - reserve)))
+  u16(min(normal + normal / 4 + limits.margin, Int(ceiling(goal, limits))))
+}
+
+// Whether the motor may use the normal effort at every angle, with a little to spare for noise.
+pub fn Profile.is_within(self, limits: Limits) -> Bool {
+  spare = limits.max_current / 24
+  @locking.all(effort => effort <= ceiling(:locked, limits) - spare)
+    and @unlocking.all(effort => effort <= ceiling(:unlocked, limits) - spare)
+}
+
+// Locking keeps some force in reserve, so that the motor doesn't lock a door it can't unlock.
+fn ceiling(goal: End, limits: Limits) -> Milliamps {
+  limits.max_current - if goal is :locked { limits.max_current / 8 } else { 0 }
 }
 
 // The sensor is coarse, so a stiff spot may show up a step early or late.

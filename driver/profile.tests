@@ -41,6 +41,14 @@ test "a latch that only unlocking has to pull doesn't raise the limit for lockin
   expect profile.limit_at(:locked, 10, Limits {}) == 400
 }
 
+test "a profile has to leave a little room below the most that each direction may use" {
+  (locking, unlocking, is_within) = each((751, 863, true), (752, 863, false), (751, 864, false))
+  var profile = sample()
+  profile.locking[12] = u16(locking)
+  profile.unlocking[12] = u16(unlocking)
+  expect profile.is_within(Limits {}) == is_within
+}
+
 test adapted {
   200, 280 => 220
   200, 199 => 199

@@ -34,7 +34,7 @@ test "a lock that's too stiff to lock isn't learned" {
   var door = Door.new()
   door.friction = 380.0  // This takes 840 mA, which learning may use and locking may not.
   var home = fitted(door)
-  expect home.learning_problem() is not none
+  expect home.learn() fails :too_stiff
 }
 
 test "the stiff middle of a long lock isn't learned as its unlocked end" {
@@ -42,7 +42,7 @@ test "the stiff middle of a long lock isn't learned as its unlocked end" {
   door.travel = 360.0
   door.friction = 450.0  // This passes 900 mA with the bolt still 70% thrown.
   var home = fitted(door)
-  _ = home.learning_problem()
+  expect home.learn() fails :too_stiff
   expect home.door.bolt > 180.0 and home.status() == :uncertain
 }
 
