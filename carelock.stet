@@ -80,6 +80,7 @@ pub fn Driver.learn(edit self, locking: Direction) -> Int fails Problem uses Mot
   }
 
   claim before Motor.wait_tick { force.is_within(old @limits.max_current) }
+  claim before Motor.turn { force.has_come_to_rest() }
   claim Motor.wait_tick.calls.size * tick_ms <= 81_360
   claim terminates
 
@@ -105,6 +106,7 @@ pub fn Driver.lock(edit self) -> Report uses Motor {
   claim @doubt_follows(result.problem, old @doubt, :locked)
   claim @doubt is not :trusted or not Motor.turn called or stroke.angle_changed()
   claim before Motor.wait_tick { (old self).is_gentle() }
+  claim before Motor.turn { force.has_come_to_rest() }
   claim before Motor.turn(direction) { (old self).may_start(direction, :locked) }
   claim if result.problem is some(:jammed) { movement.has_backed_off() }
   claim Motor.wait_tick.calls.size * tick_ms <= 11_090
@@ -125,6 +127,7 @@ pub fn Driver.unlock(edit self) -> Report uses Motor {
   claim @doubt_follows(result.problem, old @doubt, :unlocked)
   claim @doubt is not :trusted or not Motor.turn called or stroke.angle_changed()
   claim before Motor.wait_tick { (old self).is_gentle() }
+  claim before Motor.turn { force.has_come_to_rest() }
   claim before Motor.turn(direction) { (old self).may_start(direction, :unlocked) }
   claim if result.problem is some(:jammed) { movement.has_backed_off() }
   claim Motor.wait_tick.calls.size * tick_ms <= 11_090

@@ -1,7 +1,7 @@
 // What it means not to force a jam, in terms of the calls to the motor. Only claims use this. Its
 // numbers are written out again on purpose, so that a slip in the code's can't change them too.
 
-import ../motor { Angle, Direction, Motor, Reading }
+import ../motor { Angle, Direction, Motor, Reading, tick_ms }
 import ./profile { Limits, Profile }
 
 // If the motor is running, it was read at every tick, and its latest effort is at most this.
@@ -62,6 +62,12 @@ spec fn is_allowed(
     (ahead >= -1 and effort <= normal[near] * 5 / 4 + limits.margin)
       or (not is_locking and effort <= learned.locking[near] * 5 / 4 + limits.margin)
   }
+}
+
+// If the motor has run, it has had 20 ms to come to rest since it was last stopped.
+pub spec fn has_come_to_rest() -> Bool {
+  not Motor.turn called
+    or (after Motor.stop returned _ { Motor.wait_tick.calls.size * tick_ms >= 20 })
 }
 
 // The motor never goes the same way twice running, and only its first or second start is toward

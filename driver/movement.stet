@@ -32,6 +32,7 @@ pub fn Outcome.doubt_after(self, doubt: Doubt) -> Doubt {
 // This may leave the clutch engaged, so the caller has to let go afterward.
 pub fn move_to(goal: End, learned: Profile, limits: Limits) -> Outcome {
   claim before Motor.wait_tick { force.is_normal(learned, limits) }
+  claim before Motor.turn { force.has_come_to_rest() }
   claim before Motor.turn(direction) {
     force.is_no_retry(direction, learned.travel.direction_to(goal))
   }
