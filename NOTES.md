@@ -2,6 +2,10 @@
 
 ## Open questions
 - **Can the sensor shift on its shaft?** Until an attempt catches that, rule 1 fails if the bolt is stopped short by as much as the sensor has shifted. Only withdrawing the bolt fully before each lock could show that, and it would unlock a locked door and double the waking time. So the driver doesn't.
+- **Should the installer have to confirm what was learned?** The driver can't tell one end from the other, or an end from a snag that's there on every pass. Given a withdrawn bolt and the wrong direction, it learns the lock backward, and then calls an unlocked door "locked". Given a snag, it calls a part-thrown bolt "unlocked". README.md says to check that the bolt ends up withdrawn. The alternative is a call that confirms it, with the state uncertain until then.
+- **Should there be a way to learn with the door shut?** A door that rubs by some 200 mA more than it did when open jams at every attempt, and learning again doesn't help. So does one that swells while only a hand locks it. Locking could borrow unlocking's effort, but would then press harder on a frame.
+- **Should a helped movement lower the normal effort?** It looks like a lock that has worn in, so it does. After about 85 helped visits in a row, the simulated lock jams without help, until it's learned again. A floor at the learned effort would stop that, and would double the saved block.
+- **Should a flat battery back off?** If the motor stalls below the limit for a jam, it presses for 250 ms, reports `no_movement` and lets go, with the bolt still on the frame.
 - **How does the driver know that the door is shut?** SPEC.md lists no door sensor, and angle and current can't tell. The driver assumes a door contact, which is read with the other sensors.
 - **What is a thrown bolt on an open door?** It isn't locked, and the door can't be shut on it either, so it's reported as uncertain.
 - **How hard may the motor push to let a worker in?** Unlocking backs off from a jam just as locking does, and isn't retried. So a badly pinched bolt keeps a worker out until the door is eased or a key is used.
@@ -28,5 +32,5 @@
 - Nothing moves if the angle is more than three steps outside the learned travel. The lock has to be learned again.
 - A movement stops at the first missed reading, after 250 ms without a step, or after 10 s.
 - A good movement raises the normal effort by a quarter of the difference, or lowers it by at most 2 mA.
-- Learning is refused unless the bolt was fully thrown. It visits each end four times, and fails unless two of the first three visits agree and the others are within a step. The normal effort is the middle one of three passes each way. It takes any resistance above `max_current` for an end, so it lets go there, and its next pass goes the other way.
+- Learning is refused if the bolt can go further in the direction that's said to lock it. It visits each end four times, and fails unless two of the first three visits agree and the others are within a step. The normal effort is the middle one of three passes each way. It takes any resistance above `max_current` for an end, so it lets go there, and its next pass goes the other way.
 - Learning fails as `too_stiff` if a normal effort comes within a 24th of `max_current` of its direction's limit: by default, above 751 mA for locking or 863 mA for unlocking. A lock that stops the motor outright may fail as `travel_too_short` or `ends_differ` first.
