@@ -1,17 +1,5 @@
 # Notes
 
-## Open questions
-- **Can the sensor shift on its shaft?** Until an attempt catches that, rule 1 fails if the bolt is stopped short by as much as the sensor has shifted. Only withdrawing the bolt fully before each lock could show that, and it would unlock a locked door and double the waking time. So the driver doesn't.
-- **Should the installer have to confirm what was learned?** The driver can't tell one end from the other, or an end from a snag that's there on every pass. Given a withdrawn bolt and the wrong direction, it learns the lock backward, and then calls an unlocked door "locked". Given a snag, it calls a part-thrown bolt "unlocked". README.md says to check that the bolt ends up withdrawn. The alternative is a call that confirms it, with the state uncertain until then.
-- **Should there be a way to learn with the door shut?** A door that rubs by some 200 mA more than it did when open jams at every attempt, and learning again doesn't help. So does one that swells while only a hand locks it. Locking could borrow unlocking's effort, but would then press harder on a frame.
-- **Should a helped movement lower the normal effort?** It looks like a lock that has worn in, so it does. After about 85 helped visits in a row, the simulated lock jams without help, until it's learned again. A floor at the learned effort would stop that, and would double the saved block.
-- **Should a flat battery back off?** If the motor stalls below the limit for a jam, it presses for 250 ms, reports `no_movement` and lets go, with the bolt still on the frame.
-- **How does the driver know that the door is shut?** SPEC.md lists no door sensor, and angle and current can't tell. The driver assumes a door contact, which is read with the other sensors.
-- **What is a thrown bolt on an open door?** It isn't locked, and the door can't be shut on it either, so it's reported as uncertain.
-- **How hard may the motor push to let a worker in?** Unlocking backs off from a jam just as locking does, and isn't retried. So a badly pinched bolt keeps a worker out until the door is eased or a key is used.
-- **Is a run-up worth its 130 ms?** Without one, a sensor that froze at the locked end makes a bolt on the frame pass for locked. Rule 1 was put first, and unlocking does the same. So unlocking a door that's already unlocked throws the bolt by 17 degrees for a moment, and reports a jam if the frame is that near. A problem during a run-up can leave the bolt that far from its end, and the state uncertain.
-- **Should a thumb turn that can't move either way cast doubt?** It looks just like a frozen sensor, so it does. A resident who holds it from the start leaves the status uncertain until the motor next reaches an end.
-
 ## Rules that must always hold
 1. I'm told "locked" only when the bolt has reached its learned end and the door is shut.
 2. I can always turn my lock by hand afterward: every attempt, even a failed one, ends with the motor stopped and the clutch released.
@@ -20,14 +8,16 @@
 5. Nothing keeps the driver awake for long, whatever the sensors say.
 
 ## Other rules
+- The driver relies on a door contact, which is read with the other sensors. A thrown bolt on an open door is uncertain.
 - **Doubt.** While the angle is in doubt the state is uncertain, even across a save. Learning the lock again removes any doubt.
-  - The sensor *may be frozen* once the thumb turn has failed to follow the motor. That includes any attempt that runs the motor and never sees the angle go two steps with it. Any movement that reaches its end removes this doubt.
+  - The sensor *may be frozen* once the thumb turn has failed to follow the motor. That includes any attempt that runs the motor and never sees the angle go two steps with it, as when a hand holds it from the start. Any movement that reaches its end removes this doubt.
   - It *may have shifted* once an attempt has seen the angle jump or leave the learned travel, or learning has failed after the motor ran. Only a movement from one end to the other removes this doubt. A shorter one still moves the bolt, and reports `sensor_in_doubt`.
-- A bolt that's already within two steps of its end takes a run-up: it's moved three steps away and pressed home again, in about 200 ms. That shows that the sensor works. A run-up that's resisted is a jam.
+- A bolt that's already within two steps of its end takes a run-up: it's moved three steps away and pressed home again, in about 200 ms. That shows that the sensor works. So unlocking an unlocked door throws the bolt by 17 degrees for a moment. A run-up that's resisted is a jam, and a problem during one can leave the bolt that far from its end.
 - A jam backs the thumb turn off by three steps, or less if that's resisted too. A hand that holds it or forces it back counts as a jam. Any other problem just stops the motor.
 - A bolt that reached its end gets up to eight looks after letting go, before the attempt is called `unconfirmed`. The motor doesn't back off from that.
 - The current is ignored for the first 30 ms of each start, when the motor draws an inrush.
-- Locking stops an eighth below the most current that's allowed, so that there's force in reserve for unlocking. An effort that's normal for locking is normal for unlocking too, but not the other way round.
+- Locking stops an eighth below the most current that's allowed, so that there's force in reserve for unlocking. An effort that's normal for locking is normal for unlocking too, but not the other way round. Unlocking backs off from a jam just as locking does, so a badly pinched bolt keeps a worker out until the door is eased or a key is used.
+- Learning needs the door open, so a door that rubs by some 200 mA more when it's shut jams at every `lock`, and learning again doesn't help. So does one that swells that much while only a hand locks it.
 - Locking is refused on an open door, and stops if the door opens, though a run-up or backing off finishes first. Unlocking ignores the door.
 - Nothing moves if the angle is more than three steps outside the learned travel. The lock has to be learned again.
 - A movement stops at the first missed reading, after 250 ms without a step, or after 10 s.
