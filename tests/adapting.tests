@@ -80,6 +80,35 @@ test "a month of helping hands doesn't make the lock's own effort a jam" {
   expect home.lock() == locked and home.unlock() == unlocked
 }
 
+test "200 helped visits don't make the lock's own effort a jam, or hide a real one" {
+  var home = installed()
+  home.door.hand = :helping
+  for _ in 0..200 {
+    expect home.lock() == locked and home.unlock() == unlocked
+    home.change_battery()
+  }
+
+  home.door.hand = :away
+  expect home.lock() == locked and home.unlock() == unlocked
+
+  before = home.driver.profile
+  home.door.frame_at = 60.0
+  expect home.lock() == uncertain(:jammed) and home.driver.profile == before
+}
+
+test "the normal effort comes back down once a door stops rubbing" {
+  var home = installed()
+  for visit in 0..=60 {
+    home.door.rubbing = 5.0 * F64(visit)
+    expect home.lock() == locked and home.unlock() == unlocked
+  }
+
+  home.door.rubbing = 0.0
+  for _ in 0..300 { expect home.lock() == locked and home.unlock() == unlocked }
+  home.door.rubbing = 300.0
+  expect home.lock().problem == :jammed
+}
+
 test "a short movement changes the profile only near its own path" {
   var home = installed()
   before = home.driver.profile else panic("the lock was learned")
