@@ -61,3 +61,16 @@ test "adapting changes one direction, around the part that was moved through" {
   expect profile.locking[11..23] == [200, 200, 398, 398, 255, 240, 240, 240, 240, 240, 240, 0]
   expect profile.unlocking == sample().unlocking and profile.travel == short
 }
+
+test "no movements bring a limit below what it was after learning" (
+  movements: List<(End, u8, Milliamps)>,
+) {
+  learned = sample()
+  var profile = sample()
+  for (goal, steps, effort) in movements { profile.adapt(goal, steps, [effort; 256]) }
+  for goal in End.all {
+    for angle in u8(7)..=21 {
+      expect profile.limit_at(goal, angle, Limits {}) >= learned.limit_at(goal, angle, Limits {})
+    }
+  }
+}

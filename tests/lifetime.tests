@@ -84,6 +84,29 @@ test "run-ups alone don't wear down the profile of a lock in good order" (build:
   expect home.unlock() == unlocked and home.lock() == locked
 }
 
+// The lock's own friction is lowered by this much, a hand may help, and the battery may be changed.
+data LightSpell { eased_by: Percent, is_helped: Bool, changes_battery: Bool }
+
+test "a lock that's as it was learned works, however light its movements have been" (
+  build: Build,
+  first: LightSpell,
+  second: LightSpell,
+) {
+  var door = build.door()
+  door.travel = 52.0 + door.travel / 20.0  // A short lock makes many visits quick to run.
+  var home = installed(door)
+  for spell in [first, second] {
+    home.door.friction = door.friction - share(door.friction, spell.eased_by)
+    home.door.hand = if spell.is_helped { :helping } else { :away }
+    for _ in 0..80 { expect home.lock() == locked and home.unlock() == unlocked }
+    if spell.changes_battery { home.change_battery() }
+  }
+
+  home.door.friction = door.friction
+  home.door.hand = :away
+  expect home.lock() == locked and home.unlock() == unlocked
+}
+
 test "a swelling door that the motor has locked is one that it can unlock, whoever usually does" (
   build: Build,
   growth: Percent,
