@@ -6,6 +6,7 @@
 3. A jammed movement never changes the learned profile.
 4. The motor doesn't keep forcing a jam, or my hand. It stops and backs off.
 5. Nothing keeps the driver awake for long, whatever the sensors say.
+6. A lock that's no stiffer than when it was learned isn't called jammed, however light its movements have been since.
 
 ## Other rules
 - The driver relies on a door contact, which is read with the other sensors. A thrown bolt on an open door is uncertain.
@@ -21,6 +22,6 @@
 - Locking is refused on an open door, and stops if the door opens, though a run-up or backing off finishes first. Unlocking ignores the door.
 - Nothing moves if the angle is more than three steps outside the learned travel. The lock has to be learned again.
 - A movement stops at the first missed reading, after 250 ms without a step, or after 10 s.
-- A good movement raises the normal effort by a quarter of the difference, or lowers it by at most 2 mA.
+- A good movement raises the normal effort by a quarter of the difference, or lowers it by at most 2 mA, but never below what learning measured at that angle, in that direction.
 - Learning is refused if the bolt can go further in the direction that's said to lock it. It visits each end four times, and fails unless two of the first three visits agree and the others are within a step. The normal effort is the middle one of three passes each way. It takes any resistance above `max_current` for an end, so it lets go there, and its next pass goes the other way.
 - Learning fails as `too_stiff` if a normal effort comes within a 24th of `max_current` of its direction's limit: by default, above 751 mA for locking or 863 mA for unlocking. A lock that stops the motor outright may fail as `travel_too_short` or `ends_differ` first.

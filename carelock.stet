@@ -60,7 +60,7 @@ pub fn Driver.restore(block: [u8], limits: Limits = Limits {}) -> Driver fails D
   Driver { limits, profile: found.profile, doubt: found.doubt }
 }
 
-// Returns 1,033 bytes to keep through a change of battery, or none if nothing has been learned.
+// Returns 2,057 bytes to keep through a change of battery, or none if nothing has been learned.
 pub fn Driver.save(self) -> Block? {
   claim if result is some(block) { @is_saved_in(block) } else { @profile is none }
   claim never allocates
@@ -102,7 +102,7 @@ pub fn Driver.lock(edit self) -> Report uses Motor {
   claim after Motor.release_clutch returned _ { Motor.read called }
   claim before Motor.read { has_sprung_back() }
   claim if result.problem is none { result.state == :locked } else { @profile == old @profile }
-  claim @profile?.travel == (old @profile)?.travel
+  claim @profile?.as_learned() == (old @profile)?.as_learned()
   claim @doubt_follows(result.problem, old @doubt, :locked)
   claim @doubt is not :trusted or not Motor.turn called or stroke.angle_changed()
   claim before Motor.wait_tick { (old self).is_gentle() }
@@ -123,7 +123,7 @@ pub fn Driver.unlock(edit self) -> Report uses Motor {
   claim after Motor.release_clutch returned _ { Motor.read called }
   claim before Motor.read { has_sprung_back() }
   claim if result.problem is none { result.state == :unlocked } else { @profile == old @profile }
-  claim @profile?.travel == (old @profile)?.travel
+  claim @profile?.as_learned() == (old @profile)?.as_learned()
   claim @doubt_follows(result.problem, old @doubt, :unlocked)
   claim @doubt is not :trusted or not Motor.turn called or stroke.angle_changed()
   claim before Motor.wait_tick { (old self).is_gentle() }

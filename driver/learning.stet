@@ -50,11 +50,11 @@ pub fn measure(locking: Direction, by_hand: Angle, limits: Limits) -> Profile {
   a = round_trip(ends, out_1, in_2)
   b = round_trip(ends, out_2, in_3)
   c = round_trip(ends, out_3, in_4)
-  learned = Profile {
-    travel: ends,
-    locking: middle(a.locking, b.locking, c.locking),
-    unlocking: middle(a.unlocking, b.unlocking, c.unlocking),
-  }
+  learned = Profile.new(
+    ends,
+    middle(a.locking, b.locking, c.locking),
+    middle(a.unlocking, b.unlocking, c.unlocking),
+  )
 
   // Such a lock would always jam, and what passed for its end may only be a stiffer stretch.
   if not learned.is_within(limits) { fail Problem.too_stiff }

@@ -14,19 +14,46 @@ pub data Limits {
   margin: Milliamps = 150,
 }
 
-// A helping hand makes a movement light. If that were soon learned as normal, the next movement
-// without help would be a jam, and jams teach nothing, so every later one would be too.
+// A helping hand makes a movement light. If that were soon learned as normal on a door that has
+// swollen, the next movement without help would be a jam. Jams teach nothing, so every later one
+// would be too.
 const max_drop: Milliamps = 2
 
-pub data Profile { travel: Travel, locking: Efforts, unlocking: Efforts }
+// `locking` and `unlocking` are the normal efforts. They never fall below what learning measured,
+// so no amount of help makes the lock's own effort a jam.
+pub type Profile {
+  pub readonly travel: Travel,
+  pub readonly locking: Efforts,
+  pub readonly unlocking: Efforts,
+  pub readonly learned_locking: Efforts,
+  pub readonly learned_unlocking: Efforts,
+}
+  claim every angle in 0..256 {
+    @locking[angle] >= @learned_locking[angle] and @unlocking[angle] >= @learned_unlocking[angle]
+  }
+
+// Makes the profile of a lock that has just been learned.
+pub fn Profile.new(travel: Travel, locking: Efforts, unlocking: Efforts) -> Profile {
+  Profile { travel, locking, unlocking, learned_locking: locking, learned_unlocking: unlocking }
+}
+
+// Returns this profile with other normal efforts, or none if any is below the learned one.
+pub fn Profile.with_normal(self, locking: Efforts, unlocking: Efforts) -> Profile? {
+  for angle in 0..256 {
+    if locking[angle] < @learned_locking[angle] { return none }
+    if unlocking[angle] < @learned_unlocking[angle] { return none }
+  }
+
+  Profile { ..self, locking, unlocking }
+}
 
 // Makes a profile from measured efforts, or returns none if a direction has no measurements.
 pub fn Profile.from_measured(travel: Travel, locking: Efforts, unlocking: Efforts) -> Profile? {
-  Profile {
+  Profile.new(
     travel,
-    locking: try fill_gaps(travel, :locked, locking),
-    unlocking: try fill_gaps(travel, :unlocked, unlocking),
-  }
+    try fill_gaps(travel, :locked, locking),
+    try fill_gaps(travel, :unlocked, unlocking),
+  )
 }
 
 // Returns the most effort that isn't a jam.
@@ -67,10 +94,19 @@ pub proof fn unlocks_as_hard_as_it_locks(profile: Profile, angle: Angle, limits:
   claim profile.limit_at(:unlocked, angle, limits) >= profile.limit_at(:locked, angle, limits)
 }
 
+// Whatever has happened since, an effort that wasn't a jam straight after learning isn't one now.
+pub proof fn allows_what_it_learned(profile: Profile, goal: End, angle: Angle, limits: Limits) {
+  claim profile.limit_at(goal, angle, limits) >= profile.as_learned().limit_at(goal, angle, limits)
+}
+
+pub spec fn Profile.as_learned(self) -> Profile {
+  Profile.new(@travel, @learned_locking, @learned_unlocking)
+}
+
 // Moves the normal effort toward that of a movement that reached its goal, so that the profile
 // follows wear and weather. The ends never change.
 pub fn Profile.adapt(edit self, goal: End, steps_moved: Int, measured: Efforts) {
-  claim @travel == old @travel
+  claim @as_learned() == (old self).as_learned()
 
   // The angles that the inrush hid have to keep up too, since a slower start would measure them.
   filled = fill_gaps(@travel, goal, measured) else return
@@ -78,10 +114,11 @@ pub fn Profile.adapt(edit self, goal: End, steps_moved: Int, measured: Efforts) 
   end = @travel.angle_of(goal)
   furthest_back = min(steps_moved, @travel.steps()) + overshoot_steps
 
+  learned = if goal is :locked { @learned_locking } else { @learned_unlocking }
   edit efforts = if goal is :locked { @locking } else { @unlocking }
   for before in -overshoot_steps..=furthest_back {
     angle = direction.advance(end, -before)
-    efforts[angle] = adapted(efforts[angle], filled[angle])
+    efforts[angle] = max(adapted(efforts[angle], filled[angle]), learned[angle])
   }
 }
 

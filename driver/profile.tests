@@ -57,8 +57,9 @@ test adapted {
 
 test "adapting changes one direction, around the part that was moved through" {
   var profile = sample()
+  profile.locking[13] = 500
   profile.adapt(:locked, 2, measured(17, [300, 1300]))
-  expect profile.locking[11..23] == [200, 200, 398, 398, 255, 240, 240, 240, 240, 240, 240, 0]
+  expect profile.locking[11..23] == [200, 200, 498, 400, 255, 240, 240, 240, 240, 240, 240, 0]
   expect profile.unlocking == sample().unlocking and profile.travel == short
 }
 
