@@ -1,5 +1,5 @@
 import ../carelock { Driver, Limits, Problem, Report, State }
-import ../motor { Direction, Motor }
+import ../motor { Direction, Motor, Reading }
 import ../simulator { Door }
 
 pub const locked = Report { state: :locked, problem: none }
@@ -7,8 +7,22 @@ pub const unlocked = Report { state: :unlocked, problem: none }
 
 pub fn uncertain(problem: Problem) -> Report { Report { state: :uncertain, problem } }
 
+// Misses the readings at these places in a count that starts again after `period`.
+pub data Misses { at: List<Int> = [], period: Int = 1_000_000, reads: Int = 0 }
+
+pub Misses is Motor {
+  forward engage_clutch, release_clutch, turn, stop, wait_tick
+
+  fn read(edit self) -> Reading? {
+    is_missed = @at.has(@reads % @period)
+    @reads += 1
+    if is_missed { none } else { Motor.read() }
+  }
+}
+
 // A driver and the door that it's fitted to. Every call checks that the lock is free afterward.
-pub data Home { driver: Driver, door: Door }
+// Only `lock` and `unlock` meet the misses.
+pub data Home { driver: Driver, door: Door, misses: Misses = Misses {} }
 
 // Returns a home that's ready for learning: the door is open, and the bolt is thrown.
 pub fn fitted(take door: Door = Door.new(), limits: Limits = Limits {}) -> Home {
@@ -42,13 +56,19 @@ pub fn Home.learn_with(edit self, locking: Direction) -> Int {
 }
 
 pub fn Home.lock(edit self) -> Report {
-  report = with Motor = edit @door { @driver.lock() }
+  report = with Motor = edit @door {
+    with Motor = edit @misses { @driver.lock() }
+  }
+
   @expect_free()
   report
 }
 
 pub fn Home.unlock(edit self) -> Report {
-  report = with Motor = edit @door { @driver.unlock() }
+  report = with Motor = edit @door {
+    with Motor = edit @misses { @driver.unlock() }
+  }
+
   @expect_free()
   report
 }
