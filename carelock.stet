@@ -109,6 +109,7 @@ pub fn Driver.lock(edit self) -> Report uses Motor {
   claim before Motor.turn { force.has_come_to_rest() }
   claim before Motor.turn(direction) { (old self).may_start(direction, :locked) }
   claim if result.problem is some(:jammed) { movement.has_backed_off() }
+  claim if result.problem is some(:no_reading) { force.has_missed_twice_running() }
   claim Motor.wait_tick.calls.size * tick_ms <= 11_090
   claim terminates
   claim before Motor.engage_clutch { last Motor.read returned some(seen) and seen.is_door_shut }
@@ -130,6 +131,7 @@ pub fn Driver.unlock(edit self) -> Report uses Motor {
   claim before Motor.turn { force.has_come_to_rest() }
   claim before Motor.turn(direction) { (old self).may_start(direction, :unlocked) }
   claim if result.problem is some(:jammed) { movement.has_backed_off() }
+  claim if result.problem is some(:no_reading) { force.has_missed_twice_running() }
   claim Motor.wait_tick.calls.size * tick_ms <= 11_090
   claim terminates
 

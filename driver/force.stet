@@ -32,6 +32,13 @@ pub spec fn is_watched() -> Bool {
   Motor.read.calls.size == Motor.wait_tick.calls.size and Motor.read never returned none
 }
 
+pub spec fn has_missed_twice_running() -> Bool {
+  reads = Motor.read.calls
+  any at in 1..reads.size { is_missed(reads[at - 1]) and is_missed(reads[at]) }
+}
+
+pub spec fn is_missed(call: CallOf<Motor.read>) -> Bool { call.result is some(none) }
+
 // The current that has lasted for the latest two readings of a start. Its first three are inrush.
 pub spec fn latest_effort(reads: [CallOf<Motor.read>]) -> Int {
   if reads.size < 5 { return 0 }

@@ -3,7 +3,7 @@
 import ../carelock { State }
 import ../motor { Direction, Motor }
 import ../simulator { Door, Hand }
-import ./helpers { Home, fitted, installed, locked, unlocked }
+import ./helpers { Home, Misses, fitted, installed, locked, unlocked }
 
 // One step of the sensor, and its noise on either side.
 const resolution = 5.625 + 1.0
@@ -12,6 +12,7 @@ const resolution = 5.625 + 1.0
 const plain_shift = 5.0 * 5.625
 
 type Percent = Int where 0 <= it <= 100
+type Run = Int where 1 <= it <= 12
 type Shift = Int where -90 <= it <= 90
 type TenthsOfDegrees = Int where 520 <= it <= 12_540
 
@@ -43,6 +44,50 @@ test "any lock in good order is learned, locked and unlocked" (build: Build, sta
     expect home.lock() == locked and home.door.bolt > home.door.travel - resolution
     expect home.unlock() == unlocked and home.door.bolt == 0.0
   }
+}
+
+// Misses one reading after each of these numbers of answers, over and over.
+fn single_misses(answers: [Run]) -> Misses {
+  var at = List<Int>(), period = 0
+  for run in answers {
+    at.push(period + run)
+    period += run + 1
+  }
+
+  if at.is_empty() { Misses { at: [0], period: 2 } } else { Misses { at, period } }
+}
+
+test "any lock in good order works through any misses that come singly" (
+  build: Build,
+  start: Percent,
+  answers: List<Run>,
+) {
+  var home = build.install()
+  home.misses = single_misses(answers)
+  home.door.turn_by_hand(share(home.door.travel, start))
+  for _ in 0..2 {
+    expect home.lock() == locked and home.door.bolt > home.door.travel - resolution
+  }
+
+  for _ in 0..2 { expect home.unlock() == unlocked and home.door.bolt == 0.0 }
+}
+
+test "misses that come singly hide no frame, and cost it at most two ticks of pressing" (
+  build: Build,
+  part: Percent,
+  answers: List<Run>,
+) {
+  var home = build.install()
+  frame = 20.0 + share(home.door.travel - 35.0, part)
+  home.door.frame_at = frame
+  var unmissed = copy home
+  expect unmissed.lock().problem == :jammed
+
+  before = home.driver.profile
+  home.misses = single_misses(answers)
+  expect home.lock().problem == :jammed and home.driver.profile == before
+  expect home.door.bolt < frame - 5.0
+  expect home.door.pressing_ms <= unmissed.door.pressing_ms + 20
 }
 
 test "however stiff a lock is, it works if it was learned" (build: Build, stiffness: Percent) {
@@ -149,6 +194,7 @@ type Step =
   | door(Percent, Bool)
   | hand(Percent, Hand)
   | sensor_silent(Percent, Bool)
+  | misses(List<Run>?)
   | freezes(Percent, Percent)  // The sensor sticks at one place, and a hand turns to another.
   | shifts(Shift)
   | sensor_mended
@@ -269,6 +315,7 @@ fn History.take_step(edit self, step: Step) {
     :sensor_silent(ticks, is_silent) => {
       @home.door.schedule(ticks * 10, :sensor(if is_silent { :silent } else { :working }))
     }
+    :misses(answers) => @home.misses = answers.map(runs => single_misses(runs)) else Misses {}
     :freezes(frozen_at, turned_to) => {
       learned = @home.driver.profile else panic("the lock was learned")
       steps = learned.travel.steps() * frozen_at / 100
