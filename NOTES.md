@@ -7,6 +7,7 @@
 4. The motor doesn't keep forcing a jam, or my hand. It stops and backs off.
 5. Nothing keeps the driver awake for long, whatever the sensors say.
 6. A lock that's no stiffer than when it was learned isn't called jammed, however light its movements have been since.
+7. The motor never runs on past two missed readings in a row, and a missed reading never lets it keep forcing a jam.
 
 ## Other rules
 - The driver relies on a door contact, which is read with the other sensors. A thrown bolt on an open door is uncertain.
@@ -21,7 +22,8 @@
 - Learning needs the door open, so a door that rubs by some 200 mA more when it's shut jams at every `lock`, and learning again doesn't help. So does one that swells that much while only a hand locks it.
 - Locking is refused on an open door, and stops if the door opens, though a run-up or backing off finishes first. Unlocking ignores the door.
 - Nothing moves if the angle is more than three steps outside the learned travel. The lock has to be learned again.
-- A movement stops at the first missed reading, after 250 ms without a step, or after 10 s.
+- A movement stops after 250 ms without a step, or after 10 s, which is 10 ms longer if it has missed a reading. Two misses in a row while backing off stop the motor, and the problem is still `jammed`.
+- The angle has jumped if it moves more than four steps in a tick, or more than eight across a missed reading.
 - A good movement raises the normal effort by a quarter of the difference, or lowers it by at most 2 mA, but never below what learning measured at that angle, in that direction.
 - Learning is refused if the bolt can go further in the direction that's said to lock it. It visits each end four times, and fails unless two of the first three visits agree and the others are within a step. The normal effort is the middle one of three passes each way. It takes any resistance above `max_current` for an end, so it lets go there, and its next pass goes the other way.
 - Learning fails as `too_stiff` if a normal effort comes within a 24th of `max_current` of its direction's limit: by default, above 751 mA for locking or 863 mA for unlocking. A lock that stops the motor outright may fail as `travel_too_short` or `ends_differ` first.

@@ -107,10 +107,11 @@ pub fn Driver.lock(edit self) -> Report uses Motor {
   claim @doubt is not :trusted or not Motor.turn called or stroke.angle_changed()
   claim before Motor.wait_tick { (old self).is_gentle() }
   claim before Motor.turn { force.has_come_to_rest() }
+  claim before Motor.turn { last Motor.read returned some(_) }
   claim before Motor.turn(direction) { (old self).may_start(direction, :locked) }
   claim if result.problem is some(:jammed) { movement.has_backed_off() }
   claim if result.problem is some(:no_reading) { force.has_missed_twice_running() }
-  claim Motor.wait_tick.calls.size * tick_ms <= 11_090
+  claim Motor.wait_tick.calls.size * tick_ms <= 11_130
   claim terminates
   claim before Motor.engage_clutch { last Motor.read returned some(seen) and seen.is_door_shut }
 
@@ -129,10 +130,11 @@ pub fn Driver.unlock(edit self) -> Report uses Motor {
   claim @doubt is not :trusted or not Motor.turn called or stroke.angle_changed()
   claim before Motor.wait_tick { (old self).is_gentle() }
   claim before Motor.turn { force.has_come_to_rest() }
+  claim before Motor.turn { last Motor.read returned some(_) }
   claim before Motor.turn(direction) { (old self).may_start(direction, :unlocked) }
   claim if result.problem is some(:jammed) { movement.has_backed_off() }
   claim if result.problem is some(:no_reading) { force.has_missed_twice_running() }
-  claim Motor.wait_tick.calls.size * tick_ms <= 11_090
+  claim Motor.wait_tick.calls.size * tick_ms <= 11_130
   claim terminates
 
   @attempt(:unlocked)

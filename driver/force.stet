@@ -4,19 +4,24 @@
 import ../motor { Angle, Direction, Motor, Reading, tick_ms }
 import ./profile { Limits, Profile }
 
-// If the motor is running, it was read at every tick, and its latest effort is at most this.
+// If the motor is running, it answered at every tick, and its latest effort is at most this.
 pub spec fn is_within(most: Int) -> Bool {
   after Motor.turn returned _ {
-    Motor.stop called or (is_watched() and latest_effort(Motor.read.calls) <= most)
+    Motor.stop called
+      or (is_watched()
+        and Motor.read never returned none
+        and latest_effort(Motor.read.calls) <= most)
   }
 }
 
 // Like `is_within`, but the effort is judged by the profile, for its direction and its angle.
+// One reading may be missed, and the one before it was judged at its own tick.
 pub spec fn is_normal(learned: Profile, limits: Limits) -> Bool {
   after Motor.turn(direction) returned _ {
     Motor.stop called
       or (is_watched()
         and (Motor.read.calls.size == 0
+          or ends_in_miss(Motor.read.calls)
           or (last Motor.read returned some(seen)
             and is_allowed(
               latest_effort(Motor.read.calls),
@@ -28,8 +33,11 @@ pub spec fn is_normal(learned: Profile, limits: Limits) -> Bool {
   }
 }
 
+// There was a reading at every tick, and the latest two weren't both missed.
 pub spec fn is_watched() -> Bool {
-  Motor.read.calls.size == Motor.wait_tick.calls.size and Motor.read never returned none
+  reads = Motor.read.calls
+  reads.size == Motor.wait_tick.calls.size
+    and not (reads.size >= 2 and is_missed(reads[reads.size - 2]) and ends_in_miss(reads))
 }
 
 pub spec fn has_missed_twice_running() -> Bool {
@@ -39,13 +47,25 @@ pub spec fn has_missed_twice_running() -> Bool {
 
 pub spec fn is_missed(call: CallOf<Motor.read>) -> Bool { call.result is some(none) }
 
-// The current that has lasted for the latest two readings of a start. Its first three are inrush.
-pub spec fn latest_effort(reads: [CallOf<Motor.read>]) -> Int {
-  if reads.size < 5 { return 0 }
-  min(current_of(reads[reads.size - 2]), current_of(reads[reads.size - 1]))
+pub spec fn ends_in_miss(reads: [CallOf<Motor.read>]) -> Bool {
+  reads.size > 0 and is_missed(reads[reads.size - 1])
 }
 
-pub spec fn current_of(call: CallOf<Motor.read>) -> Int {
+// The current that has lasted for the latest reading of a start and the answered one before it.
+pub spec fn latest_effort(reads: [CallOf<Motor.read>]) -> Int {
+  if reads.size == 0 { return 0 }
+  min(current_before(reads, reads.size - 1), current_of(reads[reads.size - 1]))
+}
+
+// The current of the reading before this one, or of the one before that if it was missed. A start's
+// first three readings are inrush.
+pub spec fn current_before(reads: [CallOf<Motor.read>], at: Int) -> Int {
+  if not (4 <= at <= reads.size) { return 0 }
+  answered = if is_missed(reads[at - 1]) { at - 2 } else { at - 1 }
+  if answered < 3 { 0 } else { current_of(reads[answered]) }
+}
+
+spec fn current_of(call: CallOf<Motor.read>) -> Int {
   if call.result is some(some(seen)) { seen.current } else { 0 }
 }
 

@@ -2,6 +2,7 @@
 // so the door has to be open, and the bolt has to begin where a hand has fully thrown it.
 
 import ../motor { Angle, Direction, Motor, Reading }
+import ./force
 import ./problem { Problem }
 import ./profile { Limits, Profile }
 import ./stroke { DoorRule, Efforts, Ending, Plan, Stroke }
@@ -22,6 +23,12 @@ data Pass { end: Angle, efforts: Efforts }
 // withdrawn.
 pub fn measure(locking: Direction, by_hand: Angle, limits: Limits) -> Profile {
   claim if succeeds { door_stayed_open() }
+  claim before Motor.wait_tick { force.is_within(limits.max_current) }
+  claim before Motor.turn { force.has_come_to_rest() }
+  claim after Motor.engage_clutch returned _ { Motor.release_clutch called }
+  claim after Motor.turn returned _ { Motor.stop called }
+  claim Motor.turn called
+  claim Motor.wait_tick.calls.size <= 8 * max_pass_ticks
 
   unlocking = locking.opposite()
   thrown = confirm_thrown(locking, by_hand, limits)
@@ -97,10 +104,12 @@ fn run_to_stop(direction: Direction, from: Angle, limits: Limits) -> Pass {
 }
 
 fn run_once(direction: Direction, from: Angle, max_steps: Int, limits: Limits) -> (Stroke, Ending) {
-  require max_steps <= 251
+  require max_steps <= 247
+  claim before Motor.wait_tick { force.is_within(limits.max_current) }
+  claim Motor.wait_tick.calls.size <= stroke.max_stroke_ticks
 
   Motor.engage_clutch()
-  plan = Plan { direction, from, max_steps, door: :must_be_open }
+  plan = Plan { direction, from, max_steps, door: :must_be_open, allows_miss: false }
   outcome = stroke.run(plan, _ => limits.max_current)
   stroke.let_go()
   outcome

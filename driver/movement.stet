@@ -1,6 +1,6 @@
 // Moves the bolt to one of its ends, comparing the effort with the profile all the way.
 
-import ../motor { Angle, Motor }
+import ../motor { Angle, Motor, Reading }
 import ./doubt { Doubt }
 import ./force
 import ./problem { Problem }
@@ -11,6 +11,10 @@ import ./travel { End, overshoot_steps }
 // The first step or so only unwinds the twist. The rest takes the bolt off whatever it met.
 const back_off_steps = 3
 const back_off_ticks = 50
+
+// The most that these can take, with the tick that a stroke is allowed for a missed reading.
+const most_drive_ticks = stroke.max_stroke_ticks + 1
+const most_back_off_ticks = stroke.settle_ticks + back_off_ticks + 1
 
 // How many steps the bolt had to go, and the effort that it took.
 pub data Arrival { distance: Int, is_from_other_end: Bool, efforts: Efforts }
@@ -33,6 +37,11 @@ pub fn Outcome.doubt_after(self, doubt: Doubt) -> Doubt {
 pub fn move_to(goal: End, learned: Profile, limits: Limits) -> Outcome {
   claim before Motor.wait_tick { force.is_normal(learned, limits) }
   claim before Motor.turn { force.has_come_to_rest() }
+  claim before Motor.turn { last Motor.read returned some(_) }
+  claim if result is :refused(:no_reading) | :stopped(:no_reading) | :stuck(:no_reading) {
+    force.has_missed_twice_running()
+  }
+
   claim before Motor.turn(direction) {
     force.is_no_retry(direction, learned.travel.direction_to(goal))
   }
@@ -52,10 +61,9 @@ pub fn move_to(goal: End, learned: Profile, limits: Limits) -> Outcome {
   }
 
   claim Motor.wait_tick.calls.size
-    <= stroke.max_stroke_ticks
-      + (if result is :arrived(_) { 1 } else { 2 }) * (stroke.settle_ticks + back_off_ticks)
+    <= 1 + most_drive_ticks + (if result is :arrived(_) { 1 } else { 2 }) * most_back_off_ticks
 
-  start = Motor.read() else return :refused(:no_reading)
+  start = read_at_rest() else return :refused(:no_reading)
   if door_rule(goal).refusal(start) is some(problem) { return :refused(problem) }
   distance = learned.travel.steps_to(goal, start.angle) else return :refused(:out_of_range)
 
@@ -76,13 +84,19 @@ pub fn move_to(goal: End, learned: Profile, limits: Limits) -> Outcome {
   }
 }
 
+// Returns none only if two readings in a row are missed.
+fn read_at_rest() -> Reading? {
+  if Motor.read() is some(reading) { return reading }
+  Motor.wait_tick()
+  Motor.read()
+}
+
 // Drives until the bolt meets something, which is its stop if that's at the end and a jam if not.
 // Stopping as soon as the sensor showed the end would leave the bolt up to a step short.
 fn drive_home(goal: End, from: Angle, learned: Profile, limits: Limits) -> Outcome {
   claim before Motor.wait_tick { force.is_normal(learned, limits) }
   claim Motor.wait_tick.calls.size
-    <= stroke.max_stroke_ticks
-      + if result is :arrived(_) { 0 } else { stroke.settle_ticks + back_off_ticks }
+    <= most_drive_ticks + if result is :arrived(_) { 0 } else { most_back_off_ticks }
   claim if result is :stopped(:jammed) | :stuck(:jammed) { has_backed_off() }
 
   distance = learned.travel.steps_to(goal, from) else return :stopped(:out_of_range)
@@ -125,7 +139,7 @@ fn failed(problem: Problem, has_moved: Bool) -> Outcome {
 // Moves a little way back from the goal, and gives up if that meets resistance too.
 fn back_off(goal: End, from: Angle, learned: Profile, limits: Limits) -> (Stroke, Ending) {
   claim before Motor.wait_tick { force.is_normal(learned, limits) }
-  claim Motor.wait_tick.calls.size <= back_off_ticks
+  claim Motor.wait_tick.calls.size <= back_off_ticks + 1
 
   plan = Plan {
     direction: learned.travel.direction_to(goal.opposite()),

@@ -36,7 +36,8 @@ pub data Plan {
   max_steps: Int,
   max_ticks: Size = max_stroke_ticks,
   door: DoorRule = :either,
-} where max_steps <= 255 - max_steps_per_tick  // The count of steps mustn't wrap around.
+  allows_miss: Bool = true,  // Whether it takes two missed readings in a row to stop it.
+} where max_steps <= 255 - 2 * max_steps_per_tick  // The count of steps mustn't wrap around.
 
 pub type Ending = resisted | went_the_distance | fault(Problem)
 
@@ -47,38 +48,50 @@ pub type Stroke {
   angle: Angle,
   last_current: Milliamps = 0,
   last_step_tick: Size = 0,
+  last_miss_tick: Size? = none,
 }
 
 // Runs the motor until something ends the stroke, and then stops it. The clutch has to be engaged.
 // `limit_at` gives the most effort that's allowed at an angle.
 pub fn run(plan: Plan, limit_at: pure fn(Angle) -> Milliamps) -> (Stroke, Ending) {
-  claim Motor.wait_tick.calls.size <= plan.max_ticks
+  claim Motor.wait_tick.calls.size <= plan.max_ticks + if plan.allows_miss { 1 } else { 0 }
   claim Motor.turn.calls.size == 1 and Motor.turn.calls[0].args.direction == plan.direction
   claim result.0.furthest == plan.from or was_read_at(result.0.furthest)
   claim if result.0.has_moved { was_read_far_from(plan.from) }
   claim result.1 is :fault(_)
-    or every Motor.read returned answer { answer is some(seen) and plan.door.refusal(seen) is none }
+    or every Motor.read returned answer {
+      if answer is some(seen) { plan.door.refusal(seen) is none } else { plan.allows_miss }
+    }
+
+  claim result.1 is :fault(_) or last Motor.read returned some(_)
+  claim if plan.allows_miss and result.1 is :fault(:no_reading) { force.has_missed_twice_running() }
 
   var stroke = Stroke { furthest: plan.from, angle: plan.from }, ending = Ending.fault(:too_slow)
   Motor.turn(plan.direction)
-  for tick in 0..plan.max_ticks {
+  for tick in 0..plan.max_ticks + 1 {
     // The stroke's own record agrees with the readings since this start, and they show no jam.
     invariant after Motor.turn returned _ {
       Motor.stop called
         or (force.is_watched()
           and Motor.read.calls.size == tick
-          and stroke.last_current
-            == (if tick <= inrush_ticks { 0 } else { force.current_of(Motor.read.calls[tick - 1]) })
+          and (plan.allows_miss or Motor.read never returned none)
+          and stroke.last_current == force.current_before(Motor.read.calls, tick)
+          and stroke.has_just_missed(tick) == force.ends_in_miss(Motor.read.calls)
           and force.latest_effort(Motor.read.calls) <= limit_at(stroke.furthest))
     }
 
+    invariant if stroke.last_miss_tick is some(missed) { plan.allows_miss and missed < tick }
     invariant stroke.furthest == plan.from or was_read_at(stroke.furthest)
     invariant if stroke.has_moved { was_read_far_from(plan.from) }
-    invariant plan.direction.steps(plan.from, stroke.furthest) <= 250
+    invariant plan.direction.steps(plan.from, stroke.furthest) <= 246
     invariant plan.direction.steps(stroke.angle, stroke.furthest) < turned_back_steps
     invariant tick == 0
+      or stroke.has_just_missed(tick)
       or (last Motor.read returned some(seen)
         and plan.direction.steps(seen.angle, stroke.furthest) < turned_back_steps)
+
+    // A miss can put off the end of a stroke by a tick, which mustn't make it too slow.
+    if tick == plan.max_ticks and stroke.last_miss_tick is none { break }
 
     Motor.wait_tick()
     if stroke.observe(plan, tick, Motor.read(), limit_at) is some(reason) {
@@ -99,8 +112,16 @@ fn Stroke.observe(
   answer: Reading?,
   limit_at: pure fn(Angle) -> Milliamps,
 ) -> Ending? {
-  reading = answer else return :fault(:no_reading)
-  if plan.direction.offset(@angle, reading.angle).abs() > max_steps_per_tick {
+  // A miss changes nothing else, so the readings on either side of it count as two in a row.
+  follows_miss = @has_just_missed(tick)
+  reading = answer else {
+    if follows_miss or not plan.allows_miss { return :fault(:no_reading) }
+    @last_miss_tick = tick
+    return none
+  }
+
+  ticks_passed = if follows_miss { 2 } else { 1 }
+  if plan.direction.offset(@angle, reading.angle).abs() > ticks_passed * max_steps_per_tick {
     return :fault(:sensor_jumped)
   }
 
@@ -127,6 +148,10 @@ fn Stroke.observe(
 
   @efforts[@furthest] = max(@efforts[@furthest], effort)
   none
+}
+
+fn Stroke.has_just_missed(self, tick: Int) -> Bool {
+  @last_miss_tick is some(missed) and missed + 1 == tick
 }
 
 pub fn DoorRule.refusal(self, reading: Reading) -> Problem? {

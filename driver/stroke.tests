@@ -35,7 +35,7 @@ test "a stroke ends when it has gone the distance" {
 
 test "each fault stops the motor in time" {
   (event, fault, deadline_ms) = each(
-    (Event.sensor(:silent), Problem.no_reading, 100),
+    (Event.sensor(:silent), Problem.no_reading, 110),
     (:sensor(:shifted(60.0)), :sensor_jumped, 100),
     (:door_shuts, :door_shut, 100),
     (:clutch_slips(true), :no_movement, 350),
@@ -90,4 +90,40 @@ test "a sensor that flickers between two steps isn't movement" {
     ending = stroke.observe(throw, tick, reading, _ => 500)
     expect ending == if tick == 26 { :fault(:no_movement) } else { none }
   }
+}
+
+// Shows a new stroke these readings, a tick apart and after the inrush, and returns its endings.
+fn observe_all(answers: [(Angle, Milliamps)?]) -> List<Ending?> {
+  var stroke = Stroke { furthest: 0, angle: 0 }, endings = List<Ending?>()
+  for at, answer in answers {
+    reading = answer.map(((angle, current)) => Reading { angle, current, is_door_shut: true })
+    endings.push(stroke.observe(throw, inrush_ticks + at, reading, _ => 500))
+  }
+
+  endings
+}
+
+test "one miss ends nothing, and the second in a row does" {
+  expect observe_all([none, (0, 200), none, none]) == [none, none, none, :fault(:no_reading)]
+}
+
+test "high readings on either side of a miss are resistance, and one is still a spike" {
+  expect observe_all([(0, 501), none, (0, 501)]) == [none, none, :resisted]
+  expect observe_all([(0, 200), none, (0, 1500), none, (0, 200)]).all(ending => ending is none)
+}
+
+test "eight steps across a miss are movement, and nine are a jump, as are five after that" {
+  expect observe_all([none, (9, 200)]) == [none, :fault(:sensor_jumped)]
+  expect observe_all([none, (8, 200), (13, 200)]) == [none, none, :fault(:sensor_jumped)]
+}
+
+test "a stroke that only just has time isn't made too slow by a miss" {
+  var rehearsal = quiet_door()
+  expect run_on(edit rehearsal, throw).1 == :resisted
+
+  var door = quiet_door()
+  missed_ms = rehearsal.awake_ms - each(0, 10)
+  door.schedule(missed_ms, :sensor(:silent))
+  door.schedule(missed_ms + 10, :sensor(:working))
+  expect run_on(edit door, Plan { ..throw, max_ticks: rehearsal.awake_ms / 10 }).1 == :resisted
 }

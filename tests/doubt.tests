@@ -154,10 +154,10 @@ test "learning that withdraws a short bolt unseen doesn't leave it looking locke
   expect home.door.bolt == 0.0 and home.status() == :uncertain
 }
 
-test "a missed reading raises no doubt, once the angle has moved" {
+test "missed readings raise no doubt, once the angle has moved" {
   var home = installed()
 
-  // From the locked end, the reading is missed just after the run-up.
+  // From the locked end, they are missed just after the run-up.
   home.door.turn_by_hand(each(0.0, 90.0))
   home.door.schedule(100, :sensor(:silent))
   expect home.lock() == uncertain(:no_reading)

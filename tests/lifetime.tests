@@ -72,7 +72,7 @@ test "any lock in good order works through any misses that come singly" (
   for _ in 0..2 { expect home.unlock() == unlocked and home.door.bolt == 0.0 }
 }
 
-test "misses that come singly hide no frame, and cost it at most two ticks of pressing" (
+test "misses that come singly hide no frame, and cost it at most three ticks of pressing" (
   build: Build,
   part: Percent,
   answers: List<Run>,
@@ -87,7 +87,10 @@ test "misses that come singly hide no frame, and cost it at most two ticks of pr
   home.misses = single_misses(answers)
   expect home.lock().problem == :jammed and home.driver.profile == before
   expect home.door.bolt < frame - 5.0
-  expect home.door.pressing_ms <= unmissed.door.pressing_ms + 20
+
+  // Each of the two high readings may come a tick late. And one that's just at the limit may count
+  // in one run and not the other, by noise or by being judged at the next angle.
+  expect home.door.pressing_ms <= unmissed.door.pressing_ms + 30
 }
 
 test "however stiff a lock is, it works if it was learned" (build: Build, stiffness: Percent) {
