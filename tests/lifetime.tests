@@ -107,6 +107,43 @@ test "however stiff a lock is, it works if it was learned" (build: Build, stiffn
   for _ in 0..2 { expect home.lock() == locked and home.unlock() == unlocked }
 }
 
+// The motor is from 250 to 1,050 degrees a second, and the stops have a stiffness of 10 to 260.
+data Springs { speed: Percent, give: Percent }
+
+fn Build.springy_door(self, springs: Springs) -> Door {
+  var door = @door()
+  door.degrees_per_second = 250.0 + share(800.0, springs.speed)
+  door.stiffness = 10.0 * F64(26).pow(share(1.0, 100 - springs.give))
+  door
+}
+
+test "however fast the motor and springy the stops, a lock works if it was learned" (
+  build: Build,
+  springs: Springs,
+  starts: List<Percent>,
+  answers: List<Run>?,
+) {
+  var home = fitted(build.springy_door(springs))
+  if home.learning_problem() is some(problem) {
+    expect home.door.stiffness < 50.0 and problem is not (:not_thrown | :travel_too_long)
+    return
+  }
+
+  home.door.is_shut = true
+  if answers is some(runs) { home.misses = single_misses(runs) }
+  for start in [0] + starts {
+    home.door.turn_by_hand(share(home.door.travel, start))
+    for _ in 0..2 {
+      expect home.lock() == locked and home.door.bolt > home.door.travel - resolution
+    }
+
+    home.door.turn_by_hand(share(home.door.travel, 100 - start))
+    for _ in 0..2 {
+      expect home.unlock() == unlocked and home.door.bolt < resolution
+    }
+  }
+}
+
 test "help for up to a pass, at any time in learning, isn't learned" (build: Build, from: Percent) {
   var home = fitted(build.door()), unhelped = fitted(build.door())
   _ = unhelped.learn()
