@@ -13,7 +13,7 @@
 - The driver relies on a door contact, which is read with the other sensors. A thrown bolt on an open door is uncertain.
 - **Doubt.** While the angle is in doubt the state is uncertain, even across a save. Learning the lock again removes any doubt.
   - The sensor *may be frozen* once the thumb turn has failed to follow the motor. That includes any attempt that runs the motor and never sees the angle go two steps with it, as when a hand holds it from the start. Any movement that reaches its end removes this doubt.
-  - It *may have shifted* once an attempt has seen the angle jump or leave the learned travel, or learning has failed after the motor ran. Only a movement from one end to the other removes this doubt. A shorter one still moves the bolt, and reports `sensor_in_doubt`.
+  - It *may have shifted* once an attempt has seen the angle jump or leave the learned travel (and not spring back, as below), or learning has failed after the motor ran. Only a movement from one end to the other removes this doubt. A shorter one still moves the bolt, and reports `sensor_in_doubt`.
 - A bolt that's already within two steps of its end takes a run-up: it's moved three steps away and pressed home again, in about 200 ms. That shows that the sensor works. So unlocking an unlocked door throws the bolt by 17 degrees for a moment. A run-up that's resisted is a jam, and a problem during one can leave the bolt that far from its end.
 - A jam backs the thumb turn off by three steps, or less if that's resisted too. A hand that holds it or forces it back counts as a jam. Any other problem just stops the motor.
 - A bolt that reached its end gets up to eight looks after letting go, before the attempt is called `unconfirmed`. The motor doesn't back off from that.
@@ -21,6 +21,7 @@
 - Locking stops an eighth below the most current that's allowed, so that there's force in reserve for unlocking. An effort that's normal for locking is normal for unlocking too, but not the other way round. Unlocking backs off from a jam just as locking does, so a badly pinched bolt keeps a worker out until the door is eased or a key is used.
 - Learning needs the door open, so a door that rubs by some 200 mA more when it's shut jams at every `lock`, and learning again doesn't help. So does one that swells that much while only a hand locks it.
 - Locking is refused on an open door, and stops if the door opens, though a run-up or backing off finishes first. Unlocking ignores the door.
+- A movement stops once it's four steps past its end, and lets go. If the thumb turn rests within a step of the end 20 ms later, it has arrived. Otherwise, or if the sensors don't answer twice, it's `out_of_range`.
 - Nothing moves if the angle is more than three steps outside the learned travel. The lock has to be learned again.
 - A movement stops after 250 ms without a step, or after 10 s, which is 10 ms longer if it has missed a reading. Two misses in a row while backing off stop the motor, and the problem is still `jammed`.
 - The angle has jumped if it moves more than four steps in a tick, or more than eight across a missed reading.

@@ -11,6 +11,9 @@ import ./travel { Travel, overshoot_steps }
 // A hand may leave the thumb turn this many steps from where the motor does.
 const hand_slack_steps = 2
 
+// A thrown bolt has to stop the motor within this many steps.
+const max_wind_steps = hand_slack_steps + overshoot_steps + 1
+
 // Enough to see a sensor flicker, if the end is on the boundary between two of its steps.
 const rest_readings = 16
 
@@ -69,7 +72,7 @@ pub fn measure(locking: Direction, by_hand: Angle, limits: Limits) -> Profile {
 }
 
 fn round_trip(ends: Travel, out: Pass, back: Pass) -> Profile {
-  Profile.from_measured(ends, out.efforts, back.efforts) else fail Problem.travel_too_short
+  Profile.from_measured(ends, out.efforts, back.efforts) else fail Problem.too_fast
 }
 
 // Checks that the bolt goes no further in the direction that's said to lock it, and returns
@@ -78,16 +81,18 @@ fn confirm_thrown(locking: Direction, by_hand: Angle, limits: Limits) -> Angle {
   claim if succeeds { door_stayed_open() }
   claim Motor.wait_tick.calls.size <= if succeeds { max_pass_ticks } else { 2 * max_pass_ticks }
 
-  max_steps = hand_slack_steps + overshoot_steps + 1
-  (_, ending) = run_once(locking, by_hand, max_steps, limits)
+  (_, ending) = run_once(locking, by_hand, max_wind_steps, limits)
   if ending is :fault(problem) { fail problem }
 
   end = resting_angle(locking)
-  if ending is :resisted and locking.offset(by_hand, end) <= hand_slack_steps { return end }
+  if locking.offset(by_hand, end) <= hand_slack_steps {
+    if ending is not :resisted { fail Problem.too_springy }
+    return end
+  }
 
   // The bolt goes back further than it came, if it can. Otherwise tries with the wrong direction
   // would walk it to the withdrawn end, and the next one would take that for the locked end.
-  _ = run_once(locking.opposite(), end, 2 * max_steps, limits)
+  _ = run_once(locking.opposite(), end, 2 * max_wind_steps, limits)
   fail Problem.not_thrown
 }
 
@@ -95,7 +100,8 @@ fn run_to_stop(direction: Direction, from: Angle, limits: Limits) -> Pass {
   claim if succeeds { door_stayed_open() }
   claim Motor.wait_tick.calls.size <= max_pass_ticks
 
-  (pass, ending) = run_once(direction, from, travel.max_steps + overshoot_steps + 1, limits)
+  // A stop that's met at full speed is wound up further than in `confirm_thrown`.
+  (pass, ending) = run_once(direction, from, travel.max_steps + 2 * max_wind_steps, limits)
   match ending {
     :resisted => Pass { end: resting_angle(direction), efforts: pass.efforts }
     :went_the_distance => fail Problem.travel_too_long

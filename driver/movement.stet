@@ -6,15 +6,16 @@ import ./force
 import ./problem { Problem }
 import ./profile { Limits, Profile }
 import ./stroke { DoorRule, Efforts, Ending, Plan, Stroke }
-import ./travel { End, overshoot_steps }
+import ./travel { End, Travel, overshoot_steps }
 
 // The first step or so only unwinds the twist. The rest takes the bolt off whatever it met.
 const back_off_steps = 3
 const back_off_ticks = 50
 
-// The most that these can take, with the tick that a stroke is allowed for a missed reading.
+// The most that these can take, with the tick that's allowed for a missed reading.
 const most_drive_ticks = stroke.max_stroke_ticks + 1
 const most_back_off_ticks = stroke.settle_ticks + back_off_ticks + 1
+const most_arrival_ticks = most_drive_ticks + stroke.settle_ticks + 1
 
 // How many steps the bolt had to go, and the effort that it took.
 pub data Arrival { distance: Int, is_from_other_end: Bool, efforts: Efforts }
@@ -60,8 +61,10 @@ pub fn move_to(goal: End, learned: Profile, limits: Limits) -> Outcome {
     any Motor.read returned some(seen) { learned.travel.is_at(goal.opposite(), seen.angle) }
   }
 
-  claim Motor.wait_tick.calls.size
-    <= 1 + most_drive_ticks + (if result is :arrived(_) { 1 } else { 2 }) * most_back_off_ticks
+  claim Motor.wait_tick.calls.size <= 1 + most_drive_ticks + 2 * most_back_off_ticks
+  claim if result is :arrived(_) {
+    Motor.wait_tick.calls.size <= 1 + most_back_off_ticks + most_arrival_ticks
+  }
 
   start = read_at_rest() else return :refused(:no_reading)
   if door_rule(goal).refusal(start) is some(problem) { return :refused(problem) }
@@ -95,8 +98,8 @@ fn read_at_rest() -> Reading? {
 // Stopping as soon as the sensor showed the end would leave the bolt up to a step short.
 fn drive_home(goal: End, from: Angle, learned: Profile, limits: Limits) -> Outcome {
   claim before Motor.wait_tick { force.is_normal(learned, limits) }
-  claim Motor.wait_tick.calls.size
-    <= most_drive_ticks + if result is :arrived(_) { 0 } else { most_back_off_ticks }
+  claim Motor.wait_tick.calls.size <= most_drive_ticks + most_back_off_ticks
+  claim if result is :arrived(_) { Motor.wait_tick.calls.size <= most_arrival_ticks }
   claim if result is :stopped(:jammed) | :stuck(:jammed) { has_backed_off() }
 
   distance = learned.travel.steps_to(goal, from) else return :stopped(:out_of_range)
@@ -108,18 +111,32 @@ fn drive_home(goal: End, from: Angle, learned: Profile, limits: Limits) -> Outco
   }
 
   (run, ending) = stroke.run(plan, angle => learned.limit_at(goal, angle, limits))
+  is_from_other_end = learned.travel.is_at(goal.opposite(), from)
+  arrival = Arrival { distance, is_from_other_end, efforts: run.efforts }
   match ending {
-    :resisted if learned.travel.is_at(goal, run.furthest) => {
-      is_from_other_end = learned.travel.is_at(goal.opposite(), from)
-      :arrived(Arrival { distance, is_from_other_end, efforts: run.efforts })
-    }
+    :resisted if learned.travel.is_at(goal, run.furthest) => :arrived(arrival)
     :resisted => {
       stroke.settle()
       give_way(goal, run, learned, limits)
     }
-    :went_the_distance => :stopped(:out_of_range)
+    :went_the_distance => if springs_back_to(goal, learned.travel) {
+      :arrived(arrival)
+    } else {
+      :stopped(:out_of_range)
+    }
     :fault(problem) => failed(problem, run.has_moved)
   }
+}
+
+// A fast motor can wind a springy stop up past the overshoot before two readings have shown it. So
+// this lets go, and looks where the thumb turn rests. If the sensor had shifted, it stays out
+// there. It has to come back to within a flicker of the end, since a flicker alone could bring it
+// back inside the overshoot.
+fn springs_back_to(goal: End, ends: Travel) -> Bool {
+  stroke.let_go()
+  stroke.settle()
+  rest = read_at_rest() else return false
+  ends.steps_to(goal, rest.angle) is some(steps) and steps.abs() <= 1
 }
 
 // Backs off from the jam that ended a stroke toward `goal`.

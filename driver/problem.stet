@@ -22,6 +22,8 @@ pub table Problem  | message: Str {
   travel_too_short | "the lock turns less than an eighth of a turn"
   travel_too_long  | "the lock turns more than three and a half turns"
   too_stiff        | "the lock takes too much force: ease it, or raise max_current"
+  too_springy      | "the stop gives too far: stiffen the mount, or lower max_current"
+  too_fast         | "the motor reaches the end before its effort can be measured: slow it down"
 }
 
 // The doubt that this casts on the angle. A slipping clutch and a frozen sensor look the same to

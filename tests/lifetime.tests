@@ -3,7 +3,7 @@
 import ../carelock { State }
 import ../motor { Direction, Motor }
 import ../simulator { Door, Hand }
-import ./helpers { Home, Misses, fitted, installed, locked, unlocked }
+import ./helpers { Home, Misses, fitted, installed, locked, uncertain, unlocked }
 
 // One step of the sensor, and its noise on either side.
 const resolution = 5.625 + 1.0
@@ -117,6 +117,14 @@ fn Build.springy_door(self, springs: Springs) -> Door {
   door
 }
 
+// Returns none if learning refuses the lock.
+fn Build.install_springy(self, springs: Springs) -> Home? {
+  var home = fitted(@springy_door(springs))
+  if home.learning_problem() is not none { return none }
+  home.door.is_shut = true
+  home
+}
+
 test "however fast the motor and springy the stops, a lock works if it was learned" (
   build: Build,
   springs: Springs,
@@ -125,7 +133,9 @@ test "however fast the motor and springy the stops, a lock works if it was learn
 ) {
   var home = fitted(build.springy_door(springs))
   if home.learning_problem() is some(problem) {
-    expect home.door.stiffness < 50.0 and problem is not (:not_thrown | :travel_too_long)
+    is_crossed_in_60_ms = home.door.travel < home.door.degrees_per_second * 0.06
+    expect (problem is :too_springy and home.door.stiffness < 50.0)
+      or (problem is :too_fast and is_crossed_in_60_ms)
     return
   }
 
@@ -259,14 +269,34 @@ data History {
 
 test "the rules hold through any history" (build: Build, steps: List<Step>) {
   var history = History { home: build.install() }
-  for step in steps {
-    history.take_step(step)
+  history.live_through(steps)
+}
 
-    // Every step is followed by an attempt, so that mishaps seldom go unmet.
-    is_at_locked_side = history.home.door.bolt > history.home.door.travel / 2.0
-    wants_locked = step is :lock or (step is not :unlock and not is_at_locked_side)
-    history.attempt(if wants_locked { :locked } else { :unlocked })
-  }
+test "they hold for a fast or springy lock too" (
+  build: Build,
+  springs: Springs,
+  steps: List<Step>,
+) {
+  var history = History { home: build.install_springy(springs) else return }
+  history.live_through(steps)
+}
+
+test "a shifted sensor on a free bolt isn't taken for a springy stop" (
+  build: Build,
+  springs: Springs,
+  bolt: Percent,
+  shift: Shift,
+  answers: List<Run>?,
+) {
+  var history = History { home: build.install_springy(springs) else return }
+  history.take_step(:turn_by_hand(bolt))
+  history.take_step(:misses(answers))
+  history.shift_sensor(F64(shift) + if shift < 0 { -plain_shift } else { plain_shift })
+
+  // This way, the sensor shows the end before the bolt gets there. On a short lock it may do so
+  // from the start, and the run-up then jams on the other end without catching the shift.
+  report = if shift < 0 { history.home.unlock() } else { history.home.lock() }
+  expect report == uncertain(:out_of_range) or report.problem == :jammed
 }
 
 // A history seldom brings all of these together before the motor next runs.
@@ -334,6 +364,17 @@ test "once a shift has been caught, no frame or snag passes for an end" (
 
     history.take_step(step)
     history.attempt(goal)
+  }
+}
+
+fn History.live_through(edit self, steps: [Step]) {
+  for step in steps {
+    @take_step(step)
+
+    // Every step is followed by an attempt, so that mishaps seldom go unmet.
+    is_at_locked_side = @home.door.bolt > @home.door.travel / 2.0
+    wants_locked = step is :lock or (step is not :unlock and not is_at_locked_side)
+    @attempt(if wants_locked { :locked } else { :unlocked })
   }
 }
 

@@ -1,5 +1,6 @@
+import ../carelock { Problem }
 import ../simulator { Door }
-import ./helpers { fitted, installed, locked, unlocked }
+import ./helpers { fitted, installed, locked, uncertain, unlocked }
 
 fn fast_and_springy() -> Door {
   var door = Door.new()
@@ -16,9 +17,29 @@ test "a fast motor that winds up a springy stop works" {
   }
 }
 
-test "a stop that's too springy to learn isn't blamed on the installer or the travel" {
-  var door = fast_and_springy()
-  (door.travel, door.stiffness) = each((90.0, 15.0), (1255.0, 35.0))
+test "learning says when a stop is too springy or a motor too fast, and takes a long springy lock" {
+  var door = Door.new()
+  (travel, speed, stiffness, problem) = each(
+    (90.0, 300.0, 25.0, none),
+    (90.0, 300.0, 20.0, some(Problem.too_springy)),
+    (90.0, 800.0, 15.0, some(Problem.too_springy)),
+    (1255.0, 800.0, 35.0, none),
+    (52.0, 1200.0, 250.0, some(Problem.too_fast)),
+  )
+
+  door.travel = travel
+  door.degrees_per_second = speed
+  door.stiffness = stiffness
   var home = fitted(door)
-  expect home.learning_problem() is not some(:not_thrown | :travel_too_long)
+  expect home.learning_problem() == problem
+}
+
+test "a shifted sensor that flickers back inside the travel isn't taken for a springy stop" {
+  var home = installed()
+  home.door.degrees_per_second = 60.0  // So slow a motor stops just past a step.
+  for tenths in 0..60 {
+    var shifted = copy home
+    shifted.door.sensor = :shifted(45.0 + F64(tenths) / 10.0)
+    expect shifted.lock() == uncertain(:out_of_range)
+  }
 }
