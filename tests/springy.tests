@@ -1,6 +1,6 @@
 import ../carelock { Problem }
 import ../simulator { Door }
-import ./helpers { fitted, installed, locked, uncertain, unlocked }
+import ./helpers { Misses, fitted, installed, locked, uncertain, unlocked }
 
 fn fast_and_springy() -> Door {
   var door = Door.new()
@@ -41,5 +41,21 @@ test "a shifted sensor that flickers back inside the travel isn't taken for a sp
     var shifted = copy home
     shifted.door.sensor = :shifted(45.0 + F64(tenths) / 10.0)
     expect shifted.lock() == uncertain(:out_of_range)
+  }
+}
+
+test "winding a stop up to the end doesn't clear a sensor that was caught shifted" {
+  var home = installed(fast_and_springy())
+  home.door.sensor = :shifted(28.2)
+  expect home.lock() == uncertain(:out_of_range)
+
+  for bolt in 60..=75 {
+    var tried = copy home
+    tried.door.turn_by_hand(F64(bolt))  // The sensor shows the locked end here.
+    tried.misses = Misses { at: [bolt % 2], period: 2 }
+    expect tried.unlock().state == :uncertain
+
+    tried.door.frame_at = 64.0
+    expect tried.lock().state == :uncertain
   }
 }
