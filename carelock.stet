@@ -228,12 +228,12 @@ spec fn Driver.may_start(self, direction: Direction, goal: End) -> Bool {
 }
 
 // An angle that stood still is in doubt until a movement reaches its end. One that jumped or left
-// the travel is until a movement goes from end to end. `unconfirmed` is a movement that reached its
-// end, though the check afterward failed.
+// the travel is until a movement goes from end to end, and rests there. `unconfirmed` is a movement
+// that reached its end, though the check afterward failed.
 spec fn Driver.doubt_follows(self, problem: Problem?, was: Doubt, goal: End) -> Bool {
   match problem {
-    none | some(:unconfirmed) =>
-      @doubt is :trusted and (was is not :may_have_shifted or @was_seen_at(goal.opposite()))
+    none => @doubt is :trusted and (was is not :may_have_shifted or @was_seen_at(goal.opposite()))
+    some(:unconfirmed) => @doubt is :trusted and was is not :may_have_shifted
     some(:sensor_jumped | :out_of_range) => @doubt is :may_have_shifted
     some(:sensor_in_doubt) => @doubt is :may_have_shifted and was is :may_have_shifted
     some(:no_movement) => @doubt == if was is :trusted { :may_be_frozen } else { was }
