@@ -174,6 +174,7 @@ fn Driver.attempt(edit self, goal: End) -> Report {
 
   stroke.let_go()
   if outcome is not :refused(_) { stroke.settle() }
+  may_have_shifted = @doubt is :may_have_shifted
   @doubt = outcome.doubt_after(@doubt)
 
   var state = @status()
@@ -189,6 +190,12 @@ fn Driver.attempt(edit self, goal: End) -> Report {
   match outcome {
     :refused(problem) | :stopped(problem) | :stuck(problem) => Report { state, problem }
     _ if @doubt is not :trusted => Report { state, problem: :sensor_in_doubt }
+
+    // Winding up a springy stop can make even a shifted sensor show the second end.
+    _ if not is_confirmed and may_have_shifted => {
+      @doubt = :may_have_shifted
+      Report { state: :uncertain, problem: :sensor_in_doubt }
+    }
     _ if not is_confirmed => Report { state, problem: :unconfirmed }
     :arrived(arrival) => {
       if edit @profile is some(learned) { learned.adapt(goal, arrival.distance, arrival.efforts) }

@@ -26,7 +26,7 @@ pub type Outcome = arrived(Arrival) | refused(Problem) | stopped(Problem) | stuc
 // Returns the doubt that's left after this outcome, given the doubt before it.
 pub fn Outcome.doubt_after(self, doubt: Doubt) -> Doubt {
   match self {
-    // A sensor that has shifted can show one end, but never both.
+    // A sensor that has shifted can show one end at rest, but never both.
     :arrived(arrival) if doubt is :may_have_shifted and not arrival.is_from_other_end => doubt
     :arrived(_) => :trusted
     :refused(problem) | :stopped(problem) => doubt.raised_to(problem.doubt())

@@ -367,6 +367,36 @@ test "once a shift has been caught, no frame or snag passes for an end" (
   }
 }
 
+test "no movement clears a caught shift on a fast or springy lock" (
+  build: Build,
+  springs: Springs,
+  is_forward: Bool,
+  answers: List<Run>,
+) {
+  var history = History { home: build.install_springy(springs) else return }
+  history.shift_sensor(if is_forward { plain_shift } else { -plain_shift })
+  history.take_step(:misses(answers))
+  (caught_at, far_end) = if is_forward {
+    (State.locked, State.unlocked)
+  } else {
+    (:unlocked, :locked)
+  }
+
+  history.take_step(:turn_by_hand(if is_forward { 100 } else { 0 }))
+  history.attempt(caught_at)
+  expect history.is_shift_caught
+
+  // The sensor shows one end from each of these places, and the motor may wind it to the other.
+  for degrees in 10..=28 by 3 {
+    door = history.home.door
+    history.home.door.turn_by_hand(
+      if is_forward { door.travel - F64(degrees) } else { F64(degrees) }
+    )
+    history.attempt(far_end)
+    expect history.home.driver.doubt == :may_have_shifted
+  }
+}
+
 fn History.live_through(edit self, steps: [Step]) {
   for step in steps {
     @take_step(step)
