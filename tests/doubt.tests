@@ -62,6 +62,14 @@ test "a sensor that jumps to the locked end isn't believed" {
   expect home.status() == :uncertain
 }
 
+test "a sensor that jumps while backing off from a jam isn't believed" {
+  var home = installed()
+  home.door.frame_at = 60.0
+  home.door.schedule(320, :sensor(:shifted(30.0)))
+  expect home.lock() == uncertain(:sensor_jumped)
+  expect home.lock() == uncertain(:sensor_in_doubt) and home.door.bolt == 60.0
+}
+
 test "a sensor that was outside the travel isn't believed when it shows the locked end" {
   var home = installed()
   home.door.sensor = :shifted(45.0)
