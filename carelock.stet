@@ -104,6 +104,7 @@ pub fn Driver.lock(edit self) -> Report uses Motor {
   claim if result.problem is none { result.state == :locked } else { @profile == old @profile }
   claim @profile?.as_learned() == (old @profile)?.as_learned()
   claim @doubt_follows(result.problem, old @doubt, :locked)
+  claim stroke.reports_doubt(result.problem)
   claim @doubt is not :trusted or not Motor.turn called or stroke.angle_changed()
   claim before Motor.wait_tick { (old self).is_gentle() }
   claim before Motor.turn { force.has_come_to_rest() }
@@ -127,6 +128,7 @@ pub fn Driver.unlock(edit self) -> Report uses Motor {
   claim if result.problem is none { result.state == :unlocked } else { @profile == old @profile }
   claim @profile?.as_learned() == (old @profile)?.as_learned()
   claim @doubt_follows(result.problem, old @doubt, :unlocked)
+  claim stroke.reports_doubt(result.problem)
   claim @doubt is not :trusted or not Motor.turn called or stroke.angle_changed()
   claim before Motor.wait_tick { (old self).is_gentle() }
   claim before Motor.turn { force.has_come_to_rest() }

@@ -53,6 +53,9 @@ pub fn move_to(goal: End, learned: Profile, limits: Limits) -> Outcome {
     problem is not (:unconfirmed | :sensor_in_doubt)
   }
 
+  claim stroke.reports_doubt(
+    if result is :stopped(problem) | :stuck(problem) { problem } else { none }
+  )
   claim after Motor.turn returned _ { Motor.stop called }
   claim not Motor.turn called
     or result.doubt_after(:trusted) is not :trusted

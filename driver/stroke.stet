@@ -63,6 +63,7 @@ pub fn run(plan: Plan, limit_at: pure fn(Angle) -> Milliamps) -> (Stroke, Ending
       if answer is some(seen) { plan.door.refusal(seen) is none } else { plan.allows_miss }
     }
 
+  claim (result.1 is :fault(:sensor_jumped)) == has_jumped(plan.from, Motor.read.calls)
   claim result.1 is :fault(_) or last Motor.read returned some(_)
   claim if plan.allows_miss and result.1 is :fault(:no_reading) { force.has_missed_twice_running() }
 
@@ -81,6 +82,8 @@ pub fn run(plan: Plan, limit_at: pure fn(Angle) -> Milliamps) -> (Stroke, Ending
     }
 
     invariant if stroke.last_miss_tick is some(missed) { plan.allows_miss and missed < tick }
+    invariant not has_jumped(plan.from, Motor.read.calls)
+    invariant stroke.angle == angle_before(plan.from, Motor.read.calls, tick)
     invariant stroke.furthest == plan.from or was_read_at(stroke.furthest)
     invariant if stroke.has_moved { was_read_far_from(plan.from) }
     invariant plan.direction.steps(plan.from, stroke.furthest) <= 246
@@ -184,4 +187,30 @@ pub spec fn was_read_far_from(angle: Angle) -> Bool {
 
 pub spec fn was_read_at(angle: Angle) -> Bool {
   any Motor.read returned some(seen) { seen.angle == angle }
+}
+
+// One of a stroke's readings is over four steps from the one before, or eight if that was missed.
+spec fn has_jumped(from: Angle, reads: [CallOf<Motor.read>]) -> Bool {
+  any at in 0..reads.size {
+    most = if at > 0 and force.is_missed(reads[at - 1]) { 8 } else { 4 }
+    reads[at].result is some(some(seen))
+      and most < seen.angle -% angle_before(from, reads, at) < 256 - most
+  }
+}
+
+spec fn angle_before(from: Angle, reads: [CallOf<Motor.read>], at: Int) -> Angle {
+  if 1 <= at <= reads.size and reads[at - 1].result is some(some(seen)) { return seen.angle }
+  if 2 <= at <= reads.size and reads[at - 2].result is some(some(seen)) { return seen.angle }
+  from
+}
+
+// Whichever stroke saw the angle jump or stand still, that's the problem that's reported.
+pub spec fn reports_doubt(problem: Problem?) -> Bool {
+  every run returned outcome {
+    match outcome.1 {
+      :fault(:sensor_jumped) => problem is some(:sensor_jumped)
+      :fault(:no_movement) => problem is some(:no_movement)
+      _ => true
+    }
+  }
 }
