@@ -28,6 +28,10 @@ pub fn measure(locking: Direction, by_hand: Angle, limits: Limits) -> Profile {
   claim if succeeds { door_stayed_open() }
   claim before Motor.wait_tick { force.is_within(limits.max_current) }
   claim before Motor.turn { force.has_come_to_rest() }
+  claim before Motor.turn {
+    not Motor.turn called or Motor.wait_tick.calls.size >= stroke.settle_ticks
+  }
+
   claim after Motor.engage_clutch returned _ { Motor.release_clutch called }
   claim after Motor.turn returned _ { Motor.stop called }
   claim Motor.turn called
