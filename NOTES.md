@@ -1,5 +1,9 @@
 # Notes
 
+## Open questions
+- Should a firm unlock or a refit back off when it stalls on a tired battery? One that stalls below their limits can't show them a jam, though it can show an ordinary unlock one. For now they do as any movement does on a flat battery: press for 250 ms, let go, and report `no_movement`. Backing off would be blind, since a frozen sensor looks the same.
+- Which part of a firm unlock's run-up keeps the ordinary limit? For now it's the three steps away. The way home again is firm, since otherwise a second try from there would be no firmer than the first.
+
 ## Rules that must always hold
 1. I'm told "locked" only when the bolt has reached its learned end and the door is shut.
 2. I can always turn my lock by hand afterward: every attempt, even a failed one, ends with the motor stopped and the clutch released.
@@ -8,6 +12,10 @@
 5. Nothing keeps the driver awake for long, whatever the sensors say.
 6. A lock that's no stiffer than when it was learned isn't called jammed, however light its movements have been since.
 7. The motor never runs on past two missed readings in a row, and a missed reading never lets it keep forcing a jam.
+8. The motor unlocks firmly at most once for each jammed unlock, and never as a first try.
+9. A refit that reports a problem leaves the profile as it was, so a bolt on the frame is never learned as normal.
+
+They hold for every call, including a firm unlock and a refit.
 
 ## Other rules
 - The driver relies on a door contact, which is read with the other sensors. A thrown bolt on an open door is uncertain.
@@ -18,13 +26,21 @@
 - A jam backs the thumb turn off by three steps, or less if that's resisted too. A hand that holds it or forces it back counts as a jam. Any other problem just stops the motor.
 - A bolt that reached its end gets up to eight looks after letting go, before the attempt is called `unconfirmed`. The motor doesn't back off from that.
 - The current is ignored for the first 30 ms of each start, when the motor draws an inrush.
-- Locking stops an eighth below the most current that's allowed, so that there's force in reserve for unlocking. An effort that's normal for locking is normal for unlocking too, but not the other way round. Unlocking backs off from a jam just as locking does, so a badly pinched bolt keeps a worker out until the door is eased or a key is used.
-- Learning needs the door open, so a door that rubs by some 200 mA more when it's shut jams at every `lock`, and learning again doesn't help. So does one that swells that much while only a hand locks it.
+- Locking stops an eighth below the most current that's allowed, so that there's force in reserve for unlocking. An effort that's normal for locking is normal for unlocking too, but not the other way round. Unlocking backs off from a jam just as locking does, so a badly pinched bolt keeps a worker out until a firm unlock frees it, the door is eased or a key is used.
+- Learning needs the door open, so a door that rubs by some 200 mA more when it's shut jams at every `lock` until it's refitted. So does one that swells that much while only a hand locks it.
 - Locking is refused on an open door, and stops if the door opens, though a run-up or backing off finishes first. Unlocking ignores the door.
 - A movement stops once it's four steps past its end, and lets go. If the thumb turn rests within a step of the end 20 ms later, it has arrived. Otherwise, or if the sensors don't answer twice, it's `out_of_range`.
 - Nothing moves if the angle is more than three steps outside the learned travel. The lock has to be learned again.
 - A movement stops after 250 ms without a step, or after 10 s, which is 10 ms longer if it has missed a reading. Two misses in a row while backing off stop the motor, and the problem is still `jammed`.
 - The angle has jumped if it moves more than four steps in a tick, or more than eight across a missed reading.
-- A good movement raises the normal effort by a quarter of the difference, or lowers it by at most 2 mA, but never below what learning measured at that angle, in that direction.
+- A good `lock` or `unlock` raises the normal effort by a quarter of the difference, or lowers it by at most 2 mA, but never below what learning measured at that angle, in that direction.
 - Learning is refused if the bolt can go further in the direction that's said to lock it. It visits each end four times, and fails unless two of the first three visits agree and the others are within a step. The normal effort is the middle one of three passes each way. It takes any resistance above `max_current` for an end, so it lets go there, and its next pass goes the other way.
 - Learning fails as `too_stiff` if a normal effort comes within a 24th of `max_current` of its direction's limit: by default, above 751 mA for locking or 863 mA for unlocking. A lock that stops the motor outright may fail as `travel_too_short` or `ends_differ` first.
+- **A firm unlock** is allowed only if the latest lock, unlock, firm unlock, refit or learning was an ordinary unlock that reported `jammed`. Any of those ends that leave, even one that's refused and moves nothing. The leave isn't saved.
+  - On its way, only an effort above `max_current` is a jam. The ordinary limit applies at the unlocked end, in a run-up and in backing off. It never changes the profile, and is otherwise an ordinary unlock.
+- **A refit** starts only with the door shut and the state unlocked, for which it takes more looks if the first shows neither end. One that's refused casts no doubt, even if the angle is outside the travel.
+  - It throws and withdraws the bolt three times, with up to each direction's most, at the ends too. It backs off from a jam with the ordinary limits.
+  - Each pass is checked as a lock or unlock is, and the first problem ends the refit. The bolt stays where that leaves it, which may be thrown.
+  - Any reading that shows the door open ends it with `door_open`, even in the check after a pass, unless it has already met another problem.
+  - The normal effort becomes the middle one of three passes each way, but never less than what learning measured. A pass that's too quick to measure counts as the normal effort that the lock already had. `too_stiff` is judged on the result, by learning's rule.
+- **The strain** is the highest normal effort as a percentage of its direction's most, for whichever direction that's greater. It's rounded down, and at most 100, which it also is if `max_current` is 0.
