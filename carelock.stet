@@ -168,6 +168,15 @@ pub fn Driver.status(self) -> State uses Motor {
   :uncertain
 }
 
+// Returns how much of the motor's force the door normally takes, as a percentage, or none if
+// nothing has been learned. It tells when to send a joiner.
+pub fn Driver.strain(self) -> Int? uses nothing {
+  claim (result is none) == (@profile is none)
+  claim if result is some(percent) { 0 <= percent <= 100 }
+
+  @profile?.strain(@limits)
+}
+
 fn Driver.attempt(edit self, goal: End) -> Report {
   outcome = match @profile {
     some(learned) => movement.move_to(goal, learned, @limits)

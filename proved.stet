@@ -23,5 +23,6 @@ pub fn saving_never_panics(driver: Driver, block: [u8], limits: Limits) {
 
   _ = Driver.new(limits)
   _ = driver.save()
+  _ = driver.strain()
   _ = Driver.restore(block, limits) catch _ { return }
 }

@@ -78,6 +78,20 @@ pub fn Profile.is_within(self, limits: Limits) -> Bool {
     and @unlocking.all(effort => effort <= ceiling(:unlocked, limits) - spare)
 }
 
+// How much of the motor's force the normal effort takes, as a percentage, in the worse direction.
+pub fn Profile.strain(self, limits: Limits) -> Int {
+  max(
+    percent_used(@locking, ceiling(:locked, limits)),
+    percent_used(@unlocking, ceiling(:unlocked, limits)),
+  )
+}
+
+fn percent_used(efforts: Efforts, most: Milliamps) -> Int {
+  var highest = 0
+  for effort in efforts { highest = max(highest, effort) }
+  if highest >= most { 100 } else { highest * 100 / most }
+}
+
 // Locking keeps some force in reserve, so that the motor doesn't lock a door it can't unlock.
 fn ceiling(goal: End, limits: Limits) -> Milliamps {
   limits.max_current - if goal is :locked { limits.max_current / 8 } else { 0 }

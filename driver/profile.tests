@@ -49,6 +49,16 @@ test "a profile has to leave a little room below the most that each direction ma
   expect profile.is_within(Limits {}) == is_within
 }
 
+test "the strain is the worse direction's share of its own most, rounded down and up to 100" {
+  (locking, unlocking, strain) =
+    each((400, 150, 50), (400, 467, 51), (600, 680, 76), (787, 899, 99), (400, 65_535, 100))
+
+  var profile = sample()
+  profile.locking[12] = u16(locking)
+  profile.unlocking[12] = u16(unlocking)
+  expect profile.strain(Limits {}) == strain
+}
+
 test adapted {
   200, 280 => 220
   200, 199 => 199
