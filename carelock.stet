@@ -15,7 +15,7 @@ import ./driver/force
 import ./driver/learning
 import ./driver/movement { Outcome }
 import ./driver/problem
-import ./driver/profile { Profile }
+import ./driver/profile { Profile, Push }
 import ./driver/saved { Saved }
 import ./driver/stroke
 import ./driver/travel { End }
@@ -41,12 +41,17 @@ pub data Report { state: State, problem: Problem? }
 // A sensor may flicker at an end, or miss a reading, so "uncertain" takes this many looks.
 const status_readings = 4
 
-pub type Driver { limits: Limits, profile: Profile? = none, doubt: Doubt = :trusted }
+pub type Driver {
+  limits: Limits,
+  profile: Profile? = none,
+  doubt: Doubt = :trusted,
+  may_unlock_firmly: Bool = false,  // The latest attempt was an ordinary unlock that jammed.
+}
   claim every pub method { @limits == old @limits }
 
 // Makes a driver that hasn't learned its lock yet.
 pub fn Driver.new(limits: Limits = Limits {}) -> Driver {
-  claim result.limits == limits and result.profile is none
+  claim result.limits == limits and result.profile is none and not result.may_unlock_firmly
 
   Driver { limits }
 }
@@ -54,6 +59,7 @@ pub fn Driver.new(limits: Limits = Limits {}) -> Driver {
 // Makes a driver that carries on from where `save` was called.
 pub fn Driver.restore(block: [u8], limits: Limits = Limits {}) -> Driver fails Damaged {
   claim if succeeds { result.limits == limits and result.is_saved_in(block) }
+  claim if succeeds { not result.may_unlock_firmly }
   claim never allocates
 
   found = saved.decode(block) else fail Damaged {}
@@ -72,6 +78,7 @@ pub fn Driver.save(self) -> Block? {
 // hand first. The bolt ends up withdrawn. If this fails, what was learned before is kept.
 pub fn Driver.learn(edit self, locking: Direction) -> Int fails Problem uses Motor {
   claim has_let_go()
+  claim not @may_unlock_firmly
   claim if fails { @profile == old @profile }
   claim if succeeds { learning.door_stayed_open() and @doubt is :trusted }
   claim if fails :no_movement | :sensor_jumped { @doubt is :may_have_shifted }
@@ -84,6 +91,7 @@ pub fn Driver.learn(edit self, locking: Direction) -> Int fails Problem uses Mot
   claim Motor.wait_tick.calls.size * tick_ms <= 81_360
   claim terminates
 
+  @may_unlock_firmly = false
   stroke.let_go()
   by_hand = learning.read_open_door().angle
 
@@ -106,7 +114,7 @@ pub fn Driver.lock(edit self) -> Report uses Motor {
   claim @doubt_follows(result.problem, old @doubt, :locked)
   claim stroke.reports_doubt(result.problem)
   claim @doubt is not :trusted or not Motor.turn called or stroke.angle_changed()
-  claim before Motor.wait_tick { (old self).is_gentle() }
+  claim before Motor.wait_tick { (old self).is_gentle(:ordinary) }
   claim before Motor.turn { force.has_come_to_rest() }
   claim before Motor.turn { last Motor.read returned some(_) }
   claim before Motor.turn(direction) { (old self).may_start(direction, :locked) }
@@ -115,8 +123,9 @@ pub fn Driver.lock(edit self) -> Report uses Motor {
   claim Motor.wait_tick.calls.size * tick_ms <= 11_130
   claim terminates
   claim before Motor.engage_clutch { last Motor.read returned some(seen) and seen.is_door_shut }
+  claim not @may_unlock_firmly
 
-  @attempt(:locked)
+  @attempt(:locked, :ordinary)
 }
 
 // Withdraws the bolt. It backs off from a jam, and doesn't try again.
@@ -130,7 +139,39 @@ pub fn Driver.unlock(edit self) -> Report uses Motor {
   claim @doubt_follows(result.problem, old @doubt, :unlocked)
   claim stroke.reports_doubt(result.problem)
   claim @doubt is not :trusted or not Motor.turn called or stroke.angle_changed()
-  claim before Motor.wait_tick { (old self).is_gentle() }
+  claim before Motor.wait_tick { (old self).is_gentle(:ordinary) }
+  claim before Motor.turn { force.has_come_to_rest() }
+  claim before Motor.turn { last Motor.read returned some(_) }
+  claim before Motor.turn(direction) { (old self).may_start(direction, :unlocked) }
+  claim if result.problem is some(:jammed) { movement.has_backed_off() }
+  claim if result.problem is some(:no_reading) { force.has_missed_twice_running() }
+  claim Motor.wait_tick.calls.size * tick_ms <= 11_130
+  claim terminates
+  claim @may_unlock_firmly == (result.problem is some(:jammed))
+
+  @attempt(:unlocked, :ordinary)
+}
+
+// Tries once more after an `unlock` that jammed, with all the force that's allowed. It learns
+// nothing, since what it overcomes may be a jam.
+pub fn Driver.unlock_firmly(edit self) -> Report uses Motor {
+  claim not @may_unlock_firmly
+  claim old @may_unlock_firmly or (Motor.engage_clutch never called and Motor.turn never called)
+  claim (result.problem is some(:not_learned)) == (@profile is none)
+  claim (result.problem is some(:not_jammed))
+    == (@profile is not none and not old @may_unlock_firmly)
+  claim @profile == old @profile
+  claim before Motor.wait_tick { (old self).is_gentle(:firm) }
+
+  // The rest is as in `unlock`.
+  claim has_let_go()
+  claim @is_borne_out(result.state)
+  claim after Motor.release_clutch returned _ { Motor.read called }
+  claim before Motor.read { has_sprung_back() }
+  claim if result.problem is none { result.state == :unlocked }
+  claim @doubt_follows(result.problem, old @doubt, :unlocked)
+  claim stroke.reports_doubt(result.problem)
+  claim @doubt is not :trusted or not Motor.turn called or stroke.angle_changed()
   claim before Motor.turn { force.has_come_to_rest() }
   claim before Motor.turn { last Motor.read returned some(_) }
   claim before Motor.turn(direction) { (old self).may_start(direction, :unlocked) }
@@ -139,7 +180,7 @@ pub fn Driver.unlock(edit self) -> Report uses Motor {
   claim Motor.wait_tick.calls.size * tick_ms <= 11_130
   claim terminates
 
-  @attempt(:unlocked)
+  @attempt(:unlocked, :firm)
 }
 
 // Reads the sensors, and doesn't move anything. The resident may have turned the lock by hand since
@@ -177,12 +218,26 @@ pub fn Driver.strain(self) -> Int? uses nothing {
   @profile?.strain(@limits)
 }
 
-fn Driver.attempt(edit self, goal: End) -> Report {
+fn Driver.attempt(edit self, goal: End, push: Push) -> Report {
+  proved require push is not :firm or goal is :unlocked
+
   outcome = match @profile {
-    some(learned) => movement.move_to(goal, learned, @limits)
     none => Outcome.refused(:not_learned)
+    some(_) if push is :firm and not @may_unlock_firmly => Outcome.refused(:not_jammed)
+    some(learned) => movement.move_to(goal, push, learned, @limits)
   }
 
+  report = @finish(goal, outcome)
+  @may_unlock_firmly = push is :ordinary and goal is :unlocked and report.problem is some(:jammed)
+  if push is :ordinary and report.problem is none and outcome is :arrived(arrival) {
+    if edit @profile is some(learned) { learned.adapt(goal, arrival.distance, arrival.efforts) }
+  }
+
+  report
+}
+
+// Lets go after a movement, and checks where the bolt has come to rest.
+fn Driver.finish(edit self, goal: End, outcome: Outcome) -> Report {
   stroke.let_go()
   if outcome is not :refused(_) { stroke.settle() }
   may_have_shifted = @doubt is :may_have_shifted
@@ -208,10 +263,7 @@ fn Driver.attempt(edit self, goal: End) -> Report {
       Report { state: :uncertain, problem: :sensor_in_doubt }
     }
     _ if not is_confirmed => Report { state, problem: :unconfirmed }
-    :arrived(arrival) => {
-      if edit @profile is some(learned) { learned.adapt(goal, arrival.distance, arrival.efforts) }
-      Report { state, problem: none }
-    }
+    :arrived(_) => Report { state, problem: none }
   }
 }
 
@@ -237,8 +289,12 @@ spec fn has_sprung_back() -> Bool {
 }
 
 // The motor isn't left running against a jam. With no profile to judge by, it doesn't run at all.
-spec fn Driver.is_gentle(self) -> Bool {
-  if @profile is some(learned) { force.is_normal(learned, @limits) } else { not Motor.turn called }
+spec fn Driver.is_gentle(self, push: Push) -> Bool {
+  if @profile is some(learned) {
+    force.is_gentle(push, learned, @limits)
+  } else {
+    not Motor.turn called
+  }
 }
 
 spec fn Driver.may_start(self, direction: Direction, goal: End) -> Bool {

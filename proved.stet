@@ -14,6 +14,7 @@ pub fn moving_never_panics(edit driver: Driver, locking: Direction) uses Motor {
   _ = driver.learn(locking) catch _ { 0 }
   _ = driver.lock()
   _ = driver.unlock()
+  _ = driver.unlock_firmly()
   _ = driver.status()
 }
 

@@ -2,7 +2,7 @@
 // numbers are written out again on purpose, so that a slip in the code's can't change them too.
 
 import ../motor { Angle, Direction, Motor, Reading, tick_ms }
-import ./profile { Limits, Profile }
+import ./profile { Limits, Profile, Push }
 
 // If the motor is running, it answered at every tick, and its latest effort is at most this.
 pub spec fn is_within(most: Int) -> Bool {
@@ -16,7 +16,7 @@ pub spec fn is_within(most: Int) -> Bool {
 
 // Like `is_within`, but the effort is judged by the profile, for its direction and its angle.
 // One reading may be missed, and the one before it was judged at its own tick.
-pub spec fn is_normal(learned: Profile, limits: Limits) -> Bool {
+pub spec fn is_gentle(push: Push, learned: Profile, limits: Limits) -> Bool {
   after Motor.turn(direction) returned _ {
     Motor.stop called
       or (is_watched()
@@ -27,6 +27,7 @@ pub spec fn is_normal(learned: Profile, limits: Limits) -> Bool {
               latest_effort(Motor.read.calls),
               seen.angle,
               direction,
+              push,
               learned,
               limits,
             ))))
@@ -71,11 +72,13 @@ spec fn current_of(call: CallOf<Motor.read>) -> Int {
 
 // The normal effort may be that of an angle up to a step behind, or three ahead: the sensor is
 // coarse, and may have slipped back two steps from the furthest that it showed. Unlocking may use
-// the effort that's normal for locking, from up to two steps behind.
+// the effort that's normal for locking, from up to two steps behind. A firm unlock may use more
+// than is normal, but only in unlocking, and not once the angle is at the end.
 spec fn is_allowed(
   effort: Int,
   angle: Angle,
   direction: Direction,
+  push: Push,
   learned: Profile,
   limits: Limits,
 ) -> Bool {
@@ -83,12 +86,16 @@ spec fn is_allowed(
   normal = if is_locking { learned.locking } else { learned.unlocking }
   reserve = if is_locking { limits.max_current / 8 } else { 0 }
   sign = if direction is :clockwise { 1 } else { -1 }
+  is_at_end = (sign * (angle - learned.travel.unlocked_at)).floor_mod(256) <= 3
+  may_exceed_normal = push is :firm and not is_locking and not is_at_end
 
-  effort <= limits.max_current - reserve and any ahead in -2..=3 {
+  is_normal = any ahead in -2..=3 {
     near = (angle + sign * ahead).floor_mod(256)
     (ahead >= -1 and effort <= normal[near] * 5 / 4 + limits.margin)
       or (not is_locking and effort <= learned.locking[near] * 5 / 4 + limits.margin)
   }
+
+  effort <= limits.max_current - reserve and (is_normal or may_exceed_normal)
 }
 
 // If the motor has run, it has had 20 ms to come to rest since it was last stopped.

@@ -4,7 +4,7 @@ import ../motor { Angle, Motor, Reading }
 import ./doubt { Doubt }
 import ./force
 import ./problem { Problem }
-import ./profile { Limits, Profile }
+import ./profile { Limits, Profile, Push }
 import ./stroke { DoorRule, Efforts, Ending, Plan, Stroke }
 import ./travel { End, Travel, overshoot_steps }
 
@@ -35,8 +35,9 @@ pub fn Outcome.doubt_after(self, doubt: Doubt) -> Doubt {
 }
 
 // This may leave the clutch engaged, so the caller has to let go afterward.
-pub fn move_to(goal: End, learned: Profile, limits: Limits) -> Outcome {
-  claim before Motor.wait_tick { force.is_normal(learned, limits) }
+pub fn move_to(goal: End, push: Push, learned: Profile, limits: Limits) -> Outcome {
+  proved require push is not :firm or goal is :unlocked
+  claim before Motor.wait_tick { force.is_gentle(push, learned, limits) }
   claim before Motor.turn { force.has_come_to_rest() }
   claim before Motor.turn { last Motor.read returned some(_) }
   claim if result is :refused(:no_reading) | :stopped(:no_reading) | :stuck(:no_reading) {
@@ -74,14 +75,14 @@ pub fn move_to(goal: End, learned: Profile, limits: Limits) -> Outcome {
   distance = learned.travel.steps_to(goal, start.angle) else return :refused(:out_of_range)
 
   Motor.engage_clutch()
-  if distance >= back_off_steps { return drive_home(goal, start.angle, learned, limits) }
+  if distance >= back_off_steps { return drive_home(goal, push, start.angle, learned, limits) }
 
   // A sensor that froze at the end would make any jam look like the stop. So it has to be seen
   // following the motor, and that needs a run-up.
   (run_up, ending) = back_off(goal, start.angle, learned, limits)
   stroke.settle()
   match ending {
-    :went_the_distance => match drive_home(goal, run_up.furthest, learned, limits) {
+    :went_the_distance => match drive_home(goal, push, run_up.furthest, learned, limits) {
       :stuck(problem) => :stopped(problem)  // The run-up moved.
       outcome => outcome
     }
@@ -99,8 +100,9 @@ fn read_at_rest() -> Reading? {
 
 // Drives until the bolt meets something, which is its stop if that's at the end and a jam if not.
 // Stopping as soon as the sensor showed the end would leave the bolt up to a step short.
-fn drive_home(goal: End, from: Angle, learned: Profile, limits: Limits) -> Outcome {
-  claim before Motor.wait_tick { force.is_normal(learned, limits) }
+fn drive_home(goal: End, push: Push, from: Angle, learned: Profile, limits: Limits) -> Outcome {
+  proved require push is not :firm or goal is :unlocked
+  claim before Motor.wait_tick { force.is_gentle(push, learned, limits) }
   claim Motor.wait_tick.calls.size <= most_drive_ticks + most_back_off_ticks
   claim if result is :arrived(_) { Motor.wait_tick.calls.size <= most_arrival_ticks }
   claim if result is :stopped(:jammed) | :stuck(:jammed) { has_backed_off() }
@@ -113,7 +115,7 @@ fn drive_home(goal: End, from: Angle, learned: Profile, limits: Limits) -> Outco
     door: door_rule(goal),
   }
 
-  (run, ending) = stroke.run(plan, angle => learned.limit_at(goal, angle, limits))
+  (run, ending) = stroke.run(plan, angle => learned.limit_for(push, goal, angle, limits))
   is_from_other_end = learned.travel.is_at(goal.opposite(), from)
   arrival = Arrival { distance, is_from_other_end, efforts: run.efforts }
   match ending {
@@ -158,7 +160,7 @@ fn failed(problem: Problem, has_moved: Bool) -> Outcome {
 
 // Moves a little way back from the goal, and gives up if that meets resistance too.
 fn back_off(goal: End, from: Angle, learned: Profile, limits: Limits) -> (Stroke, Ending) {
-  claim before Motor.wait_tick { force.is_normal(learned, limits) }
+  claim before Motor.wait_tick { force.is_gentle(:ordinary, learned, limits) }
   claim Motor.wait_tick.calls.size <= back_off_ticks + 1
 
   plan = Plan {

@@ -24,6 +24,9 @@ pub table Problem  | message: Str {
   too_stiff        | "the lock takes too much force: ease it, or raise max_current"
   too_springy      | "the stop gives too far: stiffen the mount, or lower max_current"
   too_fast         | "the motor reaches the end before its effort can be measured: slow it down"
+
+  // This refuses a firm unlock.
+  not_jammed       | "a firm unlock has to follow an ordinary one that jammed"
 }
 
 // The doubt that this casts on the angle. A slipping clutch and a frozen sensor look the same to

@@ -14,6 +14,9 @@ pub data Limits {
   margin: Milliamps = 150,
 }
 
+// How hard a movement may push. A firm one is only ever an unlock.
+pub type Push = ordinary | firm
+
 // A helping hand makes a movement light. If that were soon learned as normal on a door that has
 // swollen, the next movement without help would be a jam. Jams teach nothing, so every later one
 // would be too.
@@ -69,6 +72,14 @@ pub fn Profile.limit_at(self, goal: End, angle: Angle, limits: Limits) -> Millia
   }
 
   u16(min(normal + normal / 4 + limits.margin, Int(ceiling(goal, limits))))
+}
+
+// Like `limit_at`, for a movement that may push harder than is normal.
+pub fn Profile.limit_for(self, push: Push, goal: End, angle: Angle, limits: Limits) -> Milliamps {
+  // At the end it eases off, since a tired battery couldn't show the stop at the ceiling.
+  is_on_its_way = @travel.steps_to(goal, angle) is some(steps) and steps > 0
+  if push is :firm and is_on_its_way { return ceiling(goal, limits) }
+  @limit_at(goal, angle, limits)
 }
 
 // Whether the motor may use the normal effort at every angle, with a little to spare for noise.

@@ -21,7 +21,7 @@ pub Misses is Motor {
 }
 
 // A driver and the door that it's fitted to. Every call checks that the lock is free afterward.
-// Only `lock` and `unlock` meet the misses.
+// Learning and `status` don't meet the misses.
 pub data Home { driver: Driver, door: Door, misses: Misses = Misses {} }
 
 // Returns a home that's ready for learning: the door is open, and the bolt is thrown.
@@ -67,6 +67,15 @@ pub fn Home.lock(edit self) -> Report {
 pub fn Home.unlock(edit self) -> Report {
   report = with Motor = edit @door {
     with Motor = edit @misses { @driver.unlock() }
+  }
+
+  @expect_free()
+  report
+}
+
+pub fn Home.unlock_firmly(edit self) -> Report {
+  report = with Motor = edit @door {
+    with Motor = edit @misses { @driver.unlock_firmly() }
   }
 
   @expect_free()

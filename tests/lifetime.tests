@@ -416,7 +416,9 @@ fn History.take_step(edit self, step: Step) {
     :change_battery => {
       before = @home.driver
       @home.change_battery()
-      expect @home.driver == before
+      after = @home.driver
+      expect after.limits == before.limits and after.doubt == before.doubt
+      expect after.profile == before.profile and not after.may_unlock_firmly
     }
     :turn_by_hand(part) => @home.door.turn_by_hand(share(travel, part))
     :door(ticks, is_shut) => {
