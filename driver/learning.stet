@@ -4,7 +4,7 @@
 import ../motor { Angle, Direction, Motor, Reading }
 import ./force
 import ./problem { Problem }
-import ./profile { Limits, Profile }
+import ./profile { Limits, Profile, middle }
 import ./stroke { DoorRule, Efforts, Ending, Plan, Stroke }
 import ./travel { Travel, overshoot_steps }
 
@@ -159,13 +159,3 @@ fn agreed_end(a: Angle, b: Angle, c: Angle) -> Angle? {
 }
 
 fn is_near(end: Angle, visit: Angle) -> Bool { Direction.clockwise.offset(end, visit).abs() <= 1 }
-
-// Takes the middle effort at each angle, so that neither drag nor help on one pass is learned.
-fn middle(a: Efforts, b: Efforts, c: Efforts) -> Efforts {
-  var efforts = a
-  for angle in 0..256 {
-    efforts[angle] = a[angle].clamp(min(b[angle], c[angle]), max(b[angle], c[angle]))
-  }
-
-  efforts
-}

@@ -152,6 +152,42 @@ fn adapted(normal: Milliamps, measured: Milliamps) -> Milliamps {
   normal - min(normal - measured, max_drop)
 }
 
+// Returns this profile with the normal efforts that three passes each way measured.
+pub fn Profile.refitted(self, throws: [Efforts; 3], withdrawals: [Efforts; 3]) -> Profile {
+  claim result.as_learned() == @as_learned()
+
+  Profile {
+    ..self,
+    locking: @normal_from(:locked, throws),
+    unlocking: @normal_from(:unlocked, withdrawals),
+  }
+}
+
+fn Profile.normal_from(self, goal: End, passes: [Efforts; 3]) -> Efforts {
+  normal = if goal is :locked { @locking } else { @unlocking }
+  learned = if goal is :locked { @learned_locking } else { @learned_unlocking }
+
+  // A fast motor on a short lock can finish a pass within its inrush, which teaches nothing.
+  var efforts = middle(
+    fill_gaps(@travel, goal, passes[0]) else normal,
+    fill_gaps(@travel, goal, passes[1]) else normal,
+    fill_gaps(@travel, goal, passes[2]) else normal,
+  )
+
+  for angle in 0..256 { efforts[angle] = max(efforts[angle], learned[angle]) }
+  efforts
+}
+
+// Takes the middle effort at each angle, so that neither drag nor help on one pass is learned.
+pub fn middle(a: Efforts, b: Efforts, c: Efforts) -> Efforts {
+  var efforts = a
+  for angle in 0..256 {
+    efforts[angle] = a[angle].clamp(min(b[angle], c[angle]), max(b[angle], c[angle]))
+  }
+
+  efforts
+}
+
 // Some angles have no measurement, because the inrush hid them or the motor passed them between
 // readings. Each takes that of the next angle toward the goal. What was measured at the goal itself
 // is the motor pressing on the stop, so the last measurement before it is used there.

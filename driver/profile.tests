@@ -85,3 +85,28 @@ test "no movements bring a limit below what it was after learning" (
     }
   }
 }
+
+test "the middle pass counts, whichever it is" {
+  var a: Efforts = [0; 256], b: Efforts = [0; 256], c: Efforts = [0; 256]
+  a[..4].copy_from([200, 700, 80, 80])
+  b[..4].copy_from([700, 210, 700, 80])
+  c[..4].copy_from([80, 80, 220, 230])
+  expect middle(a, b, c)[..5] == [200, 210, 220, 80, 0]
+}
+
+test "a refit takes the middle pass, but never less than was learned" {
+  passes = [measured(12, [300, 900]), measured(12, [700, 100]), measured(12, [500, 300])]
+  refitted = sample().refitted(passes, [[125; 256]; 3])
+  expect refitted.locking
+    == measured(7, [500, 500, 500, 500, 500, 500, 400, 400, 300, 300, 300, 300, 300, 300, 300])
+  expect refitted.unlocking
+    == measured(7, [125, 125, 125, 125, 125, 125, 125, 130, 140, 150, 150, 150, 150, 150, 150])
+  expect refitted.learned_locking == sample().locking
+  expect refitted.learned_unlocking == sample().unlocking and refitted.travel == short
+}
+
+test "a pass that measured nothing counts as the normal effort that there was" {
+  swollen = sample().refitted([[600; 256]; 3], [[600; 256]; 3])
+  passes: [Efforts; 3] = [[0; 256], [500; 256], [700; 256]]
+  expect swollen.refitted(passes, [[0; 256]; 3]) == swollen
+}
