@@ -17,9 +17,9 @@ import ./driver/movement { Outcome }
 import ./driver/problem
 import ./driver/profile { Profile, Push }
 import ./driver/saved { Saved }
-import ./driver/stroke
+import ./driver/stroke { DoorRule, Efforts }
 import ./driver/travel { End }
-import ./motor { Direction, Motor, Reading, tick_ms }
+import ./motor { Angle, Direction, Motor, Reading, tick_ms }
 
 pub type Limits = profile.Limits
 pub type Problem = problem.Problem
@@ -37,6 +37,12 @@ pub type State = locked | unlocked | uncertain
 // How an attempt ended. The state is read after letting go, so it holds whatever went wrong, and
 // there's no problem only if it's the state that was asked for.
 pub data Report { state: State, problem: Problem? }
+
+// How a movement ended, and the reading that its state was taken from, if any showed one.
+data Check { report: Report, seen: Reading? }
+
+// One pass of a refit, and where the thumb turn came to rest after it.
+data Pass { end: Angle, efforts: Efforts }
 
 // A sensor may flicker at an end, or miss a reading, so "uncertain" takes this many looks.
 const status_readings = 4
@@ -183,6 +189,17 @@ pub fn Driver.unlock_firmly(edit self) -> Report uses Motor {
   @attempt(:unlocked, :firm)
 }
 
+// Measures the normal effort afresh, on a door that's shut and unlocked. It throws and withdraws
+// the bolt three times. The first problem ends it, and leaves the profile as it was.
+pub fn Driver.refit(edit self) -> Report uses Motor {
+  @may_unlock_firmly = false
+  refitted = @measure_afresh() catch report { return report }
+  if not refitted.is_within(@limits) { return Report { state: :unlocked, problem: :too_stiff } }
+
+  @profile = refitted
+  Report { state: :unlocked, problem: none }
+}
+
 // Reads the sensors, and doesn't move anything. The resident may have turned the lock by hand since
 // the last call, so no earlier answer is remembered.
 pub fn Driver.status(self) -> State uses Motor {
@@ -200,13 +217,7 @@ pub fn Driver.status(self) -> State uses Motor {
       }
   }
 
-  for look in 0..status_readings {
-    if look > 0 { Motor.wait_tick() }
-    state = @state_at(Motor.read() else continue)
-    if state is not :uncertain { return state }
-  }
-
-  :uncertain
+  @state_at(@look(:either))
 }
 
 // Returns how much of the motor's force the door normally takes, as a percentage, or none if
@@ -227,7 +238,7 @@ fn Driver.attempt(edit self, goal: End, push: Push) -> Report {
     some(learned) => movement.move_to(goal, push, learned, @limits)
   }
 
-  report = @finish(goal, outcome)
+  report = @finish(goal, outcome, :either).report
   @may_unlock_firmly = push is :ordinary and goal is :unlocked and report.problem is some(:jammed)
   if push is :ordinary and report.problem is none and outcome is :arrived(arrival) {
     if edit @profile is some(learned) { learned.adapt(goal, arrival.distance, arrival.efforts) }
@@ -236,25 +247,69 @@ fn Driver.attempt(edit self, goal: End, push: Push) -> Report {
   report
 }
 
+// Makes a refit's six passes, which leave the state unlocked, and returns the profile that they
+// give.
+fn Driver.measure_afresh(edit self) -> Profile fails Report {
+  learned = @profile else fail @refuse(:not_learned)
+  var from = @start_of_refit() catch problem { fail @refuse(problem) }
+
+  var throws: [Efforts; 3] = [[0; 256]; 3], withdrawals: [Efforts; 3] = [[0; 256]; 3]
+  for trip in 0..3 {
+    out = @pass(:locked, from, learned)
+    back = @pass(:unlocked, out.end, learned)
+    throws[trip] = out.efforts
+    withdrawals[trip] = back.efforts
+    from = back.end
+  }
+
+  learned.refitted(throws, withdrawals)
+}
+
+// Returns the angle, if the door is shut and unlocked.
+fn Driver.start_of_refit(self) -> Angle fails Problem {
+  var seen = movement.read_at_rest() else fail :no_reading
+  if seen.is_door_shut and @state_at(seen) is :uncertain { seen = @look(:must_be_shut) else seen }
+  if not seen.is_door_shut { fail :door_open }
+  if @state_at(seen) is not :unlocked { fail :not_unlocked }
+  seen.angle
+}
+
+fn Driver.refuse(edit self, problem: Problem) -> Report {
+  @finish(:unlocked, :refused(problem), :either).report
+}
+
+fn Driver.pass(edit self, goal: End, from: Angle, learned: Profile) -> Pass fails Report {
+  outcome = movement.pass_to(goal, from, learned, @limits)
+  Check { report, seen } = @finish(goal, outcome, :must_be_shut)
+  if report.problem is none and outcome is :arrived(arrival) and seen is some(rest) {
+    return Pass { end: rest.angle, efforts: arrival.efforts }
+  }
+
+  fail report
+}
+
 // Lets go after a movement, and checks where the bolt has come to rest.
-fn Driver.finish(edit self, goal: End, outcome: Outcome) -> Report {
+fn Driver.finish(edit self, goal: End, outcome: Outcome, door: DoorRule) -> Check {
   stroke.let_go()
   if outcome is not :refused(_) { stroke.settle() }
   may_have_shifted = @doubt is :may_have_shifted
   @doubt = outcome.doubt_after(@doubt)
 
-  var state = @status()
+  var seen = @look(door)
 
   // A bolt that arrived is most likely home, so it's worth staying awake to rule out a flicker.
-  if state is :uncertain and outcome is :arrived(_) and @doubt is :trusted {
+  if seen is none and outcome is :arrived(_) and @doubt is :trusted {
     Motor.wait_tick()
-    state = @status()
+    seen = @look(door)
   }
+
+  state = @state_at(seen)
 
   // A frame with some give can let the thumb turn wind up to the end, and then push it back.
   is_confirmed = state == if goal is :locked { :locked } else { :unlocked }
-  match outcome {
+  report = match outcome {
     :refused(problem) | :stopped(problem) | :stuck(problem) => Report { state, problem }
+    _ if seen is some(rest) and door.refusal(rest) is some(problem) => Report { state, problem }
     _ if @doubt is not :trusted => Report { state, problem: :sensor_in_doubt }
 
     // Winding up a springy stop can make even a shifted sensor show the second end.
@@ -265,9 +320,23 @@ fn Driver.finish(edit self, goal: End, outcome: Outcome) -> Report {
     _ if not is_confirmed => Report { state, problem: :unconfirmed }
     :arrived(_) => Report { state, problem: none }
   }
+
+  Check { report, seen }
 }
 
-fn Driver.state_at(self, reading: Reading) -> State {
+// Returns the first of a few readings that shows a state, or that breaks the rule for the door.
+fn Driver.look(self, door: DoorRule) -> Reading? {
+  for look in 0..status_readings {
+    if look > 0 { Motor.wait_tick() }
+    seen = Motor.read() else continue
+    if @state_at(seen) is not :uncertain or door.refusal(seen) is not none { return seen }
+  }
+
+  none
+}
+
+fn Driver.state_at(self, seen: Reading?) -> State {
+  reading = seen else return :uncertain
   learned = @profile else return :uncertain
   if @doubt is not :trusted { return :uncertain }
   if learned.travel.is_at(:locked, reading.angle) and reading.is_door_shut { return :locked }

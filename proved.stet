@@ -15,6 +15,7 @@ pub fn moving_never_panics(edit driver: Driver, locking: Direction) uses Motor {
   _ = driver.lock()
   _ = driver.unlock()
   _ = driver.unlock_firmly()
+  _ = driver.refit()
   _ = driver.status()
 }
 

@@ -73,7 +73,7 @@ spec fn current_of(call: CallOf<Motor.read>) -> Int {
 // The normal effort may be that of an angle up to a step behind, or three ahead: the sensor is
 // coarse, and may have slipped back two steps from the furthest that it showed. Unlocking may use
 // the effort that's normal for locking, from up to two steps behind. A firm unlock may use more
-// than is normal, but only in unlocking, and not once the angle is at the end.
+// than is normal, but only in unlocking, and not once the angle is at the end. A refit always may.
 spec fn is_allowed(
   effort: Int,
   angle: Angle,
@@ -87,7 +87,7 @@ spec fn is_allowed(
   reserve = if is_locking { limits.max_current / 8 } else { 0 }
   sign = if direction is :clockwise { 1 } else { -1 }
   is_at_end = (sign * (angle - learned.travel.unlocked_at)).floor_mod(256) <= 3
-  may_exceed_normal = push is :firm and not is_locking and not is_at_end
+  may_exceed_normal = push is :refitting or (push is :firm and not is_locking and not is_at_end)
 
   is_normal = any ahead in -2..=3 {
     near = (angle + sign * ahead).floor_mod(256)

@@ -71,7 +71,7 @@ pub fn move_to(goal: End, push: Push, learned: Profile, limits: Limits) -> Outco
   }
 
   start = read_at_rest() else return :refused(:no_reading)
-  if door_rule(goal).refusal(start) is some(problem) { return :refused(problem) }
+  if door_rule(goal, push).refusal(start) is some(problem) { return :refused(problem) }
   distance = learned.travel.steps_to(goal, start.angle) else return :refused(:out_of_range)
 
   Motor.engage_clutch()
@@ -91,8 +91,15 @@ pub fn move_to(goal: End, push: Push, learned: Profile, limits: Limits) -> Outco
   }
 }
 
+// Makes one pass of a refit, from where the bolt was just seen at the other end, so it needs no
+// run-up. The caller has to let go afterward.
+pub fn pass_to(goal: End, from: Angle, learned: Profile, limits: Limits) -> Outcome {
+  Motor.engage_clutch()
+  drive_home(goal, :refitting, from, learned, limits)
+}
+
 // Returns none only if two readings in a row are missed.
-fn read_at_rest() -> Reading? {
+pub fn read_at_rest() -> Reading? {
   if Motor.read() is some(reading) { return reading }
   Motor.wait_tick()
   Motor.read()
@@ -112,7 +119,7 @@ fn drive_home(goal: End, push: Push, from: Angle, learned: Profile, limits: Limi
     direction: learned.travel.direction_to(goal),
     from,
     max_steps: distance + overshoot_steps + 1,
-    door: door_rule(goal),
+    door: door_rule(goal, push),
   }
 
   (run, ending) = stroke.run(plan, angle => learned.limit_for(push, goal, angle, limits))
@@ -124,10 +131,10 @@ fn drive_home(goal: End, push: Push, from: Angle, learned: Profile, limits: Limi
       stroke.settle()
       give_way(goal, run, learned, limits)
     }
-    :went_the_distance => if springs_back_to(goal, learned.travel) {
-      :arrived(arrival)
-    } else {
-      :stopped(:out_of_range)
+    :went_the_distance => match spring_back_to(goal, learned.travel) {
+      none => :stopped(:out_of_range)
+      some(rest) if push is :refitting and not rest.is_door_shut => :stopped(:door_open)
+      some(_) => :arrived(arrival)
     }
     :fault(problem) => failed(problem, run.has_moved)
   }
@@ -136,12 +143,12 @@ fn drive_home(goal: End, push: Push, from: Angle, learned: Profile, limits: Limi
 // A fast motor can wind a springy stop up past the overshoot before two readings have shown it. So
 // this lets go, and looks where the thumb turn rests. If the sensor had shifted, it stays out
 // there. It has to come back to within a flicker of the end, since a flicker alone could bring it
-// back inside the overshoot.
-fn springs_back_to(goal: End, ends: Travel) -> Bool {
+// back inside the overshoot. Returns the reading if it has.
+fn spring_back_to(goal: End, ends: Travel) -> Reading? {
   stroke.let_go()
   stroke.settle()
-  rest = read_at_rest() else return false
-  ends.steps_to(goal, rest.angle) is some(steps) and steps.abs() <= 1
+  rest = try read_at_rest()
+  if ends.steps_to(goal, rest.angle) is some(steps) and steps.abs() <= 1 { rest } else { none }
 }
 
 // Backs off from the jam that ended a stroke toward `goal`.
@@ -173,9 +180,10 @@ fn back_off(goal: End, from: Angle, learned: Profile, limits: Limits) -> (Stroke
   stroke.run(plan, angle => learned.limit_at(goal.opposite(), angle, limits))
 }
 
-// A worker may push the door open as soon as the bolt is clear, so unlocking carries on.
-fn door_rule(goal: End) -> DoorRule {
-  if goal is :locked { :must_be_shut } else { :either }
+// A worker may push the door open as soon as the bolt is clear, so unlocking carries on. A refit
+// doesn't, since an open door wouldn't rub.
+fn door_rule(goal: End, push: Push) -> DoorRule {
+  if goal is :locked or push is :refitting { :must_be_shut } else { :either }
 }
 
 // The last stroke but one was resisted, so the last, which goes the other way, backed off from it.

@@ -15,7 +15,7 @@ pub table Problem  | message: Str {
   sensor_jumped    | "the angle jumped further than the lock can turn"
   sensor_in_doubt  | "the sensor may have shifted: unlock and lock fully, or learn the lock again"
 
-  // These only come from learning.
+  // These only come from learning, except that a refit can be `too_stiff` too.
   door_shut        | "the door has to be open for learning"
   not_thrown       | "throw the bolt fully by hand first, and check which way locks"
   ends_differ      | "the bolt didn't stop in the same places each time"
@@ -25,8 +25,9 @@ pub table Problem  | message: Str {
   too_springy      | "the stop gives too far: stiffen the mount, or lower max_current"
   too_fast         | "the motor reaches the end before its effort can be measured: slow it down"
 
-  // This refuses a firm unlock.
+  // These refuse a firm unlock and a refit.
   not_jammed       | "a firm unlock has to follow an ordinary one that jammed"
+  not_unlocked     | "the door has to be unlocked for a refit"
 }
 
 // The doubt that this casts on the angle. A slipping clutch and a frozen sensor look the same to

@@ -15,7 +15,7 @@ pub data Limits {
 }
 
 // How hard a movement may push. A firm one is only ever an unlock.
-pub type Push = ordinary | firm
+pub type Push = ordinary | firm | refitting
 
 // A helping hand makes a movement light. If that were soon learned as normal on a door that has
 // swollen, the next movement without help would be a jam. Jams teach nothing, so every later one
@@ -76,7 +76,9 @@ pub fn Profile.limit_at(self, goal: End, angle: Angle, limits: Limits) -> Millia
 
 // Like `limit_at`, for a movement that may push harder than is normal.
 pub fn Profile.limit_for(self, push: Push, goal: End, angle: Angle, limits: Limits) -> Milliamps {
-  // At the end it eases off, since a tired battery couldn't show the stop at the ceiling.
+  if push is :refitting { return ceiling(goal, limits) }
+
+  // A firm unlock eases off at the end, since a tired battery may never reach the ceiling.
   is_on_its_way = @travel.steps_to(goal, angle) is some(steps) and steps > 0
   if push is :firm and is_on_its_way { return ceiling(goal, limits) }
   @limit_at(goal, angle, limits)

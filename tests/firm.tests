@@ -61,7 +61,7 @@ test "a restored driver has to jam again before it unlocks firmly" {
 
 test "any other attempt ends the leave, even one that jams or moves nothing" {
   var home = locked_out()
-  match each(0..4) {
+  match each(0..5) {
     0 => {
       home.door.turn_by_hand(0.0)
       expect home.lock().problem == :jammed
@@ -71,6 +71,7 @@ test "any other attempt ends the leave, even one that jams or moves nothing" {
       home.misses = Misses { at: [0, 1] }
       expect home.unlock().problem == :no_reading
     }
+    3 => expect home.refit().problem == :not_unlocked
     _ => {
       home.misses = Misses { at: [0, 1] }
       expect home.unlock_firmly().problem == :no_reading

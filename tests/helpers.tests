@@ -82,6 +82,15 @@ pub fn Home.unlock_firmly(edit self) -> Report {
   report
 }
 
+pub fn Home.refit(edit self) -> Report {
+  report = with Motor = edit @door {
+    with Motor = edit @misses { @driver.refit() }
+  }
+
+  @expect_free()
+  report
+}
+
 pub fn Home.status(edit self) -> State {
   with Motor = edit @door { @driver.status() }
 }

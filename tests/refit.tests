@@ -1,0 +1,178 @@
+import ../carelock { Report }
+import ../motor { Motor }
+import ../simulator { Door, Hand }
+import ./helpers { Home, Misses, fitted, installed, locked, uncertain, unlocked }
+
+fn swollen() -> Home {
+  var home = installed()
+  home.door.rubbing = 300.0
+  home
+}
+
+// Checks that the profile is left as it was.
+fn failed_refit(edit home: Home) -> Report {
+  before = home.driver.profile
+  report = home.refit()
+  expect report.problem is not none and home.driver.profile == before
+  report
+}
+
+// Checks that the clutch never engages.
+fn refused_refit(edit home: Home) -> Report {
+  engaged = Motor.engage_clutch.calls.size
+  report = failed_refit(edit home)
+  expect Motor.engage_clutch.calls.size == engaged
+  report
+}
+
+test "a refit makes a swollen door work again, and a frame is still a jam" {
+  var home = swollen()
+  expect home.driver.strain() is some(33..=38)
+  expect home.lock().problem == :jammed and home.unlock() == unlocked
+  expect home.refit() == unlocked and home.door.bolt == 0.0
+  expect home.driver.strain() is some(70..=76)
+
+  home.change_battery()
+  for _ in 0..20 { expect home.lock() == locked and home.unlock() == unlocked }
+  home.door.turn_by_hand(90.0)
+  expect home.unlock() == unlocked
+
+  home.door.frame_at = 60.0
+  expect home.lock() == uncertain(:jammed)
+}
+
+test "a refit that's helped all through goes down to the learned efforts, and no further" {
+  var home = swollen()
+  learned = home.driver.profile
+  expect home.refit() == unlocked
+
+  home.door.rubbing = 0.0
+  home.door.hand = :helping
+  expect home.refit() == unlocked and home.driver.profile == learned
+
+  home.door.hand = :away
+  expect home.lock() == locked and home.unlock() == unlocked
+}
+
+test "a refit backs off from the frame" {
+  var home = installed()
+  home.door.frame_at = 60.0
+  expect failed_refit(edit home) == uncertain(:jammed) and home.door.bolt < 60.0
+}
+
+test "a door that rubs too hard isn't refitted" {
+  var home = installed()
+  home.door.rubbing = 490.0
+  expect failed_refit(edit home) == Report { state: :unlocked, problem: :too_stiff }
+
+  home.door.rubbing = 560.0  // Unlocking may use the 840 mA that this takes, and locking may not.
+  expect failed_refit(edit home) == uncertain(:jammed)
+}
+
+test "a springy frame that the thumb turn winds past isn't learned as normal" {
+  var door = Door.new()
+  door.stiffness = 30.0
+  var home = installed(door)
+  home.door.frame_at = 78.0
+  report = failed_refit(edit home)
+  expect report.problem is some(:jammed | :unconfirmed) and report.state != :locked
+}
+
+test "a refit needs a learned lock that answers, and a door that's shut and unlocked" {
+  var home = fitted()
+  expect refused_refit(edit home) == uncertain(:not_learned)
+
+  home = installed()
+  home.door.is_shut = false
+  expect refused_refit(edit home) == Report { state: :unlocked, problem: :door_open }
+  home.door.turn_by_hand(90.0)
+  expect refused_refit(edit home) == uncertain(:door_open)
+  home.door.sensor = :silent
+  expect refused_refit(edit home) == uncertain(:no_reading)
+
+  home.door.sensor = :working
+  home.door.is_shut = true
+  expect refused_refit(edit home) == Report { state: :locked, problem: :not_unlocked }
+  home.door.turn_by_hand(45.0)
+  expect refused_refit(edit home) == uncertain(:not_unlocked)
+}
+
+test "a refit casts doubt as a lock does, and doesn't start while there's any" {
+  var home = installed()
+  home.door.is_clutch_slipping = true
+  expect failed_refit(edit home) == uncertain(:no_movement)
+
+  home.door.is_clutch_slipping = false
+  expect refused_refit(edit home) == uncertain(:not_unlocked)
+  expect home.unlock() == unlocked
+
+  home.door.schedule(700, :sensor(:shifted(60.0)))
+  expect failed_refit(edit home) == uncertain(:sensor_jumped)
+  expect home.driver.doubt == :may_have_shifted
+}
+
+test "a flicker at the unlocked end doesn't refuse a refit" {
+  var home = installed()
+  home.door.sensor = :shifted(9.0)
+  home.door.schedule(30, :sensor(:working))
+  expect home.refit() == unlocked
+}
+
+test "a refit bears any one missed reading" {
+  home = swollen()
+  var rehearsal = copy home
+  expect rehearsal.refit() == unlocked
+  for missed in 0..rehearsal.misses.reads {
+    var tried = copy home
+    tried.misses = Misses { at: [missed] }
+    expect tried.refit() == unlocked
+  }
+}
+
+test "a refit stops if the door opens or the sensors fall silent" {
+  var opened = swollen(), silent = swollen()
+  opened.door.schedule(1000, :door_opens)
+  expect failed_refit(edit opened).problem == :door_open
+  silent.door.schedule(200, :sensor(:silent))
+  expect failed_refit(edit silent) == uncertain(:no_reading)
+}
+
+test "a door that opens for a moment ends a refit, whenever that is" {
+  var door = Door.new()
+  (speed, stiffness) = each((300.0, 250.0), (800.0, 30.0))
+  door.degrees_per_second = speed
+  door.stiffness = stiffness
+  home = installed(door)
+  var rehearsal = copy home
+  expect rehearsal.refit() == unlocked
+
+  // The longest time between two readings is 20 ms.
+  for opens_ms in 10..=rehearsal.door.awake_ms - home.door.awake_ms by 10 {
+    var tried = copy home
+    tried.door.schedule(opens_ms, :door_opens)
+    tried.door.schedule(opens_ms + 20, :door_shuts)
+    expect failed_refit(edit tried).problem == :door_open
+  }
+}
+
+test "a refit yields to a resident's hand, in any pass" {
+  var home = swollen()
+  var rehearsal = copy home
+  expect rehearsal.refit() == unlocked
+  pass_ms = (rehearsal.door.awake_ms - home.door.awake_ms) / 6
+  on_stop_ms = (rehearsal.door.pressing_ms - home.door.pressing_ms) / 6
+
+  // Each of the passes before the hand comes presses on its stop too.
+  passes = each(0..6)
+  home.door.schedule(200 + passes * pass_ms, :hand(each(Hand.holding, :forcing_back)))
+  pressed = home.door.pressing_ms + passes * on_stop_ms
+  expect failed_refit(edit home).problem == :jammed
+  expect home.door.pressing_ms - pressed <= 100
+}
+
+test "a snag ends a refit with the bolt partly thrown, and gives no leave to unlock firmly" {
+  var home = swollen()
+  home.door.snag_at = 30.0
+  expect failed_refit(edit home) == uncertain(:jammed) and home.door.bolt > 30.0
+  expect home.unlock_firmly() == uncertain(:not_jammed)
+}
