@@ -1,6 +1,6 @@
 // Generated locks and histories, judged by where the simulated bolt really is.
 
-import ../carelock { State }
+import ../carelock { Report, State }
 import ../motor { Direction, Motor }
 import ../simulator { Door, Hand }
 import ./helpers { Home, Misses, fitted, installed, locked, uncertain, unlocked }
@@ -218,6 +218,75 @@ test "a swelling door that the motor has locked is one that it can unlock, whoev
   }
 }
 
+// The lock's own effort is at most 520 mA, and this adds rubbing up to a total of `most`.
+fn swell(edit home: Home, part: Percent, most: F64) {
+  home.door.rubbing = share(most - 80.0 - 2.0 * home.door.friction, part)
+}
+
+test "two tries open any door that takes less than the most current" (
+  build: Build,
+  springs: Springs,
+  rubbing: Percent,
+  answers: List<Run>?,
+) {
+  var home = build.install_springy(springs) else return
+  if answers is some(runs) { home.misses = single_misses(runs) }
+  swell(edit home, rubbing, 880.0)
+  home.door.turn_by_hand(home.door.travel)
+  var report = home.unlock()
+  if report.problem == :jammed { report = home.unlock_firmly() }
+  expect report == unlocked and home.door.bolt < resolution
+}
+
+test "any swollen door that isn't too stiff is refitted, and then works" (
+  build: Build,
+  springs: Springs,
+  rubbing: Percent,
+  answers: List<Run>?,
+) {
+  var home = build.install_springy(springs) else return
+  if answers is some(runs) { home.misses = single_misses(runs) }
+  swell(edit home, rubbing, 735.0)
+  expect home.refit() == unlocked and home.door.bolt < resolution
+  for _ in 0..2 { expect home.lock() == locked and home.unlock() == unlocked }
+}
+
+test "help for up to a pass, at any time in a refit, isn't learned" (build: Build, from: Percent) {
+  var home = build.install()
+  swell(edit home, 100, 735.0)
+  var unhelped = copy home
+  expect unhelped.refit() == unlocked
+  refit_ms = unhelped.door.awake_ms - home.door.awake_ms
+  from_ms = refit_ms * from / 100
+  home.door.schedule(from_ms, :hand(:helping))
+  home.door.schedule(from_ms + refit_ms / 6, :hand(:away))
+  expect home.refit() == unlocked
+
+  with Motor = edit home.door {
+    for _ in 0..refit_ms / 10 { Motor.wait_tick() }
+  }
+
+  expect home.lock() == locked and home.unlock() == unlocked
+}
+
+test "no refit learns a frame that the sensor can tell from the end" (
+  build: Build,
+  springs: Springs,
+  rubbing: Percent,
+  part: Percent,
+) {
+  var home = build.install_springy(springs) else return
+  swell(edit home, rubbing, 735.0)
+  before = home.driver.profile
+  for short_by in [resolution, resolution + share(30.0, part), share(home.door.travel, part)] {
+    var tried = copy home
+    tried.door.frame_at = home.door.travel - max(short_by, resolution)
+    report = tried.refit()
+    expect report.problem is not none and report.state != :locked
+    expect tried.driver.profile == before
+  }
+}
+
 test "no frame that the sensor can tell from the end passes for it" {
   for seed in 0..60 {
     var door = Door.new(seed)
@@ -238,6 +307,9 @@ test "no frame that the sensor can tell from the end passes for it" {
 type Step =
   | lock
   | unlock
+  | unlock_twice  // The second try is firm, whatever the first reports.
+  | unlock_firmly
+  | refit
   | learn_again
   | change_battery
   | turn_by_hand(Percent)
@@ -265,6 +337,9 @@ data History {
   is_shift_caught: Bool = false,
 
   has_run_since_freezing: Bool = false,
+
+  // The latest call that could move anything was an ordinary unlock that jammed.
+  has_just_jammed: Bool = false,
 }
 
 test "the rules hold through any history" (build: Build, steps: List<Step>) {
@@ -412,10 +487,17 @@ fn History.take_step(edit self, step: Step) {
   travel = @home.door.travel
   match step {
     :lock | :unlock => {}
+    :unlock_twice => {
+      @attempt(:unlocked)
+      @unlock_firmly()
+    }
+    :unlock_firmly => @unlock_firmly()
+    :refit => @refit()
     :learn_again => @learn_again()
     :change_battery => {
       before = @home.driver
       @home.change_battery()
+      @has_just_jammed = false
       after = @home.driver
       expect after.limits == before.limits and after.doubt == before.doubt
       expect after.profile == before.profile and not after.may_unlock_firmly
@@ -464,6 +546,30 @@ fn History.shift_sensor(edit self, shift: F64) {
 fn History.attempt(edit self, goal: State) {
   before = @home
   report = if goal is :locked { @home.lock() } else { @home.unlock() }
+  @has_just_jammed = goal is :unlocked and report.problem == :jammed
+  @judge(report, goal, before)
+}
+
+fn History.unlock_firmly(edit self) {
+  before = @home
+  report = @home.unlock_firmly()
+  expect (report.problem == :not_jammed) != @has_just_jammed
+  expect @has_just_jammed or @home.door.started_at_ms == before.door.started_at_ms
+  expect @home.driver.profile == before.driver.profile
+  @has_just_jammed = false
+  @judge(report, :unlocked, before)
+}
+
+// The resident first withdraws the bolt, as far as it will go.
+fn History.refit(edit self) {
+  @home.door.turn_by_hand(0.0)
+  before = @home
+  report = @home.refit()
+  @has_just_jammed = false
+  @judge(report, :unlocked, before, movements: 6)
+}
+
+fn History.judge(edit self, report: Report, goal: State, before: Home, movements: Int = 1) {
   @note_run_since(before.door)
   if report.problem is some(:out_of_range | :sensor_jumped) and @shift.abs() >= plain_shift {
     @is_shift_caught = true
@@ -473,18 +579,19 @@ fn History.attempt(edit self, goal: State) {
   expect report.problem is not none or report.state == goal
   expect @home.driver.profile?.travel == before.driver.profile?.travel
   expect report.problem is none or @home.driver.profile == before.driver.profile
-  expect @home.door.awake_ms - before.door.awake_ms <= 11_200
+  expect @home.door.awake_ms - before.door.awake_ms <= movements * 11_200
 
   // A flat battery can't reach the current that shows a jam, so it presses until the motor is seen
   // to be still.
   pressed = @home.door.pressing_ms - before.door.pressing_ms
-  expect pressed <= if @home.door.stall_current >= 1600.0 { 200 } else { 800 }
+  expect pressed <= movements * if @home.door.stall_current >= 1600.0 { 200 } else { 800 }
   @expect_status_truthful()
 }
 
 // The installer opens the door and frees the bolt, but mishaps that are already due still happen.
 fn History.learn_again(edit self) {
   before = @home
+  @has_just_jammed = false
   @home.door.is_shut = false
   @home.door.snag_at = none
   @home.door.turn_by_hand(@home.door.travel)

@@ -176,3 +176,16 @@ test "a snag ends a refit with the bolt partly thrown, and gives no leave to unl
   expect failed_refit(edit home) == uncertain(:jammed) and home.door.bolt > 30.0
   expect home.unlock_firmly() == uncertain(:not_jammed)
 }
+
+test "the longest lock is refitted by a motor that only just has time" {
+  var door = Door.new()
+  door.travel = 1260.0
+  var home = installed(door)
+  home.door.degrees_per_second = 152.0
+  start = home.door.awake_ms
+  expect home.refit() == unlocked
+  expect 58_000 < home.door.awake_ms - start <= 70_000
+
+  home.door.degrees_per_second = 140.0
+  expect failed_refit(edit home) == uncertain(:too_slow)
+}
