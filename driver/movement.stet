@@ -123,7 +123,9 @@ fn drive_home(goal: End, push: Push, from: Angle, learned: Profile, limits: Limi
   }
 
   (run, ending) = stroke.run(plan, angle => learned.limit_for(push, goal, angle, limits))
-  is_from_other_end = learned.travel.is_at(goal.opposite(), from)
+
+  // If a miss hid a jump, the angle that it started from may have been a frozen one.
+  is_from_other_end = learned.travel.is_at(goal.opposite(), from) and not run.may_have_jumped
   arrival = Arrival { distance, is_from_other_end, efforts: run.efforts }
   match ending {
     :resisted if learned.travel.is_at(goal, run.furthest) => :arrived(arrival)

@@ -45,6 +45,7 @@ pub type Stroke {
   pub readonly furthest: Angle,
   pub readonly efforts: Efforts = [0; 256],
   pub readonly has_moved: Bool = false,
+  pub readonly may_have_jumped: Bool = false,  // A miss came where there'd have been a jump.
   angle: Angle,
   last_current: Milliamps = 0,
   last_step_tick: Size = 0,
@@ -124,9 +125,9 @@ fn Stroke.observe(
   }
 
   ticks_passed = if follows_miss { 2 } else { 1 }
-  if plan.direction.offset(@angle, reading.angle).abs() > ticks_passed * max_steps_per_tick {
-    return :fault(:sensor_jumped)
-  }
+  change = plan.direction.offset(@angle, reading.angle).abs()
+  if change > ticks_passed * max_steps_per_tick { return :fault(:sensor_jumped) }
+  if change > max_steps_per_tick { @may_have_jumped = true }
 
   // Progress is measured at the furthest angle, so a sensor that flickers isn't taken for movement.
   @angle = reading.angle

@@ -1,5 +1,5 @@
 import ../simulator { Door, Hand }
-import ./helpers { installed, locked, uncertain, unlocked }
+import ./helpers { Misses, installed, locked, uncertain, unlocked }
 
 test "a sensor that's frozen at the locked end isn't believed once the bolt has moved unseen" {
   var home = installed()
@@ -172,4 +172,25 @@ test "missed readings raise no doubt, once the angle has moved" {
   home.door.sensor = :working
   home.door.turn_by_hand(90.0)
   expect home.status() == :locked
+}
+
+test "a frozen sensor that thaws during a miss doesn't clear a shift that was caught" {
+  var door = Door.new()
+  door.travel = 52.0
+  door.locking = :counterclockwise
+  door.friction = 20.0
+  door.degrees_per_second = 250.0
+  var home = installed(door)
+  home.door.sensor_zero = -28.125
+  home.door.turn_by_hand(52.0)
+  expect home.lock() == uncertain(:out_of_range)
+
+  // It shows the unlocked end until it thaws, and then the locked end with the bolt on the frame.
+  learned = home.driver.profile else panic("the lock was learned")
+  home.door.turn_by_hand(0.0)
+  home.door.frame_at = 52.0 - 28.125
+  home.door.sensor = :frozen(learned.travel.unlocked_at)
+  home.door.schedule(20, :sensor(:working))
+  home.misses = Misses { at: [1] }
+  expect home.lock() == uncertain(:sensor_in_doubt)
 }
