@@ -47,6 +47,9 @@ data Pass { end: Angle, efforts: Efforts }
 // A sensor may flicker at an end, or miss a reading, so "uncertain" takes this many looks.
 const status_readings = 4
 
+// A refit's pass takes less than this, with backing off and the check afterward.
+const most_pass_ticks = 1100
+
 pub type Driver {
   limits: Limits,
   profile: Profile? = none,
@@ -192,6 +195,35 @@ pub fn Driver.unlock_firmly(edit self) -> Report uses Motor {
 // Measures the normal effort afresh, on a door that's shut and unlocked. It throws and withdraws
 // the bolt three times. The first problem ends it, and leaves the profile as it was.
 pub fn Driver.refit(edit self) -> Report uses Motor {
+  claim before Motor.engage_clutch { last Motor.read returned some(seen) and seen.is_door_shut }
+  claim before Motor.engage_clutch {
+    Motor.engage_clutch called or (old self).is_borne_out(:unlocked)
+  }
+
+  claim if result.problem is some(:not_learned | :not_unlocked) { Motor.engage_clutch never called }
+  claim if result.problem is none { result.state == :unlocked } else { @profile == old @profile }
+  claim if result.problem is none { door_stayed_shut() and has_made_passes(6) }
+  claim if result.problem is none { @profile is some(learned) and learned.is_within(@limits) }
+  claim @profile?.as_learned() == (old @profile)?.as_learned()
+  claim before Motor.wait_tick { (old self).is_gentle(:refitting) }
+  claim before Motor.turn { Driver.pass never failed }
+  claim Motor.wait_tick.calls.size * tick_ms <= 70_000
+  claim not @may_unlock_firmly
+
+  // The rest is as in `unlock`.
+  claim has_let_go()
+  claim @is_borne_out(result.state)
+  claim after Motor.release_clutch returned _ { Motor.read called }
+  claim before Motor.read { has_sprung_back() }
+  claim @doubt_follows(result.problem, old @doubt, :unlocked)
+  claim stroke.reports_doubt(result.problem)
+  claim @doubt is not :trusted or not Motor.turn called or stroke.angle_changed()
+  claim before Motor.turn { force.has_come_to_rest() }
+  claim before Motor.turn { last Motor.read returned some(_) }
+  claim if result.problem is some(:jammed) { movement.has_backed_off() }
+  claim if result.problem is some(:no_reading) { force.has_missed_twice_running() }
+  claim terminates
+
   @may_unlock_firmly = false
   refitted = @measure_afresh() catch report { return report }
   if not refitted.is_within(@limits) { return Report { state: :unlocked, problem: :too_stiff } }
@@ -224,7 +256,11 @@ pub fn Driver.status(self) -> State uses Motor {
 // nothing has been learned. It tells when to send a joiner.
 pub fn Driver.strain(self) -> Int? uses nothing {
   claim (result is none) == (@profile is none)
-  claim if result is some(percent) { 0 <= percent <= 100 }
+  claim if result is some(percent) and @profile is some(learned) {
+    0 <= percent <= 100
+      and force.is_strained(percent, learned, @limits)
+      and (percent == 100 or not force.is_strained(percent + 1, learned, @limits))
+  }
 
   @profile?.strain(@limits)
 }
@@ -247,15 +283,42 @@ fn Driver.attempt(edit self, goal: End, push: Push) -> Report {
   report
 }
 
-// Makes a refit's six passes, which leave the state unlocked, and returns the profile that they
-// give.
+// Makes a refit's six passes, and returns the profile that they give. It succeeds only with the
+// state unlocked.
 fn Driver.measure_afresh(edit self) -> Profile fails Report {
+  claim @doubt is not :trusted or not Motor.turn called or stroke.angle_changed()
+  claim if fails Report { problem: some(:no_reading), .. } { force.has_missed_twice_running() }
+
   learned = @profile else fail @refuse(:not_learned)
   var from = @start_of_refit() catch problem { fail @refuse(problem) }
 
   var throws: [Efforts; 3] = [[0; 256]; 3], withdrawals: [Efforts; 3] = [[0; 256]; 3]
   for trip in 0..3 {
+    invariant @profile == old @profile and @limits == old @limits and @doubt is :trusted
+    invariant not @may_unlock_firmly or old @may_unlock_firmly
+    invariant last Motor.read returned some(seen)
+      and seen.angle == from
+      and seen.is_door_shut
+      and @shows_unlocked(seen)
+    invariant if trip == 0 {
+      (old self).is_borne_out(:unlocked)
+    } else {
+      Motor.engage_clutch called
+    }
+
+    invariant door_stayed_shut() and has_made_passes(2 * trip)
+    invariant Motor.wait_tick.calls.size <= 4 + 2 * trip * most_pass_ticks
+    invariant after Motor.turn returned _ { Motor.stop called }
+    invariant after Motor.engage_clutch returned _ { Motor.release_clutch called }
+    invariant after Motor.release_clutch returned _ { Motor.read called }
+    invariant has_sprung_back() and force.has_come_to_rest()
+    invariant stroke.reports_doubt(none)
+    invariant if trip > 0 { Motor.release_clutch called and stroke.angle_changed() }
+    invariant if trip == 0 { Motor.turn never called }
+    invariant stroke.was_read_at(from)
+
     out = @pass(:locked, from, learned)
+    prove stroke.angle_changed()
     back = @pass(:unlocked, out.end, learned)
     throws[trip] = out.efforts
     withdrawals[trip] = back.efforts
@@ -267,6 +330,16 @@ fn Driver.measure_afresh(edit self) -> Profile fails Report {
 
 // Returns the angle, if the door is shut and unlocked.
 fn Driver.start_of_refit(self) -> Angle fails Problem {
+  claim if succeeds { door_stayed_shut() }
+  claim if succeeds {
+    last Motor.read returned some(seen)
+      and seen.angle == result
+      and seen.is_door_shut
+      and @shows_unlocked(seen)
+  }
+
+  claim if fails :no_reading { force.has_missed_twice_running() }
+
   var seen = movement.read_at_rest() else fail :no_reading
   if seen.is_door_shut and @state_at(seen) is :uncertain { seen = @look(:must_be_shut) else seen }
   if not seen.is_door_shut { fail :door_open }
@@ -278,7 +351,34 @@ fn Driver.refuse(edit self, problem: Problem) -> Report {
   @finish(:unlocked, :refused(problem), :either).report
 }
 
+// Moves the bolt from one end to the other, and checks it there as a lock or unlock would.
 fn Driver.pass(edit self, goal: End, from: Angle, learned: Profile) -> Pass fails Report {
+  proved require learned.travel.is_at(goal.opposite(), from)
+  proved require @profile is some(kept) and kept.travel == learned.travel
+
+  // It goes toward its goal once, and succeeds only if the bolt is seen to rest there.
+  claim before Motor.turn(direction) {
+    force.is_no_retry(direction, learned.travel.direction_to(goal))
+  }
+
+  claim if succeeds {
+    @is_borne_out(if goal is :locked { :locked } else { :unlocked })
+      and last Motor.read returned some(seen)
+      and seen.angle == result.end
+      and seen.is_door_shut
+  }
+
+  // The rest is for the claims of `refit`.
+  claim if succeeds { door_stayed_shut() }
+  claim if fails Report { problem: some(:no_reading), .. } { force.has_missed_twice_running() }
+  claim @doubt is not :trusted
+    or not Motor.turn called
+    or stroke.was_read_far_from(from)
+    or stroke.angle_changed()
+  claim Motor.wait_tick.calls.size <= most_pass_ticks
+  claim after Motor.release_clutch returned _ { Motor.read called }
+  claim before Motor.wait_tick { force.is_gentle(:refitting, learned, old @limits) }
+
   outcome = movement.pass_to(goal, from, learned, @limits)
   Check { report, seen } = @finish(goal, outcome, :must_be_shut)
   if report.problem is none and outcome is :arrived(arrival) and seen is some(rest) {
@@ -326,6 +426,13 @@ fn Driver.finish(edit self, goal: End, outcome: Outcome, door: DoorRule) -> Chec
 
 // Returns the first of a few readings that shows a state, or that breaks the rule for the door.
 fn Driver.look(self, door: DoorRule) -> Reading? {
+  claim Motor.read called and Motor.wait_tick.calls.size < status_readings
+  claim @is_borne_out(@state_at(result))
+  claim if result is some(seen) { last Motor.read returned some(latest) and latest == seen }
+  claim every Motor.read returned answer {
+    answer == result or not (answer is some(seen) and door.refusal(seen) is not none)
+  }
+
   for look in 0..status_readings {
     if look > 0 { Motor.wait_tick() }
     seen = Motor.read() else continue
@@ -393,6 +500,16 @@ spec fn Driver.was_seen_at(self, end: End) -> Bool {
         learned.travel.direction_to(end) is :clockwise,
       )
     }
+}
+
+spec fn door_stayed_shut() -> Bool {
+  every Motor.read returned answer {
+    if answer is some(seen) { seen.is_door_shut }
+  }
+}
+
+spec fn has_made_passes(count: Int) -> Bool {
+  Driver.pass never failed and Driver.pass.calls.size == count
 }
 
 spec fn Driver.is_saved_in(self, block: [u8]) -> Bool {

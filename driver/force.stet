@@ -111,3 +111,11 @@ pub spec fn is_no_retry(direction: Direction, toward_goal: Direction) -> Bool {
   (starts.size == 0 or starts[starts.size - 1].args.direction != direction)
     and starts.size <= if direction == toward_goal { 1 } else { 2 }
 }
+
+// Some normal effort is at least this percentage of the most that its direction may use.
+pub spec fn is_strained(percent: Int, learned: Profile, limits: Limits) -> Bool {
+  any angle in 0..256 {
+    learned.locking[angle] * 100 >= percent * (limits.max_current - limits.max_current / 8)
+      or learned.unlocking[angle] * 100 >= percent * limits.max_current
+  }
+}

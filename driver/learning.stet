@@ -41,10 +41,13 @@ pub fn measure(locking: Direction, by_hand: Angle, limits: Limits) -> Profile {
   thrown = confirm_thrown(locking, by_hand, limits)
   in_1 = run_to_stop(unlocking, thrown, limits)
   out_1 = run_to_stop(locking, in_1.end, limits)
+  prove Motor.wait_tick.calls.size <= 3 * max_pass_ticks
   in_2 = run_to_stop(unlocking, out_1.end, limits)
   out_2 = run_to_stop(locking, in_2.end, limits)
+  prove Motor.wait_tick.calls.size <= 5 * max_pass_ticks
   in_3 = run_to_stop(unlocking, out_2.end, limits)
   out_3 = run_to_stop(locking, in_3.end, limits)
+  prove Motor.wait_tick.calls.size <= 7 * max_pass_ticks
   in_4 = run_to_stop(unlocking, out_3.end, limits)
 
   locked_at = agreed_end(thrown, out_1.end, out_2.end) else fail Problem.ends_differ
@@ -103,6 +106,11 @@ fn confirm_thrown(locking: Direction, by_hand: Angle, limits: Limits) -> Angle {
 fn run_to_stop(direction: Direction, from: Angle, limits: Limits) -> Pass {
   claim if succeeds { door_stayed_open() }
   claim Motor.wait_tick.calls.size <= max_pass_ticks
+  claim before Motor.wait_tick { force.is_within(limits.max_current) }
+  claim after Motor.engage_clutch returned _ { Motor.release_clutch called }
+  claim after Motor.turn returned _ { Motor.stop called }
+  claim Motor.turn.calls.size == 1 and Motor.stop called and Motor.release_clutch called
+  claim if succeeds { force.has_come_to_rest() }
 
   // A stop that's met at full speed is wound up further than in `confirm_thrown`.
   (pass, ending) = run_once(direction, from, travel.max_steps + 2 * max_wind_steps, limits)

@@ -100,8 +100,11 @@ pub fn Profile.strain(self, limits: Limits) -> Int {
 }
 
 fn percent_used(efforts: Efforts, most: Milliamps) -> Int {
-  var highest = 0
-  for effort in efforts { highest = max(highest, effort) }
+  claim 0 <= result <= 100
+  claim any angle in 0..256 { efforts[angle] * 100 >= result * most }
+  claim result == 100 or every angle in 0..256 { efforts[angle] * 100 < (result + 1) * most }
+
+  highest: Int = efforts.max() else panic("there's an effort for each angle")
   if highest >= most { 100 } else { highest * 100 / most }
 }
 

@@ -127,7 +127,7 @@ fn Stroke.observe(
   ticks_passed = if follows_miss { 2 } else { 1 }
   change = plan.direction.offset(@angle, reading.angle).abs()
   if change > ticks_passed * max_steps_per_tick { return :fault(:sensor_jumped) }
-  if change > max_steps_per_tick { @may_have_jumped = true }
+  @may_have_jumped = @may_have_jumped or change > max_steps_per_tick
 
   // Progress is measured at the furthest angle, so a sensor that flickers isn't taken for movement.
   @angle = reading.angle

@@ -60,6 +60,14 @@ test "a refit backs off from the frame" {
   expect failed_refit(edit home) == uncertain(:jammed) and home.door.bolt < 60.0
 }
 
+test "a refit backs off no harder than a lock does" {
+  var home = installed()
+  home.door.rubbing = 400.0
+  home.door.frame_at = 80.0
+  expect failed_refit(edit home) == uncertain(:jammed)
+  expect 68.0 < home.door.bolt < 80.0  // Three steps would take it further, through the rubbing.
+}
+
 test "a door that rubs too hard isn't refitted" {
   var home = installed()
   home.door.rubbing = 490.0
