@@ -356,6 +356,21 @@ test "they hold for a fast or springy lock too" (
   history.live_through(steps)
 }
 
+test "they hold when a frozen sensor lets the motor wind a soft stop up each way" {
+  build = Build {
+    travel: 520,
+    locking: :clockwise,
+    sensor_zero: 0,
+    friction: 60,
+    speed: 0,
+    seed: 0,
+  }
+
+  home = build.install_springy(Springs { speed: 0, give: 73 }) else panic("it's stiff enough")
+  var history = History { home }
+  history.live_through([:frame(0), :freezes(12, 0)])
+}
+
 test "a shifted sensor on a free bolt isn't taken for a springy stop" (
   build: Build,
   springs: Springs,
@@ -584,8 +599,16 @@ fn History.judge(edit self, report: Report, goal: State, before: Home, movements
   // A flat battery can't reach the current that shows a jam, so it presses until the motor is seen
   // to be still.
   pressed = @home.door.pressing_ms - before.door.pressing_ms
-  expect pressed <= movements * if @home.door.stall_current >= 1600.0 { 200 } else { 800 }
+  most = if @home.door.stall_current >= 1600.0 { most_pressing_ms(@home.door) } else { 800.0 }
+  expect F64(pressed) <= F64(movements) * most
   @expect_status_truthful()
+}
+
+// A soft stop takes time to wind up to 900 mA, and then 30 ms to be noticed. Backing off may meet
+// a second one. That's within 200 ms unless the stiffness is below about 70.
+fn most_pressing_ms(door: Door) -> F64 {
+  seconds = 1600.0 / (door.stiffness * door.degrees_per_second) * (1520.0 / 700.0).ln()
+  max(200.0, 2.0 * (1000.0 * seconds + 30.0))
 }
 
 // The installer opens the door and frees the bolt, but mishaps that are already due still happen.
