@@ -1,8 +1,7 @@
 # Notes
 
 ## Open questions
-- Should a firm unlock or a refit back off when it stalls on a tired battery? One that stalls below their limits can't show them a jam, though it can show an ordinary unlock one. For now they do as any movement does on a flat battery: press for 250 ms, let go, and report `no_movement`. Backing off would be blind, since a frozen sensor looks the same.
-- Which part of a firm unlock's run-up keeps the ordinary limit? For now it's the three steps away. The way home again is firm, since otherwise a second try from there would be no firmer than the first.
+- Should a refit try to put the bolt back when it was one of its withdrawals that jammed, or was forced back? For now it doesn't, by rule 4: that would push the same way, just as hard, against the same snag or hand. The cost is that the bolt stays out even if the hand lets go at once.
 
 ## Rules that must always hold
 1. I'm told "locked" only when the bolt has reached its learned end and the door is shut.
@@ -14,6 +13,8 @@
 7. The motor never runs on past two missed readings in a row, and a missed reading never lets it keep forcing a jam.
 8. The motor unlocks firmly at most once for each jammed unlock, and never as a first try.
 9. A refit that reports a problem leaves the profile as it was, so a bolt on the frame is never learned as normal.
+10. A refit that fails still reports a problem, even when the bolt is back.
+11. A refit that's refused moves nothing, so a door that shows as locked stays locked.
 
 They hold for every call, including a firm unlock and a refit.
 
@@ -24,6 +25,7 @@ They hold for every call, including a firm unlock and a refit.
   - It *may have shifted* once an attempt has seen the angle jump or leave the learned travel (and not spring back, as below), or learning has failed after the motor ran. Only a movement from one end to the other removes this doubt, and only if the check after letting go confirms it, and the angle never moved more than four steps across a miss. Any other that reaches its end still moves the bolt, and reports `sensor_in_doubt`.
 - A bolt that's already within two steps of its end takes a run-up: it's moved three steps away and pressed home again, in about 200 ms. That shows that the sensor works. So unlocking an unlocked door throws the bolt by 17 degrees for a moment. A run-up that's resisted is a jam, and a problem during one can leave the bolt that far from its end.
 - A jam backs the thumb turn off by three steps, or less if that's resisted too. A hand that holds it or forces it back counts as a jam. Any other problem just stops the motor.
+- A battery that stalls below a movement's limit can't show it a jam. The motor presses for 250 ms, lets go without backing off, and reports `no_movement`. That goes for a firm unlock and a refit too.
 - A bolt that reached its end gets up to eight looks after letting go, before the attempt is called `unconfirmed`. The motor doesn't back off from that.
 - The current is ignored for the first 30 ms of each start, when the motor draws an inrush.
 - Locking stops an eighth below the most current that's allowed, so that there's force in reserve for unlocking. An effort that's normal for locking is normal for unlocking too, but not the other way round. Unlocking backs off from a jam just as locking does, so a badly pinched bolt keeps a worker out until a firm unlock frees it, the door is eased or a key is used.
@@ -37,10 +39,17 @@ They hold for every call, including a firm unlock and a refit.
 - Learning is refused if the bolt can go further in the direction that's said to lock it. It visits each end four times, and fails unless two of the first three visits agree and the others are within a step. The normal effort is the middle one of three passes each way. It takes any resistance above `max_current` for an end, so it lets go there, and its next pass goes the other way.
 - Learning fails as `too_stiff` if a normal effort comes within a 24th of `max_current` of its direction's limit: by default, above 751 mA for locking or 863 mA for unlocking. A lock that stops the motor outright may fail as `travel_too_short` or `ends_differ` first.
 - **A firm unlock** is allowed only if the latest lock, unlock, firm unlock, refit or learning was an ordinary unlock that reported `jammed`. Any of those ends that leave, even one that's refused and moves nothing. The leave isn't saved.
-  - On its way, only an effort above `max_current` is a jam. The ordinary limit applies at the unlocked end, in a run-up and in backing off. It never changes the profile, and is otherwise an ordinary unlock.
+  - On its way, only an effort above `max_current` is a jam. The ordinary limit applies at the unlocked end, in a run-up's steps away and in backing off. A run-up's way home is firm. It never changes the profile, and is otherwise an ordinary unlock.
 - **A refit** starts only with the door shut and the state unlocked, for which it takes more looks if the first shows neither end. One that's refused casts no doubt, even if the angle is outside the travel.
   - It throws and withdraws the bolt three times, with up to each direction's most, at the ends too. It backs off from a jam with the ordinary limits.
-  - Each pass is checked as a lock or unlock is, and the first problem ends the refit. The bolt stays where that leaves it, which may be thrown.
-  - Any reading that shows the door open ends it with `door_open`, even in the check after a pass, unless it has already met another problem.
+  - Each pass is checked as a lock or unlock is, and the first problem ends the passes.
+  - Any reading that shows the door open ends them with `door_open`, even in the check after a pass, unless it has already met another problem.
   - The normal effort becomes the middle one of three passes each way, but never less than what learning measured. A pass that's too quick to measure counts as the normal effort that the lock already had. `too_stiff` is judged on the result, by learning's rule.
+- **Putting the bolt back.** After a pass that failed, the refit makes one try at withdrawing a bolt that's out, with the door open or shut. It doesn't if that pass was a withdrawal that met a jam or was forced back.
+  - The bolt is out if four more looks don't show the angle at the unlocked end, whatever the doubt. Nothing moves if the sensors don't answer, or if the angle is outside the travel, which is `out_of_range`.
+  - It has the limits of a firm unlock: `max_current` on its way, and the ordinary ones at the unlocked end and in backing off. But it counts as one of the refit's withdrawals, so rule 8 asks for no leave, and it gives none.
+  - It takes a run-up only while the angle is in doubt. Otherwise the pass has just shown that the sensor works, and a run-up could meet the frame again.
+  - It's checked, and casts or removes doubt, as an unlock does. So a refit may report `no_movement` or `sensor_jumped` with the state unlocked.
+  - The refit reports the state afterward, and the pass's problem. Only a new `no_movement`, `sensor_jumped` or `out_of_range` takes its place.
+  - With this, a refit waits for at most 80 s.
 - **The strain** is the highest normal effort as a percentage of its direction's most, for whichever direction that's greater. It's rounded down, and at most 100, which it also is if `max_current` is 0.
