@@ -48,10 +48,12 @@ pub type Door {
   pub readonly turning: Direction? = none,
   pub readonly awake_ms: Int = 0,
   pub readonly pressing_ms: Int = 0,  // How long the motor has pushed a bolt that couldn't move.
+  pub readonly presses: Int = 0,      // How many of its starts have done that.
 
   twist: F64 = 0.0,  // How far the thumb turn is wound up past the bolt.
   load: F64 = 0.0,
   started_at_ms: Int = 0,
+  has_pressed: Bool = false,  // Since that start.
   events: List<(Int, Event)> = [],
   noise: random.Rng,
 }
@@ -100,6 +102,7 @@ pub Door is Motor {
     if @turning is not none { panic("the motor was started while it turned") }
     @turning = direction
     @started_at_ms = @awake_ms
+    @has_pressed = false
   }
 
   fn stop(edit self) { @turning = none }
@@ -142,7 +145,7 @@ fn Door.run_one_ms(edit self, outward: F64) {
     @load = @stall_current
     @twist = 0.0
     @bolt = @reach(@bolt - outward * hand_degrees_per_ms)
-    @pressing_ms += 1
+    @press_one_ms()
     return
   }
 
@@ -154,7 +157,13 @@ fn Door.run_one_ms(edit self, outward: F64) {
   // A twist has to unwind before the bolt follows.
   if outward * (thumb_turn - @bolt) > 0.0 and @hand is not :holding { @bolt = @reach(thumb_turn) }
   @twist = thumb_turn - @bolt
-  if outward * @twist > 0.0 { @pressing_ms += 1 }
+  if outward * @twist > 0.0 { @press_one_ms() }
+}
+
+fn Door.press_one_ms(edit self) {
+  @pressing_ms += 1
+  if not @has_pressed { @presses += 1 }
+  @has_pressed = true
 }
 
 // The lock's own spring doubles the friction in the middle of the travel.

@@ -18,6 +18,15 @@ test "the motor draws an inrush, runs lightly, and stalls at the end of the trav
   expect door.bolt == 90.0 and door.pressing_ms > 300
 }
 
+test "each start that meets something is one press, however long it lasts" {
+  var door = Door.new()
+  _ = run(edit door, :clockwise, 60)
+  _ = run(edit door, :counterclockwise, 10)
+  expect door.presses == 1
+  _ = run(edit door, :counterclockwise, 60)
+  expect door.presses == 2
+}
+
 test "the frame stops the bolt only when the door is shut" {
   var door = Door.new()
   door.frame_at = 40.0

@@ -371,6 +371,20 @@ test "they hold when a frozen sensor lets the motor wind a soft stop up each way
   history.live_through([:frame(0), :freezes(12, 0)])
 }
 
+test "they hold when a hand lets a working sensor's motor wind one soft stop up for over 200 ms" {
+  var door = Door.new()
+  door.friction = 220.0
+  door.degrees_per_second = 250.0
+  door.stiffness = 20.0
+  var history = History { home: installed(door) }
+  for step in [Step.turn_by_hand(100), :snag(50), :hand(33, :helping)] { history.take_step(step) }
+
+  before = history.home.door
+  history.attempt(:unlocked)
+  expect history.home.door.presses == before.presses + 1
+  expect history.home.door.pressing_ms > before.pressing_ms + 200
+}
+
 test "a shifted sensor on a free bolt isn't taken for a springy stop" (
   build: Build,
   springs: Springs,
@@ -563,6 +577,12 @@ fn History.attempt(edit self, goal: State) {
   report = if goal is :locked { @home.lock() } else { @home.unlock() }
   @has_just_jammed = goal is :unlocked and report.problem == :jammed
   @judge(report, goal, before)
+
+  if before.door.stall_current >= 1600.0 {
+    pressed = @home.door.pressing_ms - before.door.pressing_ms
+    presses = @home.door.presses - before.door.presses
+    expect pressed <= 200 or F64(pressed) <= F64(presses) * ordinary_press_ms(before)
+  }
 }
 
 fn History.unlock_firmly(edit self) {
@@ -604,11 +624,28 @@ fn History.judge(edit self, report: Report, goal: State, before: Home, movements
   @expect_status_truthful()
 }
 
-// A soft stop takes time to wind up to 900 mA, and then 30 ms to be noticed. Backing off may meet
-// a second one. That's within 200 ms unless the stiffness is below about 70.
+// With all the force that's allowed, a soft stop takes time to wind up to 900 mA, and then 30 ms to
+// be noticed. Backing off may meet a second one. That's within 200 ms unless the stiffness is below
+// about 70.
 fn most_pressing_ms(door: Door) -> F64 {
   seconds = 1600.0 / (door.stiffness * door.degrees_per_second) * (1520.0 / 700.0).ln()
   max(200.0, 2.0 * (1000.0 * seconds + 30.0))
+}
+
+// An ordinary lock or unlock may go over 200 ms only where the stops that it really met can take
+// that long to show a jam. Each has to wind up to this lock's own limit, and then be read twice.
+fn ordinary_press_ms(home: Home) -> F64 {
+  door = home.door
+  learned = home.driver.profile else panic("the lock was learned")
+  normal = (learned.locking[..] + learned.unlocking[..]).max() else panic("there are efforts")
+  limit = min(1.25 * F64(normal) + 150.0, 900.0) + door.current_noise
+
+  // A hand that takes the friction off leaves more to wind up.
+  may_be_helped = door.hand is :helping or door.events.any(((_, due)) => due is :hand(:helping))
+  moving = if may_be_helped { 80.0 } else { 80.0 + door.friction }
+  degrees = (limit - moving) / door.stiffness
+  slowest = door.degrees_per_second * (1.0 - limit / 1600.0)
+  1000.0 * degrees / slowest + if home.misses.at.is_empty() { 20.0 } else { 40.0 }
 }
 
 // The installer opens the door and frees the bolt, but mishaps that are already due still happen.
