@@ -13,12 +13,12 @@ must only panic explicitly
 import ./driver/doubt { Doubt }
 import ./driver/force
 import ./driver/learning
-import ./driver/movement { Outcome }
+import ./driver/movement { Drive, Outcome }
 import ./driver/problem
 import ./driver/profile { Profile, Push }
 import ./driver/saved { Saved }
 import ./driver/stroke { DoorRule, Efforts }
-import ./driver/travel { End }
+import ./driver/travel { End, Travel }
 import ./motor { Angle, Direction, Motor, Reading, tick_ms }
 
 pub type Limits = profile.Limits
@@ -43,6 +43,9 @@ data Check { report: Report, seen: Reading? }
 
 // One pass of a refit, and where the thumb turn came to rest after it.
 data Pass { end: Angle, efforts: Efforts }
+
+// Why a refit's passes didn't all succeed, and whether the motor may still withdraw the bolt.
+data Setback { report: Report, may_put_back: Bool }
 
 // A sensor may flicker at an end, or miss a reading, so "uncertain" takes this many looks.
 const status_readings = 4
@@ -193,9 +196,13 @@ pub fn Driver.unlock_firmly(edit self) -> Report uses Motor {
 }
 
 // Measures the normal effort afresh, on a door that's shut and unlocked. It throws and withdraws
-// the bolt three times. The first problem ends it, and leaves the profile as it was.
+// the bolt three times. The first problem ends that, and leaves the profile as it was. A bolt
+// that's then out is put back, if it can be.
 pub fn Driver.refit(edit self) -> Report uses Motor {
-  claim before Motor.engage_clutch { last Motor.read returned some(seen) and seen.is_door_shut }
+  claim before Motor.engage_clutch {
+    Driver.pass failed _ or (last Motor.read returned some(seen) and seen.is_door_shut)
+  }
+
   claim before Motor.engage_clutch {
     Motor.engage_clutch called or (old self).is_borne_out(:unlocked)
   }
@@ -206,8 +213,8 @@ pub fn Driver.refit(edit self) -> Report uses Motor {
   claim if result.problem is none { @profile is some(learned) and learned.is_within(@limits) }
   claim @profile?.as_learned() == (old @profile)?.as_learned()
   claim before Motor.wait_tick { (old self).is_gentle(:refitting) }
-  claim before Motor.turn { Driver.pass never failed }
-  claim Motor.wait_tick.calls.size * tick_ms <= 70_000
+  claim before Driver.pass { Driver.pass never failed }
+  claim Motor.wait_tick.calls.size * tick_ms <= 80_000
   claim not @may_unlock_firmly
 
   // The rest is as in `unlock`.
@@ -215,17 +222,20 @@ pub fn Driver.refit(edit self) -> Report uses Motor {
   claim @is_borne_out(result.state)
   claim after Motor.release_clutch returned _ { Motor.read called }
   claim before Motor.read { has_sprung_back() }
-  claim @doubt_follows(result.problem, old @doubt, :unlocked)
-  claim stroke.reports_doubt(result.problem)
+  claim Driver.withdraw called or @doubt_follows(result.problem, old @doubt, :unlocked)
+  claim Driver.withdraw called or stroke.reports_doubt(result.problem)
   claim @doubt is not :trusted or not Motor.turn called or stroke.angle_changed()
   claim before Motor.turn { force.has_come_to_rest() }
   claim before Motor.turn { last Motor.read returned some(_) }
-  claim if result.problem is some(:jammed) { movement.has_backed_off() }
+  claim if result.problem is some(:jammed) { Driver.withdraw called or movement.has_backed_off() }
   claim if result.problem is some(:no_reading) { force.has_missed_twice_running() }
   claim terminates
 
   @may_unlock_firmly = false
-  refitted = @measure_afresh() catch report { return report }
+  refitted = @measure_afresh() catch setback {
+    return if setback.may_put_back { @put_back(setback.report) } else { setback.report }
+  }
+
   if not refitted.is_within(@limits) { return Report { state: :unlocked, problem: :too_stiff } }
 
   @profile = refitted
@@ -285,9 +295,11 @@ fn Driver.attempt(edit self, goal: End, push: Push) -> Report {
 
 // Makes a refit's six passes, and returns the profile that they give. It succeeds only with the
 // state unlocked.
-fn Driver.measure_afresh(edit self) -> Profile fails Report {
+fn Driver.measure_afresh(edit self) -> Profile fails Setback {
   claim @doubt is not :trusted or not Motor.turn called or stroke.angle_changed()
-  claim if fails Report { problem: some(:no_reading), .. } { force.has_missed_twice_running() }
+  claim if fails Setback { report: Report { problem: some(:no_reading), .. }, .. } {
+    force.has_missed_twice_running()
+  }
 
   learned = @profile else fail @refuse(:not_learned)
   var from = @start_of_refit() catch problem { fail @refuse(problem) }
@@ -347,12 +359,12 @@ fn Driver.start_of_refit(self) -> Angle fails Problem {
   seen.angle
 }
 
-fn Driver.refuse(edit self, problem: Problem) -> Report {
-  @finish(:unlocked, :refused(problem), :either).report
+fn Driver.refuse(edit self, problem: Problem) -> Setback {
+  Setback { report: @finish(:unlocked, :refused(problem), :either).report, may_put_back: false }
 }
 
 // Moves the bolt from one end to the other, and checks it there as a lock or unlock would.
-fn Driver.pass(edit self, goal: End, from: Angle, learned: Profile) -> Pass fails Report {
+fn Driver.pass(edit self, goal: End, from: Angle, learned: Profile) -> Pass fails Setback {
   proved require learned.travel.is_at(goal.opposite(), from)
   proved require @profile is some(kept) and kept.travel == learned.travel
 
@@ -370,7 +382,10 @@ fn Driver.pass(edit self, goal: End, from: Angle, learned: Profile) -> Pass fail
 
   // The rest is for the claims of `refit`.
   claim if succeeds { door_stayed_shut() }
-  claim if fails Report { problem: some(:no_reading), .. } { force.has_missed_twice_running() }
+  claim if fails Setback { report: Report { problem: some(:no_reading), .. }, .. } {
+    force.has_missed_twice_running()
+  }
+
   claim @doubt is not :trusted
     or not Motor.turn called
     or stroke.was_read_far_from(from)
@@ -379,13 +394,46 @@ fn Driver.pass(edit self, goal: End, from: Angle, learned: Profile) -> Pass fail
   claim after Motor.release_clutch returned _ { Motor.read called }
   claim before Motor.wait_tick { force.is_gentle(:refitting, learned, old @limits) }
 
-  outcome = movement.pass_to(goal, from, learned, @limits)
+  Drive { outcome, was_opposed } = movement.pass_to(goal, from, learned, @limits)
   Check { report, seen } = @finish(goal, outcome, :must_be_shut)
   if report.problem is none and outcome is :arrived(arrival) and seen is some(rest) {
     return Pass { end: rest.angle, efforts: arrival.efforts }
   }
 
-  fail report
+  // Putting the bolt back would push just as hard against whatever stopped a withdrawal.
+  fail Setback { report, may_put_back: goal is :locked or not was_opposed }
+}
+
+// Withdraws the bolt if a pass that failed has left it out, and returns the refit's report.
+fn Driver.put_back(edit self, failed: Report) -> Report {
+  learned = @profile else return failed
+  if failed.state is :unlocked { return failed }
+
+  seen = find_bolt(learned.travel)
+  if seen is some(rest) and not learned.travel.is_at(:unlocked, rest.angle) {
+    report = @withdraw(rest.angle, learned)
+    is_new_doubt = report.problem is some(problem) and problem.casts_doubt()
+    return if is_new_doubt { report } else { Report { ..failed, state: report.state } }
+  }
+
+  Report { ..failed, state: @state_at(seen) }
+}
+
+// Returns the first of a few readings that's at the unlocked end, or else the last. Unlike the
+// state, this says where the angle is even while that's in doubt.
+fn find_bolt(ends: Travel) -> Reading? {
+  for _ in 1..status_readings {
+    if Motor.read() is some(seen) and ends.is_at(:unlocked, seen.angle) { return seen }
+    Motor.wait_tick()
+  }
+
+  movement.read_at_rest()
+}
+
+// The door may rub, so this has the limits of a firm unlock.
+fn Driver.withdraw(edit self, from: Angle, learned: Profile) -> Report {
+  outcome = movement.move_from(from, :unlocked, :firm, learned, @limits)
+  @finish(:unlocked, outcome, :either).report
 }
 
 // Lets go after a movement, and checks where the bolt has come to rest.

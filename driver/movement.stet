@@ -23,6 +23,10 @@ pub data Arrival { distance: Int, is_from_other_end: Bool, efforts: Efforts }
 // `stuck` is like `stopped`, but the angle was never seen to move, so the sensor may be frozen.
 pub type Outcome = arrived(Arrival) | refused(Problem) | stopped(Problem) | stuck(Problem)
 
+// `was_opposed` says that something stopped the bolt short of its end, or forced it back, even if
+// the outcome names a later fault.
+pub data Drive { outcome: Outcome, was_opposed: Bool }
+
 // Returns the doubt that's left after this outcome, given the doubt before it.
 pub fn Outcome.doubt_after(self, doubt: Doubt) -> Doubt {
   match self {
@@ -72,17 +76,24 @@ pub fn move_to(goal: End, push: Push, learned: Profile, limits: Limits) -> Outco
 
   start = read_at_rest() else return :refused(:no_reading)
   if door_rule(goal, push).refusal(start) is some(problem) { return :refused(problem) }
-  distance = learned.travel.steps_to(goal, start.angle) else return :refused(:out_of_range)
+  move_from(start.angle, goal, push, learned, limits)
+}
+
+// Like `move_to`, from where the bolt was just seen.
+pub fn move_from(from: Angle, goal: End, push: Push, learned: Profile, limits: Limits) -> Outcome {
+  proved require push is not :firm or goal is :unlocked
+
+  distance = learned.travel.steps_to(goal, from) else return :refused(:out_of_range)
 
   Motor.engage_clutch()
-  if distance >= back_off_steps { return drive_home(goal, push, start.angle, learned, limits) }
+  if distance >= back_off_steps { return drive_home(goal, push, from, learned, limits).outcome }
 
   // A sensor that froze at the end would make any jam look like the stop. So it has to be seen
   // following the motor, and that needs a run-up.
-  (run_up, ending) = back_off(goal, start.angle, learned, limits)
+  (run_up, ending) = back_off(goal, from, learned, limits)
   stroke.settle()
   match ending {
-    :went_the_distance => match drive_home(goal, push, run_up.furthest, learned, limits) {
+    :went_the_distance => match drive_home(goal, push, run_up.furthest, learned, limits).outcome {
       :stuck(problem) => :stopped(problem)  // The run-up moved.
       outcome => outcome
     }
@@ -93,7 +104,7 @@ pub fn move_to(goal: End, push: Push, learned: Profile, limits: Limits) -> Outco
 
 // Makes one pass of a refit, from where the bolt was just seen at the other end, so it needs no
 // run-up. The caller has to let go afterward.
-pub fn pass_to(goal: End, from: Angle, learned: Profile, limits: Limits) -> Outcome {
+pub fn pass_to(goal: End, from: Angle, learned: Profile, limits: Limits) -> Drive {
   Motor.engage_clutch()
   drive_home(goal, :refitting, from, learned, limits)
 }
@@ -107,14 +118,15 @@ pub fn read_at_rest() -> Reading? {
 
 // Drives until the bolt meets something, which is its stop if that's at the end and a jam if not.
 // Stopping as soon as the sensor showed the end would leave the bolt up to a step short.
-fn drive_home(goal: End, push: Push, from: Angle, learned: Profile, limits: Limits) -> Outcome {
+fn drive_home(goal: End, push: Push, from: Angle, learned: Profile, limits: Limits) -> Drive {
   proved require push is not :firm or goal is :unlocked
   claim before Motor.wait_tick { force.is_gentle(push, learned, limits) }
   claim Motor.wait_tick.calls.size <= most_drive_ticks + most_back_off_ticks
-  claim if result is :arrived(_) { Motor.wait_tick.calls.size <= most_arrival_ticks }
-  claim if result is :stopped(:jammed) | :stuck(:jammed) { has_backed_off() }
+  claim if result.outcome is :arrived(_) { Motor.wait_tick.calls.size <= most_arrival_ticks }
+  claim if result.outcome is :stopped(:jammed) | :stuck(:jammed) { has_backed_off() }
 
-  distance = learned.travel.steps_to(goal, from) else return :stopped(:out_of_range)
+  distance = learned.travel.steps_to(goal, from)
+    else return Drive { outcome: :stopped(:out_of_range), was_opposed: false }
   plan = Plan {
     direction: learned.travel.direction_to(goal),
     from,
@@ -127,7 +139,7 @@ fn drive_home(goal: End, push: Push, from: Angle, learned: Profile, limits: Limi
   // If a miss hid a jump, the angle that it started from may have been a frozen one.
   is_from_other_end = learned.travel.is_at(goal.opposite(), from) and not run.may_have_jumped
   arrival = Arrival { distance, is_from_other_end, efforts: run.efforts }
-  match ending {
+  outcome: Outcome = match ending {
     :resisted if learned.travel.is_at(goal, run.furthest) => :arrived(arrival)
     :resisted => {
       stroke.settle()
@@ -140,6 +152,9 @@ fn drive_home(goal: End, push: Push, from: Angle, learned: Profile, limits: Limi
     }
     :fault(problem) => failed(problem, run.has_moved)
   }
+
+  was_opposed = ending is :resisted | :fault(:turned_back) and outcome is not :arrived(_)
+  Drive { outcome, was_opposed }
 }
 
 // A fast motor can wind a springy stop up past the overshoot before two readings have shown it. So

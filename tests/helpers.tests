@@ -38,6 +38,21 @@ pub fn installed(take door: Door = Door.new(), limits: Limits = Limits {}) -> Ho
   home
 }
 
+// Returns such a home, once its door has begun to rub.
+pub fn swollen() -> Home {
+  var home = installed()
+  home.door.rubbing = 300.0
+  home
+}
+
+// Checks that the profile is left as it was.
+pub fn failed_refit(edit home: Home) -> Report {
+  before = home.driver.profile
+  report = home.refit()
+  expect report.problem is not none and home.driver.profile == before
+  report
+}
+
 pub fn Home.learn(edit self) -> Int { @learn_with(@door.locking) }
 
 pub fn Home.learning_problem(edit self) -> Problem? {

@@ -1,27 +1,42 @@
 import ../carelock { Report }
-import ../motor { Motor }
+import ../motor { Motor, Reading }
 import ../simulator { Door, Hand }
-import ./helpers { Home, Misses, fitted, installed, locked, uncertain, unlocked }
-
-fn swollen() -> Home {
-  var home = installed()
-  home.door.rubbing = 300.0
-  home
+import ./helpers {
+  Home, Misses, failed_refit, fitted, installed, locked, swollen, uncertain, unlocked,
 }
 
-// Checks that the profile is left as it was.
-fn failed_refit(edit home: Home) -> Report {
-  before = home.driver.profile
-  report = home.refit()
-  expect report.problem is not none and home.driver.profile == before
+// Checks that the clutch never engages, and that the bolt stays where it is.
+fn refused_refit(edit home: Home) -> Report {
+  engaged = Motor.engage_clutch.calls.size
+  bolt = home.door.bolt
+  report = failed_refit(edit home)
+  expect Motor.engage_clutch.calls.size == engaged and home.door.bolt == bolt
   report
 }
 
-// Checks that the clutch never engages.
-fn refused_refit(edit home: Home) -> Report {
-  engaged = Motor.engage_clutch.calls.size
-  report = failed_refit(edit home)
-  expect Motor.engage_clutch.calls.size == engaged
+// The sensors fall silent once the clutch is released, so the bolt stays where a pass left it.
+data OnePass { has_let_go: Bool = false }
+
+OnePass is Motor {
+  forward engage_clutch, turn, stop, wait_tick
+
+  fn release_clutch(edit self) {
+    @has_let_go = true
+    Motor.release_clutch()
+  }
+
+  fn read(edit self) -> Reading? {
+    if @has_let_go { none } else { Motor.read() }
+  }
+}
+
+fn first_pass_alone(edit home: Home) -> Report {
+  before = home.driver.profile
+  report = with Motor = edit home.door {
+    with Motor = OnePass {} { home.driver.refit() }
+  }
+
+  expect home.driver.profile == before and not home.door.is_clutch_engaged
   report
 }
 
@@ -57,14 +72,14 @@ test "a refit that's helped all through goes down to the learned efforts, and no
 test "a refit backs off from the frame" {
   var home = installed()
   home.door.frame_at = 60.0
-  expect failed_refit(edit home) == uncertain(:jammed) and home.door.bolt < 60.0
+  expect first_pass_alone(edit home) == uncertain(:jammed) and 30.0 < home.door.bolt < 60.0
 }
 
 test "a refit backs off no harder than a lock does" {
   var home = installed()
   home.door.rubbing = 400.0
   home.door.frame_at = 80.0
-  expect failed_refit(edit home) == uncertain(:jammed)
+  expect first_pass_alone(edit home) == uncertain(:jammed)
   expect 68.0 < home.door.bolt < 80.0  // Three steps would take it further, through the rubbing.
 }
 
@@ -74,7 +89,7 @@ test "a door that rubs too hard isn't refitted" {
   expect failed_refit(edit home) == Report { state: :unlocked, problem: :too_stiff }
 
   home.door.rubbing = 560.0  // Unlocking may use the 840 mA that this takes, and locking may not.
-  expect failed_refit(edit home) == uncertain(:jammed)
+  expect failed_refit(edit home) == Report { state: :unlocked, problem: :jammed }
 }
 
 test "a springy frame that the thumb turn winds past isn't learned as normal" {
@@ -175,7 +190,9 @@ test "a refit yields to a resident's hand, in any pass" {
   home.door.schedule(200 + passes * pass_ms, :hand(each(Hand.holding, :forcing_back)))
   pressed = home.door.pressing_ms + passes * on_stop_ms
   expect failed_refit(edit home).problem == :jammed
-  expect home.door.pressing_ms - pressed <= 100
+
+  // After a throw, putting the bolt back meets the hand once more.
+  expect home.door.pressing_ms - pressed <= if passes % 2 == 0 { 200 } else { 100 }
 }
 
 test "a snag ends a refit with the bolt partly thrown, and gives no leave to unlock firmly" {
@@ -195,5 +212,5 @@ test "the longest lock is refitted by a motor that only just has time" {
   expect 58_000 < home.door.awake_ms - start <= 70_000
 
   home.door.degrees_per_second = 140.0
-  expect failed_refit(edit home) == uncertain(:too_slow)
+  expect failed_refit(edit home) == Report { state: :unlocked, problem: :too_slow }
 }

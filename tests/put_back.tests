@@ -1,0 +1,154 @@
+// What a refit does with a bolt that a failed pass has left out.
+
+import ../carelock { Problem, Report }
+import ../motor { Motor }
+import ../simulator { Door, Hand }
+import ./helpers { Home, Misses, failed_refit, installed, swollen, uncertain, unlocked }
+
+fn expect_put_back(edit home: Home, problem: Problem) {
+  expect failed_refit(edit home) == Report { state: :unlocked, problem }
+  expect home.door.bolt == 0.0 and home.status() == :unlocked
+}
+
+// Returns the report, and how many times the motor was started.
+fn counted_refit(edit home: Home) -> (Report, Int) {
+  starts = Motor.turn.calls.size
+  report = failed_refit(edit home)
+  (report, Motor.turn.calls.size - starts)
+}
+
+test "a bolt that met the frame is put back, so the next refit can start" {
+  var home = installed()
+  home.door.frame_at = 60.0
+  expect_put_back(edit home, :jammed)
+
+  home.door.frame_at = none
+  expect home.refit() == unlocked
+}
+
+test "the bolt is put back through rubbing that would jam an ordinary unlock" {
+  var home = installed()
+  (rubbing, frame_at) = each((300.0, some(80.0)), (550.0, none), (550.0, some(80.0)))
+  home.door.rubbing = rubbing
+  home.door.frame_at = frame_at
+  expect_put_back(edit home, :jammed)
+}
+
+test "the bolt is put back if the door opens during a throw or a withdrawal" {
+  var home = swollen()
+  home.door.schedule(each(300, 700), :door_opens)
+  expect_put_back(edit home, :door_open)
+}
+
+test "a tired battery puts the bolt back, which removes the doubt that its stall cast" {
+  var home = installed()
+  home.door.rubbing = 250.0
+  home.door.stall_current = 700.0
+  expect_put_back(edit home, :no_movement)
+}
+
+test "the bolt is put back from a springy frame" {
+  var door = Door.new()
+  door.stiffness = 30.0
+  var home = installed(door)
+  home.door.frame_at = 78.0
+  expect_put_back(edit home, :unconfirmed)
+}
+
+test "the bolt is put back if the sensors answer again after two misses" {
+  var home = swollen()
+  first = each(20, 70)
+  home.misses = Misses { at: [first, first + 1] }
+  expect_put_back(edit home, :no_reading)
+}
+
+test "putting the bolt back bears any one missed reading" {
+  var home = swollen()
+  home.door.frame_at = 80.0
+  var rehearsal = copy home
+  expect_put_back(edit rehearsal, :jammed)
+  for missed in 0..rehearsal.misses.reads {
+    var tried = copy home
+    tried.misses = Misses { at: [missed] }
+    expect_put_back(edit tried, :jammed)
+  }
+}
+
+test "a door that's too stiff takes six starts, since its bolt ends up withdrawn" {
+  var home = installed()
+  home.door.rubbing = 490.0
+  expect counted_refit(edit home) == (Report { state: :unlocked, problem: :too_stiff }, 6)
+}
+
+test "a bolt that shows as withdrawn isn't moved again, even if the angle is in doubt" {
+  var slipping = installed(), tired = installed()
+  slipping.door.is_clutch_slipping = true
+  expect counted_refit(edit slipping) == (uncertain(:no_movement), 1)
+
+  tired.door.stall_current = 850.0  // It can show a throw its stop, but not a withdrawal.
+  expect counted_refit(edit tired) == (uncertain(:no_movement), 2)
+}
+
+test "a jam on the way back doesn't hide the first problem, or give leave to unlock firmly" {
+  var home = swollen()
+  home.door.snag_at = 30.0
+  home.door.schedule(300, :door_opens)
+  expect counted_refit(edit home) == (uncertain(:door_open), 3) and home.door.bolt > 35.0
+  expect home.unlock_firmly() == uncertain(:not_jammed)
+}
+
+test "a new problem that casts doubt is reported in place of the first" {
+  var home = installed()
+  home.door.frame_at = 60.0
+  match each(0..3) {
+    0 => {
+      home.door.schedule(500, :clutch_slips(true))
+      expect failed_refit(edit home) == uncertain(:no_movement)
+      expect home.driver.doubt == :may_be_frozen
+    }
+    1 => {
+      home.door.schedule(500, :sensor(:shifted(60.0)))
+      expect failed_refit(edit home) == uncertain(:sensor_jumped)
+      expect home.driver.doubt == :may_have_shifted
+    }
+    _ => {
+      home.door.schedule(420, :sensor(:shifted(90.0)))  // The motor is at rest then.
+      expect counted_refit(edit home) == (uncertain(:out_of_range), 2)
+      expect home.driver.doubt == :may_have_shifted
+    }
+  }
+}
+
+test "after a jump, putting the bolt back from partway leaves the angle in doubt" {
+  var home = installed()
+  home.door.schedule(200, :sensor(:shifted(60.0)))
+  home.door.schedule(210, :sensor(:working))
+  expect failed_refit(edit home) == uncertain(:sensor_jumped)
+  expect home.door.bolt == 0.0 and home.status() == :uncertain
+}
+
+test "a withdrawal that met a snag or a hand isn't tried again" {
+  var home = swollen()
+  match each(0..4) {
+    0 => {
+      home.door.snag_at = 30.0
+      expect counted_refit(edit home) == (uncertain(:jammed), 3)
+    }
+    1 => {
+      home.door.schedule(700, :hand(each(Hand.holding, :forcing_back)))
+      expect counted_refit(edit home) == (uncertain(:jammed), 3)
+    }
+    2 => {
+      home.door.stall_current = 850.0
+      home.door.schedule(800, :hand(:forcing_back))
+      expect counted_refit(edit home) == (Report { state: :locked, problem: :turned_back }, 2)
+      expect home.door.bolt == 90.0
+    }
+    _ => {
+      // A fault in backing off hides the jam from the report.
+      home.door.schedule(700, :hand(:holding))
+      home.door.schedule(750, :clutch_slips(true))
+      expect counted_refit(edit home) == (uncertain(:no_movement), 3)
+    }
+  }
+}
