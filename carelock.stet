@@ -432,7 +432,9 @@ fn find_bolt(ends: Travel) -> Reading? {
 
 // The door may rub, so this has the limits of a firm unlock.
 fn Driver.withdraw(edit self, from: Angle, learned: Profile) -> Report {
-  outcome = movement.move_from(from, :unlocked, :firm, learned, @limits)
+  // A pass that left no doubt has shown that the sensor works. A run-up could meet the frame again.
+  may_be_frozen = @doubt is not :trusted
+  outcome = movement.move_from(from, :unlocked, :firm, learned, @limits, may_be_frozen)
   @finish(:unlocked, outcome, :either).report
 }
 

@@ -76,17 +76,27 @@ pub fn move_to(goal: End, push: Push, learned: Profile, limits: Limits) -> Outco
 
   start = read_at_rest() else return :refused(:no_reading)
   if door_rule(goal, push).refusal(start) is some(problem) { return :refused(problem) }
-  move_from(start.angle, goal, push, learned, limits)
+  move_from(start.angle, goal, push, learned, limits, may_be_frozen: true)
 }
 
-// Like `move_to`, from where the bolt was just seen.
-pub fn move_from(from: Angle, goal: End, push: Push, learned: Profile, limits: Limits) -> Outcome {
+// Like `move_to`, from where the bolt was just seen. The sensor may be frozen unless this call has
+// already seen it follow the motor.
+pub fn move_from(
+  from: Angle,
+  goal: End,
+  push: Push,
+  learned: Profile,
+  limits: Limits,
+  may_be_frozen: Bool,
+) -> Outcome {
   proved require push is not :firm or goal is :unlocked
 
   distance = learned.travel.steps_to(goal, from) else return :refused(:out_of_range)
 
   Motor.engage_clutch()
-  if distance >= back_off_steps { return drive_home(goal, push, from, learned, limits).outcome }
+  if distance >= back_off_steps or not may_be_frozen {
+    return drive_home(goal, push, from, learned, limits).outcome
+  }
 
   // A sensor that froze at the end would make any jam look like the stop. So it has to be seen
   // following the motor, and that needs a run-up.

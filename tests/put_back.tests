@@ -26,6 +26,27 @@ test "a bolt that met the frame is put back, so the next refit can start" {
   expect home.refit() == unlocked
 }
 
+test "the bolt is put back from a frame anywhere, without meeting it again" {
+  home = installed()
+  for frame_at in 12..=82 {
+    var tried = copy home
+    tried.door.frame_at = F64(frame_at)
+
+    // From the last two, the thumb turn winds up to the end and springs back.
+    problem: Problem = if frame_at < 81 { :jammed } else { :unconfirmed }
+    expect failed_refit(edit tried) == Report { state: :unlocked, problem }
+    expect tried.door.bolt < 5.625 + 0.5  // Backing off may have left it at the end already.
+    expect tried.door.presses - home.door.presses <= 2
+  }
+}
+
+test "a bolt that's barely out takes a run-up if the sensor hasn't been seen to work" {
+  var home = installed()
+  home.door.schedule(30, :door_opens)
+  expect counted_refit(edit home) == (Report { state: :unlocked, problem: :door_open }, 3)
+  expect home.door.bolt == 0.0
+}
+
 test "the bolt is put back through rubbing that would jam an ordinary unlock" {
   var home = installed()
   (rubbing, frame_at) = each((300.0, some(80.0)), (550.0, none), (550.0, some(80.0)))
