@@ -287,6 +287,38 @@ test "no refit learns a frame that the sensor can tell from the end" (
   }
 }
 
+test "a refit that meets a frame puts the bolt back, on any door that it could unlock" (
+  build: Build,
+  springs: Springs,
+  rubbing: Percent,
+  part: Percent,
+  answers: List<Run>?,
+) {
+  var home = build.install_springy(springs) else return
+  if answers is some(runs) { home.misses = single_misses(runs) }
+  swell(edit home, rubbing, 880.0)
+  home.door.frame_at = 15.0 + share(home.door.travel - 15.0 - resolution, part)
+  report = home.refit()
+  expect report.problem is some(:jammed | :unconfirmed)
+  expect report.state == :unlocked and home.door.bolt < resolution
+}
+
+test "a door that opens at any time in a refit can be shut again" (
+  build: Build,
+  springs: Springs,
+  rubbing: Percent,
+  when: Percent,
+  answers: List<Run>?,
+) {
+  var home = build.install_springy(springs) else return
+  if answers is some(runs) { home.misses = single_misses(runs) }
+  swell(edit home, rubbing, 735.0)
+  var rehearsal = copy home
+  expect rehearsal.refit() == unlocked
+  home.door.schedule((rehearsal.door.awake_ms - home.door.awake_ms) * when / 100, :door_opens)
+  expect home.refit().problem == :door_open and home.door.bolt < resolution
+}
+
 test "no frame that the sensor can tell from the end passes for it" {
   for seed in 0..60 {
     var door = Door.new(seed)

@@ -173,3 +173,17 @@ test "a withdrawal that met a snag or a hand isn't tried again" {
     }
   }
 }
+
+test "the longest lock is put back from its last throw, by a motor that only just has time" {
+  var door = Door.new()
+  door.travel = 1260.0
+  var home = installed(door)
+  home.door.degrees_per_second = 152.0
+  var rehearsal = copy home
+  expect rehearsal.refit() == unlocked
+
+  start = home.door.awake_ms
+  home.door.schedule((rehearsal.door.awake_ms - start) * 5 / 6 - 100, :door_opens)
+  expect_put_back(edit home, :door_open)
+  expect 58_000 < home.door.awake_ms - start <= 80_000
+}
