@@ -208,6 +208,7 @@ pub fn Driver.refit(edit self) -> Report uses Motor {
   }
 
   claim if result.problem is some(:not_learned | :not_unlocked) { Motor.engage_clutch never called }
+  claim Driver.pass called or (Motor.engage_clutch never called and Motor.turn never called)
   claim if result.problem is none { result.state == :unlocked } else { @profile == old @profile }
   claim if result.problem is none { door_stayed_shut() and has_made_passes(6) }
   claim if result.problem is none { @profile is some(learned) and learned.is_within(@limits) }
@@ -217,7 +218,18 @@ pub fn Driver.refit(edit self) -> Report uses Motor {
   claim Motor.wait_tick.calls.size * tick_ms <= 80_000
   claim not @may_unlock_firmly
 
-  // The rest is as in `unlock`.
+  // A pass that failed is followed only by putting the bolt back, once, if it allows that.
+  claim every Driver.pass failed setback { setback.may_put_back == (Driver.put_back called) }
+  claim before Driver.put_back(_, failed) {
+    Driver.put_back never called and any Driver.pass failed setback { setback.report == failed }
+  }
+
+  claim every Driver.put_back(left) returned report { result == report and @doubt == left.doubt }
+  claim after Driver.put_back returned _ { Motor.turn never called }
+  claim Driver.put_back called
+    or after Driver.pass failed setback { result == setback.report and Motor.turn never called }
+
+  // The rest is as in `unlock`. Where the bolt was put back, each movement has its own claims.
   claim has_let_go()
   claim @is_borne_out(result.state)
   claim after Motor.release_clutch returned _ { Motor.read called }
@@ -228,11 +240,24 @@ pub fn Driver.refit(edit self) -> Report uses Motor {
   claim before Motor.turn { force.has_come_to_rest() }
   claim before Motor.turn { last Motor.read returned some(_) }
   claim if result.problem is some(:jammed) { Driver.withdraw called or movement.has_backed_off() }
-  claim if result.problem is some(:no_reading) { force.has_missed_twice_running() }
+
+  // `put_back` reports `no_reading` only if it was given that.
+  claim if result.problem is some(:no_reading) {
+    Driver.put_back called or force.has_missed_twice_running()
+  }
+
+  claim before Driver.put_back(_, failed) {
+    failed.problem is not some(:no_reading) or force.has_missed_twice_running()
+  }
+
   claim terminates
 
   @may_unlock_firmly = false
   refitted = @measure_afresh() catch setback {
+    prove after Motor.turn returned _ { Motor.stop called }
+    prove @doubt is not :trusted or not Motor.turn called or stroke.angle_changed()
+    prove @limits == old @limits and @profile == old @profile
+    prove if setback.report.problem is some(:no_reading) { force.has_missed_twice_running() }
     return if setback.may_put_back { @put_back(setback.report) } else { setback.report }
   }
 
@@ -296,9 +321,23 @@ fn Driver.attempt(edit self, goal: End, push: Push) -> Report {
 // Makes a refit's six passes, and returns the profile that they give. It succeeds only with the
 // state unlocked.
 fn Driver.measure_afresh(edit self) -> Profile fails Setback {
+  claim @limits == old @limits and @profile == old @profile
   claim @doubt is not :trusted or not Motor.turn called or stroke.angle_changed()
-  claim if fails Setback { report: Report { problem: some(:no_reading), .. }, .. } {
-    force.has_missed_twice_running()
+  claim before Motor.wait_tick { (old self).is_gentle(:refitting) }
+  claim after Motor.turn returned _ { Motor.stop called }
+  claim Motor.wait_tick.calls.size <= 4 + 6 * most_pass_ticks
+  claim if fails Setback { may_put_back: true, .. } { Motor.turn called }
+  claim if fails Setback { report, .. } {
+    @is_borne_out(report.state) and @doubt_follows(report.problem, old @doubt, :unlocked)
+  }
+
+  claim if fails Setback { report, .. } {
+    match report.problem {
+      some(:not_learned | :not_unlocked) => Motor.engage_clutch never called
+      some(:jammed) => movement.has_backed_off()
+      some(:no_reading) => force.has_missed_twice_running()
+      _ => true
+    }
   }
 
   learned = @profile else fail @refuse(:not_learned)
@@ -331,6 +370,7 @@ fn Driver.measure_afresh(edit self) -> Profile fails Setback {
 
     out = @pass(:locked, from, learned)
     prove stroke.angle_changed()
+    prove after Motor.turn returned _ { Motor.stop called }
     back = @pass(:unlocked, out.end, learned)
     throws[trip] = out.efforts
     withdrawals[trip] = back.efforts
@@ -365,7 +405,7 @@ fn Driver.refuse(edit self, problem: Problem) -> Setback {
 
 // Moves the bolt from one end to the other, and checks it there as a lock or unlock would.
 fn Driver.pass(edit self, goal: End, from: Angle, learned: Profile) -> Pass fails Setback {
-  proved require learned.travel.is_at(goal.opposite(), from)
+  proved require learned.travel.is_at(goal.opposite(), from) and @doubt is :trusted
   proved require @profile is some(kept) and kept.travel == learned.travel
 
   // It goes toward its goal once, and succeeds only if the bolt is seen to rest there.
@@ -378,6 +418,19 @@ fn Driver.pass(edit self, goal: End, from: Angle, learned: Profile) -> Pass fail
       and last Motor.read returned some(seen)
       and seen.angle == result.end
       and seen.is_door_shut
+  }
+
+  // If it fails, it does so as a lock or unlock would.
+  claim if fails Setback { report, .. } {
+    report.problem is not (none | some(:not_learned | :not_unlocked))
+      and @doubt_follows(report.problem, old @doubt, goal)
+      and stroke.reports_doubt(report.problem)
+      and (report.problem is not some(:jammed) or movement.has_backed_off())
+  }
+
+  // Only a withdrawal that met a jam, or was forced back, rules out putting the bolt back.
+  claim if fails Setback { may_put_back, .. } {
+    may_put_back == (goal is :locked or not movement.was_opposed())
   }
 
   // The rest is for the claims of `refit`.
@@ -393,6 +446,8 @@ fn Driver.pass(edit self, goal: End, from: Angle, learned: Profile) -> Pass fail
   claim Motor.wait_tick.calls.size <= most_pass_ticks
   claim after Motor.release_clutch returned _ { Motor.read called }
   claim before Motor.wait_tick { force.is_gentle(:refitting, learned, old @limits) }
+  claim after Motor.turn returned _ { Motor.stop called }
+  claim @limits == old @limits and @profile == old @profile
 
   Drive { outcome, was_opposed } = movement.pass_to(goal, from, learned, @limits)
   Check { report, seen } = @finish(goal, outcome, :must_be_shut)
@@ -406,6 +461,44 @@ fn Driver.pass(edit self, goal: End, from: Angle, learned: Profile) -> Pass fail
 
 // Withdraws the bolt if a pass that failed has left it out, and returns the refit's report.
 fn Driver.put_back(edit self, failed: Report) -> Report {
+  // It moves the bolt only if that's seen to be out, and then it does.
+  claim before Motor.engage_clutch {
+    failed.state is not :unlocked
+      and every Motor.read returned answer {
+        not (answer is some(seen) and (old self).is_at(:unlocked, seen))
+      }
+  }
+
+  claim Driver.withdraw called
+    or @profile is none
+    or failed.state is :unlocked
+    or force.has_missed_twice_running()
+    or @was_seen_at(:unlocked)
+  claim before Driver.withdraw(_, from) {
+    last Motor.read returned some(seen) and seen.angle == from
+  }
+
+  // It makes one try, with the limits of a firm unlock.
+  claim before Motor.turn(direction) { (old self).may_start(direction, :unlocked) }
+  claim before Motor.wait_tick { (old self).is_gentle(:firm) }
+
+  // The first problem stands, unless there's a new one that casts doubt.
+  claim every Driver.withdraw(left) returned report {
+    is_new_doubt = report.problem is some(:no_movement | :sensor_jumped | :out_of_range)
+    @doubt == left.doubt
+      and result.problem == if is_new_doubt { report.problem } else { failed.problem }
+  }
+
+  claim Driver.withdraw called
+    or (result.problem == failed.problem and @doubt == old @doubt and Motor.turn never called)
+
+  // The rest is for the claims of `refit`.
+  claim Motor.wait_tick.calls.size * tick_ms <= 11_200
+  claim old @doubt is :trusted or @doubt is not :trusted or stroke.angle_changed()
+  claim result.problem is not some(:no_reading) or failed.problem is some(:no_reading)
+  claim before Motor.wait_tick { (old self).is_gentle(:refitting) }
+  claim @is_borne_out(result.state) or (result == failed and Motor.read never called)
+
   learned = @profile else return failed
   if failed.state is :unlocked { return failed }
 
@@ -432,6 +525,19 @@ fn find_bolt(ends: Travel) -> Reading? {
 
 // The door may rub, so this has the limits of a firm unlock.
 fn Driver.withdraw(edit self, from: Angle, learned: Profile) -> Report {
+  proved require @profile is some(kept) and kept.travel == learned.travel
+  claim Motor.turn called or result.problem is some(:out_of_range)
+  claim old @doubt is :trusted
+    or @doubt is not :trusted
+    or stroke.was_read_far_from(from)
+    or stroke.angle_changed()
+
+  // The reading that showed the other end may be the one that `from` came from.
+  claim @doubt_follows(result.problem, old @doubt, :unlocked)
+    or (result.problem is none and @doubt is :trusted and learned.travel.is_at(:locked, from))
+  claim stroke.reports_doubt(result.problem)
+  claim if result.problem is some(:jammed) { movement.has_backed_off() }
+
   // A pass that left no doubt has shown that the sensor works. A run-up could meet the frame again.
   may_be_frozen = @doubt is not :trusted
   outcome = movement.move_from(from, :unlocked, :firm, learned, @limits, may_be_frozen)
@@ -542,14 +648,16 @@ spec fn Driver.doubt_follows(self, problem: Problem?, was: Doubt, goal: End) -> 
 }
 
 spec fn Driver.was_seen_at(self, end: End) -> Bool {
+  any Motor.read returned some(seen) { @is_at(end, seen) }
+}
+
+spec fn Driver.is_at(self, end: End, seen: Reading) -> Bool {
   @profile is some(learned)
-    and any Motor.read returned some(seen) {
-      has_reached(
-        seen.angle,
-        learned.travel.angle_of(end),
-        learned.travel.direction_to(end) is :clockwise,
-      )
-    }
+    and has_reached(
+      seen.angle,
+      learned.travel.angle_of(end),
+      learned.travel.direction_to(end) is :clockwise,
+    )
 }
 
 spec fn door_stayed_shut() -> Bool {

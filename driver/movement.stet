@@ -76,6 +76,7 @@ pub fn move_to(goal: End, push: Push, learned: Profile, limits: Limits) -> Outco
 
   start = read_at_rest() else return :refused(:no_reading)
   if door_rule(goal, push).refusal(start) is some(problem) { return :refused(problem) }
+  if learned.travel.steps_to(goal, start.angle) is none { return :refused(:out_of_range) }
   move_from(start.angle, goal, push, learned, limits, may_be_frozen: true)
 }
 
@@ -90,8 +91,32 @@ pub fn move_from(
   may_be_frozen: Bool,
 ) -> Outcome {
   proved require push is not :firm or goal is :unlocked
+  claim before Motor.wait_tick { force.is_gentle(push, learned, limits) }
+  claim if result is :stopped(:jammed) | :stuck(:jammed) { has_backed_off() }
+  claim if result is :stopped(:no_reading) | :stuck(:no_reading) {
+    force.has_missed_twice_running()
+  }
 
-  distance = learned.travel.steps_to(goal, from) else return :refused(:out_of_range)
+  claim result is not :refused(_)
+  claim if result is :stopped(problem) | :stuck(problem) {
+    problem is not (:unconfirmed | :sensor_in_doubt | :not_learned | :not_unlocked | :not_jammed)
+  }
+
+  claim if result is :arrived(arrival) and arrival.is_from_other_end {
+    learned.travel.is_at(goal.opposite(), from)
+      or any Motor.read returned some(seen) { learned.travel.is_at(goal.opposite(), seen.angle) }
+  }
+
+  claim not may_be_frozen
+    or result.doubt_after(:trusted) is not :trusted
+    or stroke.was_read_far_from(from)
+    or stroke.angle_changed()
+  claim Motor.wait_tick.calls.size <= most_drive_ticks + 2 * most_back_off_ticks
+  claim if result is :arrived(_) {
+    Motor.wait_tick.calls.size <= most_back_off_ticks + most_arrival_ticks
+  }
+
+  distance = learned.travel.steps_to(goal, from) else return :stopped(:out_of_range)
 
   Motor.engage_clutch()
   if distance >= back_off_steps or not may_be_frozen {
@@ -217,4 +242,10 @@ fn door_rule(goal: End, push: Push) -> DoorRule {
 pub spec fn has_backed_off() -> Bool {
   strokes = stroke.run.calls
   strokes.size >= 2 and strokes[strokes.size - 2].result is some((_, :resisted))
+}
+
+// A movement that took no run-up had to back off, or its one stroke was forced back.
+pub spec fn was_opposed() -> Bool {
+  strokes = stroke.run.calls
+  has_backed_off() or (strokes.size == 1 and strokes[0].result is some((_, :fault(:turned_back))))
 }

@@ -59,6 +59,8 @@ pub fn run(plan: Plan, limit_at: pure fn(Angle) -> Milliamps) -> (Stroke, Ending
   claim Motor.turn.calls.size == 1 and Motor.turn.calls[0].args.direction == plan.direction
   claim result.0.furthest == plan.from or was_read_at(result.0.furthest)
   claim if result.0.has_moved { was_read_far_from(plan.from) }
+  claim if result.1 is :went_the_distance and plan.max_steps >= 2 { result.0.has_moved }
+  claim result.1 is not :fault(:jammed)
   claim result.1 is :fault(_)
     or every Motor.read returned answer {
       if answer is some(seen) { plan.door.refusal(seen) is none } else { plan.allows_miss }
@@ -174,6 +176,8 @@ pub fn let_go() {
 
 // Waits for the motor to come to rest, and for the thumb turn to spring back if it's free to.
 pub fn settle() {
+  claim Motor.wait_tick.calls.size == settle_ticks
+
   for _ in 0..settle_ticks { Motor.wait_tick() }
 }
 
