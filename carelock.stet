@@ -225,6 +225,10 @@ pub fn Driver.refit(edit self) -> Report uses Motor {
   }
 
   claim every Driver.put_back(left) returned report { result == report and @doubt == left.doubt }
+  claim before Driver.put_back {
+    after Driver.pass failed _ { Motor.turn never called }
+  }
+
   claim after Driver.put_back returned _ { Motor.turn never called }
   claim Driver.put_back called
     or after Driver.pass failed setback { result == setback.report and Motor.turn never called }
