@@ -232,8 +232,8 @@ fn back_off(goal: End, from: Angle, learned: Profile, limits: Limits) -> (Stroke
   stroke.run(plan, angle => learned.limit_at(goal.opposite(), angle, limits))
 }
 
-// A worker may push the door open as soon as the bolt is clear, so unlocking carries on. A refit
-// doesn't, since an open door wouldn't rub.
+// A worker may push the door open as soon as the bolt is clear, so unlocking carries on. A refit's
+// pass doesn't, since an open door wouldn't rub.
 fn door_rule(goal: End, push: Push) -> DoorRule {
   if goal is :locked or push is :refitting { :must_be_shut } else { :either }
 }

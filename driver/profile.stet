@@ -14,7 +14,7 @@ pub data Limits {
   margin: Milliamps = 150,
 }
 
-// How hard a movement may push. A firm one is only ever an unlock.
+// How hard a movement may push. A firm one is an unlock, or a refit putting the bolt back.
 pub type Push = ordinary | firm | refitting
 
 // A helping hand makes a movement light. If that were soon learned as normal on a door that has
