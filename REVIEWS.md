@@ -33,3 +33,32 @@ These look deliberate, but could hurt a user.
 - **A shifted sensor gives a false "locked",** as README.md warns. With `:shifted(30.0)` and the frame at 60, `lock()` reports locked and no problem. Rarely, so does one that freezes just as a springy frame near the end is wound up.
 - **A lock can be learned backward,** as README.md warns. After `learn(:counterclockwise)` with the bolt withdrawn, `lock()` reports locked with the bolt at 0.
 - **A flat battery leaves the bolt on the frame,** as the owner has settled. With a stall at 350 mA and the frame at 60, `lock()` reports `no_movement` and leaves it at 60.
+
+## 2027-01-08, a second review, at 54008e6
+
+Looked where the first didn't, through a caller in another package that isn't committed, on the simulator, with over 500,000 generated locks. Tried: learning that meets hands, a slipping clutch, a frozen sensor, a shutting door, the wrong direction or a bolt that's not quite thrown; very stiff locks; other `Limits`; calls repeated after a jam; hundreds of run-ups and partial movements; small shifts of the sensor; README.md's example; and a block that an earlier version really saved, which restored and worked. Nothing panicked, and no retry made a frame or a snag pass for an end.
+
+Cases start as in the first review. In all three bugs the sensor works and the battery is full.
+
+### Bugs, worst first
+
+**1. On a door that has swollen further since its refit, `lock` withdraws a thrown bolt, and each retry withdraws more.**
+- Input: `rubbing` 400, `refit()` and `lock()`, which both succeed. Then `rubbing` 600, so that the door takes up to 880 mA. `status()` says locked. Call `lock()` seven times.
+- Right: locked, or `jammed` with the bolt still near its end. NOTES.md says that a problem in a run-up can leave it 17 degrees from there. Asking to lock a door shouldn't work it open.
+- Seen: the first call reports locked. The rest report uncertain and `jammed`, and leave the bolt at 67, 61, 56, 50, 42 and 33. Further calls don't throw it again. With each of 200 seeds for the noise, twelve calls left it more than half withdrawn. A door that swells by 10 mA a visit until it jams, and then to 570, does the same with no refit, once a hand has locked it.
+
+**2. Learning takes a stiff stretch for the unlocked end, and `unlock` then reports unlocked with the bolt two thirds out.** It needs a fast motor and a low limit. Of generated locks that were too stiff for the limit, about 1 in 130 was learned this way at a `max_current` of 500, 1 in 580 at 600, and none at 700, 800 or the default 900.
+- Input: `travel` 140, `friction` 236 and `degrees_per_second` 800, with `Limits { max_current: 500 }`. Throw the bolt by hand, `learn(:clockwise)`, shut the door, `lock()` and `unlock()`.
+- Right: learning fails, as it does at 300 or 600 degrees a second. The middle of the travel takes 552 mA, and README.md and NOTES.md say that a lock that's too stiff is refused.
+- Seen: learning returns a travel of 45. `unlock()` reports unlocked and no problem with the bolt at 94, and `status()` agrees. Once a hand really withdraws the bolt, `lock()` reports `out_of_range`. The installer's look at the bolt, which README.md asks for, would catch it.
+
+**3. With a fast motor, retrying `lock` works the bolt through a jam, and locks a door that two tries can't open.**
+- Input: `degrees_per_second` 1000, learned, then `rubbing` 700, so that the door takes up to 980 mA. Call `lock()` eight times, and then `unlock()` and `unlock_firmly()`.
+- Right: `jammed` at every `lock`, as at 300 degrees a second. NOTES.md says that such a door "jams at every `lock` until it's refitted", and that locking keeps force in reserve for unlocking. README.md lists as tested that the motor can unlock a swelling door that it has locked.
+- Seen: seven jams leave the bolt at 35, 44, 49, 53, 57, 61 and 64, and the eighth call reports locked and no problem. `unlock` and `unlock_firmly` then both report `jammed`, and it takes four such pairs to open the door. All of 200 seeds locked, and then failed the first pair. With `rubbing` 300 the third `lock` succeeds, and the firm unlock opens it.
+
+### For the owner to decide
+
+These look deliberate, but could hurt a user.
+- **A shift of a step or two can stop the lock working, and nothing points to the sensor.** With `:shifted(12.0)`, `unlock` backs off from the real end, reports `jammed`, and leaves the bolt at 12. So does a firm unlock, and a refit is refused as `not_unlocked`. Three degrees can be enough to fail every visit: with `sensor_zero` 1 and `:shifted(-3.0)`, `lock` reports `unconfirmed` with the bolt at 90. README.md describes only shifts of five steps or more.
+- **An installer who helps for more than a pass of learning leaves a lock that jams.** With `:helping` from 900 to 2,200 ms, learning succeeds and the bolt is withdrawn, but `lock` reports `jammed` until a refit. README.md says to keep hands off during a refit, but not during learning.
