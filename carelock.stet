@@ -119,6 +119,8 @@ pub fn Driver.learn(edit self, locking: Direction) -> Int fails Problem uses Mot
 pub fn Driver.lock(edit self) -> Report uses Motor {
   claim has_let_go()
   claim @is_borne_out(result.state)
+  claim @doubts_end_left_behind()
+  claim if result.state is :locked { not @last_turned_from(:locked) }
   claim after Motor.release_clutch returned _ { Motor.read called }
   claim before Motor.read { has_sprung_back() }
   claim if result.problem is none { result.state == :locked } else { @profile == old @profile }
@@ -144,6 +146,8 @@ pub fn Driver.lock(edit self) -> Report uses Motor {
 pub fn Driver.unlock(edit self) -> Report uses Motor {
   claim has_let_go()
   claim @is_borne_out(result.state)
+  claim @doubts_end_left_behind()
+  claim if result.state is :locked { not @last_turned_from(:locked) }
   claim after Motor.release_clutch returned _ { Motor.read called }
   claim before Motor.read { has_sprung_back() }
   claim if result.problem is none { result.state == :unlocked } else { @profile == old @profile }
@@ -178,6 +182,8 @@ pub fn Driver.unlock_firmly(edit self) -> Report uses Motor {
   // The rest is as in `unlock`.
   claim has_let_go()
   claim @is_borne_out(result.state)
+  claim @doubts_end_left_behind()
+  claim if result.state is :locked { not @last_turned_from(:locked) }
   claim after Motor.release_clutch returned _ { Motor.read called }
   claim before Motor.read { has_sprung_back() }
   claim if result.problem is none { result.state == :unlocked }
@@ -236,6 +242,8 @@ pub fn Driver.refit(edit self) -> Report uses Motor {
   // The rest is as in `unlock`. Where the bolt was put back, each movement has its own claims.
   claim has_let_go()
   claim @is_borne_out(result.state)
+  claim @doubts_end_left_behind()
+  claim if result.state is :locked { not @last_turned_from(:locked) }
   claim after Motor.release_clutch returned _ { Motor.read called }
   claim before Motor.read { has_sprung_back() }
   claim Driver.withdraw called or @doubt_follows(result.problem, old @doubt, :unlocked)
@@ -649,6 +657,21 @@ spec fn Driver.doubt_follows(self, problem: Problem?, was: Doubt, goal: End) -> 
     some(:no_movement) => @doubt == if was is :trusted { :may_be_frozen } else { was }
     _ => @doubt == was or (was is :trusted and @doubt is :may_be_frozen and Motor.turn called)
   }
+}
+
+// The angle is in doubt if the latest reading is at the end that the motor last turned away from.
+spec fn Driver.doubts_end_left_behind(self) -> Bool {
+  every end: End {
+    if @last_turned_from(end) and last Motor.read returned some(seen) and @is_at(end, seen) {
+      @doubt is not :trusted
+    }
+  }
+}
+
+spec fn Driver.last_turned_from(self, end: End) -> Bool {
+  @profile is some(learned)
+    and last Motor.turn(direction) returned _
+    and direction != learned.travel.direction_to(end)
 }
 
 spec fn Driver.was_seen_at(self, end: End) -> Bool {

@@ -1,6 +1,7 @@
 // Generated locks and histories, judged by where the simulated bolt really is.
 
 import ../carelock { Report, State }
+import ../driver/travel { End }
 import ../motor { Direction, Motor }
 import ../simulator { Door, Hand }
 import ./helpers { Home, Misses, fitted, installed, locked, uncertain, unlocked }
@@ -332,6 +333,56 @@ test "no frame that the sensor can tell from the end passes for it" {
         expect home.lock().state != :locked and home.status() != :locked
       }
     }
+  }
+}
+
+// A lock of up to 115 degrees, so that a call is quick to run again for each of its ticks.
+fn Build.install_short(self) -> Home {
+  var door = @door()
+  door.travel = 52.0 + door.travel / 20.0
+  installed(door)
+}
+
+type Call = lock | unlock | unlock_twice | refit
+
+fn make_call(edit home: Home, call: Call) -> Report {
+  if call is :unlock_twice { _ = home.unlock() }
+  match call {
+    :lock => home.lock()
+    :unlock => home.unlock()
+    :unlock_twice => home.unlock_firmly()
+    :refit => home.refit()
+  }
+}
+
+test "whenever a sensor sticks in a call, it can't show the end that the motor turned away from" (
+  build: Build,
+  call: Call,
+  frame: Percent?,
+  snag: Percent?,
+  is_shut: Bool,
+  stuck_at: End,
+) {
+  var home = build.install_short()
+  if call is :unlock | :unlock_twice {
+    home.door.turn_by_hand(home.door.travel)
+    home.door.is_shut = is_shut
+  }
+
+  home.door.frame_at = frame.map(part => share(home.door.travel, part))
+  home.door.snag_at = snag.map(part => share(home.door.travel, part))
+  learned = home.driver.profile else panic("the lock was learned")
+  var rehearsal = copy home
+  _ = make_call(edit rehearsal, call)
+
+  for ms in 10..=min(rehearsal.door.awake_ms - home.door.awake_ms, 1000) by 10 {
+    var tried = copy home
+    tried.door.schedule(ms, :sensor(:frozen(learned.travel.angle_of(stuck_at))))
+    report = make_call(edit tried, call)
+    pushed = Motor.turn.calls.last() else panic("the motor has run")
+    left_behind: State = if pushed.args.direction == build.locking { :unlocked } else { :locked }
+    tried.door.is_shut = true
+    expect report.state != left_behind and tried.status() != left_behind
   }
 }
 
