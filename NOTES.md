@@ -15,13 +15,14 @@
 9. A refit that reports a problem leaves the profile as it was, so a bolt on the frame is never learned as normal.
 10. A refit that fails still reports a problem, even when the bolt is back.
 11. A refit that's refused moves nothing, so a door that shows as locked stays locked.
+12. A call whose last push was to withdraw the bolt never tells me "locked".
 
 They hold for every call, including a firm unlock and a refit.
 
 ## Other rules
 - The driver relies on a door contact, which is read with the other sensors. A thrown bolt on an open door is uncertain.
 - **Doubt.** While the angle is in doubt the state is uncertain, even across a save. Learning the lock again removes any doubt.
-  - The sensor *may be frozen* once the thumb turn has failed to follow the motor. That includes any attempt that runs the motor and never sees the angle go two steps with it, as when a hand holds it from the start. Any movement that reaches its end removes this doubt.
+  - The sensor *may be frozen* once the thumb turn has failed to follow the motor. That includes any attempt that runs the motor and never sees the angle go two steps with it, as when a hand holds it from the start. It also may be if a call runs the motor, and its last answered reading is at the end that the motor last turned away from, with the door open or shut. That holds even if a hand really put the bolt there, and doesn't change the problem that's reported. Any movement that reaches its end removes this doubt.
   - It *may have shifted* once an attempt has seen the angle jump or leave the learned travel (and not spring back, as below), or learning has failed after the motor ran. Only a movement from one end to the other removes this doubt, and only if the check after letting go confirms it, and the angle never moved more than four steps across a miss. Any other that reaches its end still moves the bolt, and reports `sensor_in_doubt`.
 - A bolt that's already within two steps of its end takes a run-up: it's moved three steps away and pressed home again, in about 200 ms. That shows that the sensor works. So unlocking an unlocked door throws the bolt by 17 degrees for a moment. A run-up that's resisted is a jam, and a problem during one can leave the bolt that far from its end.
 - A jam backs the thumb turn off by three steps, or less if that's resisted too. A hand that holds it or forces it back counts as a jam. Any other problem just stops the motor.

@@ -13,7 +13,7 @@ must only panic explicitly
 import ./driver/doubt { Doubt }
 import ./driver/force
 import ./driver/learning
-import ./driver/movement { Drive, Outcome }
+import ./driver/movement { Drive, LastTurn }
 import ./driver/problem
 import ./driver/profile { Profile, Push }
 import ./driver/saved { Saved }
@@ -38,14 +38,14 @@ pub type State = locked | unlocked | uncertain
 // there's no problem only if it's the state that was asked for.
 pub data Report { state: State, problem: Problem? }
 
-// How a movement ended, and the reading that its state was taken from, if any showed one.
+// How a movement ended, and the reading that its state was taken from, if any was answered.
 data Check { report: Report, seen: Reading? }
 
 // One pass of a refit, and where the thumb turn came to rest after it.
 data Pass { end: Angle, efforts: Efforts }
 
 // Why a refit's passes didn't all succeed, and whether the motor may still withdraw the bolt.
-data Setback { report: Report, may_put_back: Bool }
+data Setback { report: Report, may_put_back: Bool, last_turn: LastTurn? = none }
 
 // A sensor may flicker at an end, or miss a reading, so "uncertain" takes this many looks.
 const status_readings = 4
@@ -270,7 +270,11 @@ pub fn Driver.refit(edit self) -> Report uses Motor {
     prove @doubt is not :trusted or not Motor.turn called or stroke.angle_changed()
     prove @limits == old @limits and @profile == old @profile
     prove if setback.report.problem is some(:no_reading) { force.has_missed_twice_running() }
-    return if setback.may_put_back { @put_back(setback.report) } else { setback.report }
+    return if setback.may_put_back {
+      @put_back(setback.report, setback.last_turn)
+    } else {
+      setback.report
+    }
   }
 
   if not refitted.is_within(@limits) { return Report { state: :unlocked, problem: :too_stiff } }
@@ -315,15 +319,15 @@ pub fn Driver.strain(self) -> Int? uses nothing {
 fn Driver.attempt(edit self, goal: End, push: Push) -> Report {
   proved require push is not :firm or goal is :unlocked
 
-  outcome = match @profile {
-    none => Outcome.refused(:not_learned)
-    some(_) if push is :firm and not @may_unlock_firmly => Outcome.refused(:not_jammed)
+  drive = match @profile {
+    none => Drive.refused(:not_learned)
+    some(_) if push is :firm and not @may_unlock_firmly => Drive.refused(:not_jammed)
     some(learned) => movement.move_to(goal, push, learned, @limits)
   }
 
-  report = @finish(goal, outcome, :either).report
+  report = @finish(goal, drive, :either).report
   @may_unlock_firmly = push is :ordinary and goal is :unlocked and report.problem is some(:jammed)
-  if push is :ordinary and report.problem is none and outcome is :arrived(arrival) {
+  if push is :ordinary and report.problem is none and drive.outcome is :arrived(arrival) {
     if edit @profile is some(learned) { learned.adapt(goal, arrival.distance, arrival.efforts) }
   }
 
@@ -412,7 +416,8 @@ fn Driver.start_of_refit(self) -> Angle fails Problem {
 }
 
 fn Driver.refuse(edit self, problem: Problem) -> Setback {
-  Setback { report: @finish(:unlocked, :refused(problem), :either).report, may_put_back: false }
+  report = @finish(:unlocked, Drive.refused(problem), :either).report
+  Setback { report, may_put_back: false }
 }
 
 // Moves the bolt from one end to the other, and checks it there as a lock or unlock would.
@@ -461,18 +466,19 @@ fn Driver.pass(edit self, goal: End, from: Angle, learned: Profile) -> Pass fail
   claim after Motor.turn returned _ { Motor.stop called }
   claim @limits == old @limits and @profile == old @profile
 
-  Drive { outcome, was_opposed } = movement.pass_to(goal, from, learned, @limits)
-  Check { report, seen } = @finish(goal, outcome, :must_be_shut)
-  if report.problem is none and outcome is :arrived(arrival) and seen is some(rest) {
+  drive = movement.pass_to(goal, from, learned, @limits)
+  Check { report, seen } = @finish(goal, drive, :must_be_shut)
+  if report.problem is none and drive.outcome is :arrived(arrival) and seen is some(rest) {
     return Pass { end: rest.angle, efforts: arrival.efforts }
   }
 
   // Putting the bolt back would push just as hard against whatever stopped a withdrawal.
-  fail Setback { report, may_put_back: goal is :locked or not was_opposed }
+  may_put_back = goal is :locked or not drive.was_opposed
+  fail Setback { report, may_put_back, last_turn: drive.last_turn }
 }
 
 // Withdraws the bolt if a pass that failed has left it out, and returns the refit's report.
-fn Driver.put_back(edit self, failed: Report) -> Report {
+fn Driver.put_back(edit self, failed: Report, last_turn: LastTurn?) -> Report {
   // It moves the bolt only if that's seen to be out, and then it does.
   claim before Motor.engage_clutch {
     failed.state is not :unlocked
@@ -501,8 +507,13 @@ fn Driver.put_back(edit self, failed: Report) -> Report {
       and result.problem == if is_new_doubt { report.problem } else { failed.problem }
   }
 
+  claim Driver.withdraw called or (result.problem == failed.problem and Motor.turn never called)
   claim Driver.withdraw called
-    or (result.problem == failed.problem and @doubt == old @doubt and Motor.turn never called)
+    or @doubt == old @doubt
+    or (old @doubt is :trusted
+      and @doubt is :may_be_frozen
+      and last_turn is some(turn)
+      and @may_be_at(turn.away_from))
 
   // The rest is for the claims of `refit`.
   claim Motor.wait_tick.calls.size * tick_ms <= 11_200
@@ -521,6 +532,7 @@ fn Driver.put_back(edit self, failed: Report) -> Report {
     return if is_new_doubt { report } else { Report { ..failed, state: report.state } }
   }
 
+  @doubt_end_left_behind(last_turn, seen)
   Report { ..failed, state: @state_at(seen) }
 }
 
@@ -552,12 +564,13 @@ fn Driver.withdraw(edit self, from: Angle, learned: Profile) -> Report {
 
   // A pass that left no doubt has shown that the sensor works. A run-up could meet the frame again.
   may_be_frozen = @doubt is not :trusted
-  outcome = movement.move_from(from, :unlocked, :firm, learned, @limits, may_be_frozen)
-  @finish(:unlocked, outcome, :either).report
+  drive = movement.move_from(from, :unlocked, :firm, learned, @limits, may_be_frozen)
+  @finish(:unlocked, drive, :either).report
 }
 
 // Lets go after a movement, and checks where the bolt has come to rest.
-fn Driver.finish(edit self, goal: End, outcome: Outcome, door: DoorRule) -> Check {
+fn Driver.finish(edit self, goal: End, drive: Drive, door: DoorRule) -> Check {
+  outcome = drive.outcome
   stroke.let_go()
   if outcome is not :refused(_) { stroke.settle() }
   may_have_shifted = @doubt is :may_have_shifted
@@ -566,48 +579,68 @@ fn Driver.finish(edit self, goal: End, outcome: Outcome, door: DoorRule) -> Chec
   var seen = @look(door)
 
   // A bolt that arrived is most likely home, so it's worth staying awake to rule out a flicker.
-  if seen is none and outcome is :arrived(_) and @doubt is :trusted {
+  if not @is_conclusive(seen, door) and outcome is :arrived(_) and @doubt is :trusted {
     Motor.wait_tick()
-    seen = @look(door)
+    seen = @look(door) else seen
   }
 
-  state = @state_at(seen)
-
   // A frame with some give can let the thumb turn wind up to the end, and then push it back.
-  is_confirmed = state == if goal is :locked { :locked } else { :unlocked }
-  report = match outcome {
-    :refused(problem) | :stopped(problem) | :stuck(problem) => Report { state, problem }
-    _ if seen is some(rest) and door.refusal(rest) is some(problem) => Report { state, problem }
-    _ if @doubt is not :trusted => Report { state, problem: :sensor_in_doubt }
+  is_confirmed = @state_at(seen) == if goal is :locked { :locked } else { :unlocked }
+  problem: Problem? = match outcome {
+    :refused(cause) | :stopped(cause) | :stuck(cause) => cause
+    _ if seen is some(rest) and door.refusal(rest) is some(cause) => cause
+    _ if @doubt is not :trusted => :sensor_in_doubt
 
     // Winding up a springy stop can make even a shifted sensor show the second end.
     _ if not is_confirmed and may_have_shifted => {
       @doubt = :may_have_shifted
-      Report { state: :uncertain, problem: :sensor_in_doubt }
+      :sensor_in_doubt
     }
-    _ if not is_confirmed => Report { state, problem: :unconfirmed }
-    :arrived(_) => Report { state, problem: none }
+    _ if not is_confirmed => :unconfirmed
+    :arrived(_) => none
   }
 
-  Check { report, seen }
+  @doubt_end_left_behind(drive.last_turn, seen)
+  Check { report: Report { state: @state_at(seen), problem }, seen }
 }
 
-// Returns the first of a few readings that shows a state, or that breaks the rule for the door.
+// If the angle is at the end that the motor last turned away from, either a hand has put the bolt
+// there or the sensor has stuck there. `seen` is the latest reading since that turn, if any.
+fn Driver.doubt_end_left_behind(edit self, last_turn: LastTurn?, seen: Reading?) {
+  turn = last_turn else return
+  learned = @profile else return
+  if learned.travel.is_at(turn.away_from, seen?.angle else turn.angle) {
+    @doubt = @doubt.raised_to(:may_be_frozen)
+  }
+}
+
+// Returns the first of a few readings that's conclusive, or else the last that was answered.
 fn Driver.look(self, door: DoorRule) -> Reading? {
   claim Motor.read called and Motor.wait_tick.calls.size < status_readings
   claim @is_borne_out(@state_at(result))
-  claim if result is some(seen) { last Motor.read returned some(latest) and latest == seen }
+  claim if last Motor.read returned some(latest) {
+    result == latest
+  } else {
+    not @is_conclusive(result, door)
+  }
+
   claim every Motor.read returned answer {
     answer == result or not (answer is some(seen) and door.refusal(seen) is not none)
   }
 
+  var seen: Reading? = none
   for look in 0..status_readings {
     if look > 0 { Motor.wait_tick() }
-    seen = Motor.read() else continue
-    if @state_at(seen) is not :uncertain or door.refusal(seen) is not none { return seen }
+    seen = Motor.read() else seen
+    if @is_conclusive(seen, door) { break }
   }
 
-  none
+  seen
+}
+
+// Whether a reading shows a state, or breaks the rule for the door.
+fn Driver.is_conclusive(self, seen: Reading?, door: DoorRule) -> Bool {
+  @state_at(seen) is not :uncertain or (seen is some(reading) and door.refusal(reading) is not none)
 }
 
 fn Driver.state_at(self, seen: Reading?) -> State {
@@ -647,11 +680,12 @@ spec fn Driver.may_start(self, direction: Direction, goal: End) -> Bool {
 
 // An angle that stood still is in doubt until a movement reaches its end. One that jumped or left
 // the travel is until a movement goes from end to end, and rests there. `unconfirmed` is a movement
-// that reached its end, though the check afterward failed.
+// that reached its end, though the check afterward failed, perhaps by showing the other end.
 spec fn Driver.doubt_follows(self, problem: Problem?, was: Doubt, goal: End) -> Bool {
   match problem {
     none => @doubt is :trusted and (was is not :may_have_shifted or @was_seen_at(goal.opposite()))
-    some(:unconfirmed) => @doubt is :trusted and was is not :may_have_shifted
+    some(:unconfirmed) => was is not :may_have_shifted
+      and (@doubt is :trusted or (@doubt is :may_be_frozen and @may_be_at(goal.opposite())))
     some(:sensor_jumped | :out_of_range) => @doubt is :may_have_shifted
     some(:sensor_in_doubt) => @doubt is :may_have_shifted and was is :may_have_shifted
     some(:no_movement) => @doubt == if was is :trusted { :may_be_frozen } else { was }
@@ -672,6 +706,11 @@ spec fn Driver.last_turned_from(self, end: End) -> Bool {
   @profile is some(learned)
     and last Motor.turn(direction) returned _
     and direction != learned.travel.direction_to(end)
+}
+
+// The latest reading is at this end, unless it was missed.
+spec fn Driver.may_be_at(self, end: End) -> Bool {
+  not (last Motor.read returned some(seen) and not @is_at(end, seen))
 }
 
 spec fn Driver.was_seen_at(self, end: End) -> Bool {

@@ -23,9 +23,14 @@ pub data Arrival { distance: Int, is_from_other_end: Bool, efforts: Efforts }
 // `stuck` is like `stopped`, but the angle was never seen to move, so the sensor may be frozen.
 pub type Outcome = arrived(Arrival) | refused(Problem) | stopped(Problem) | stuck(Problem)
 
+// The end that the motor last turned away from, and the angle at which it stopped.
+pub data LastTurn { away_from: End, angle: Angle }
+
 // `was_opposed` says that something stopped the bolt short of its end, or forced it back, even if
 // the outcome names a later fault.
-pub data Drive { outcome: Outcome, was_opposed: Bool }
+pub data Drive { outcome: Outcome, last_turn: LastTurn? = none, was_opposed: Bool = false }
+
+pub fn Drive.refused(problem: Problem) -> Drive { Drive { outcome: :refused(problem) } }
 
 // Returns the doubt that's left after this outcome, given the doubt before it.
 pub fn Outcome.doubt_after(self, doubt: Doubt) -> Doubt {
@@ -39,12 +44,12 @@ pub fn Outcome.doubt_after(self, doubt: Doubt) -> Doubt {
 }
 
 // This may leave the clutch engaged, so the caller has to let go afterward.
-pub fn move_to(goal: End, push: Push, learned: Profile, limits: Limits) -> Outcome {
+pub fn move_to(goal: End, push: Push, learned: Profile, limits: Limits) -> Drive {
   proved require push is not :firm or goal is :unlocked
   claim before Motor.wait_tick { force.is_gentle(push, learned, limits) }
   claim before Motor.turn { force.has_come_to_rest() }
   claim before Motor.turn { last Motor.read returned some(_) }
-  claim if result is :refused(:no_reading) | :stopped(:no_reading) | :stuck(:no_reading) {
+  claim if result.outcome is :refused(:no_reading) | :stopped(:no_reading) | :stuck(:no_reading) {
     force.has_missed_twice_running()
   }
 
@@ -52,31 +57,34 @@ pub fn move_to(goal: End, push: Push, learned: Profile, limits: Limits) -> Outco
     force.is_no_retry(direction, learned.travel.direction_to(goal))
   }
 
-  claim if result is :stopped(:jammed) | :stuck(:jammed) { has_backed_off() }
-  claim if result is :refused(problem) { problem is :no_reading | :door_open | :out_of_range }
-  claim if result is :stopped(problem) | :stuck(problem) {
+  claim if result.outcome is :stopped(:jammed) | :stuck(:jammed) { has_backed_off() }
+  claim if result.outcome is :refused(problem) {
+    problem is :no_reading | :door_open | :out_of_range
+  }
+
+  claim if result.outcome is :stopped(problem) | :stuck(problem) {
     problem is not (:unconfirmed | :sensor_in_doubt)
   }
 
   claim stroke.reports_doubt(
-    if result is :stopped(problem) | :stuck(problem) { problem } else { none }
+    if result.outcome is :stopped(problem) | :stuck(problem) { problem } else { none }
   )
   claim after Motor.turn returned _ { Motor.stop called }
   claim not Motor.turn called
-    or result.doubt_after(:trusted) is not :trusted
+    or result.outcome.doubt_after(:trusted) is not :trusted
     or stroke.angle_changed()
-  claim if result is :arrived(arrival) and arrival.is_from_other_end {
+  claim if result.outcome is :arrived(arrival) and arrival.is_from_other_end {
     any Motor.read returned some(seen) { learned.travel.is_at(goal.opposite(), seen.angle) }
   }
 
   claim Motor.wait_tick.calls.size <= 1 + most_drive_ticks + 2 * most_back_off_ticks
-  claim if result is :arrived(_) {
+  claim if result.outcome is :arrived(_) {
     Motor.wait_tick.calls.size <= 1 + most_back_off_ticks + most_arrival_ticks
   }
 
-  start = read_at_rest() else return :refused(:no_reading)
-  if door_rule(goal, push).refusal(start) is some(problem) { return :refused(problem) }
-  if learned.travel.steps_to(goal, start.angle) is none { return :refused(:out_of_range) }
+  start = read_at_rest() else return Drive.refused(:no_reading)
+  if door_rule(goal, push).refusal(start) is some(problem) { return Drive.refused(problem) }
+  if learned.travel.steps_to(goal, start.angle) is none { return Drive.refused(:out_of_range) }
   move_from(start.angle, goal, push, learned, limits, may_be_frozen: true)
 }
 
@@ -89,38 +97,39 @@ pub fn move_from(
   learned: Profile,
   limits: Limits,
   may_be_frozen: Bool,
-) -> Outcome {
+) -> Drive {
   proved require push is not :firm or goal is :unlocked
   claim before Motor.wait_tick { force.is_gentle(push, learned, limits) }
-  claim if result is :stopped(:jammed) | :stuck(:jammed) { has_backed_off() }
-  claim if result is :stopped(:no_reading) | :stuck(:no_reading) {
+  claim if result.outcome is :stopped(:jammed) | :stuck(:jammed) { has_backed_off() }
+  claim if result.outcome is :stopped(:no_reading) | :stuck(:no_reading) {
     force.has_missed_twice_running()
   }
 
-  claim result is not :refused(_)
-  claim if result is :stopped(problem) | :stuck(problem) {
+  claim result.outcome is not :refused(_)
+  claim if result.outcome is :stopped(problem) | :stuck(problem) {
     problem is not (:unconfirmed | :sensor_in_doubt | :not_learned | :not_unlocked | :not_jammed)
   }
 
-  claim if result is :arrived(arrival) and arrival.is_from_other_end {
+  claim if result.outcome is :arrived(arrival) and arrival.is_from_other_end {
     learned.travel.is_at(goal.opposite(), from)
       or any Motor.read returned some(seen) { learned.travel.is_at(goal.opposite(), seen.angle) }
   }
 
   claim not may_be_frozen
-    or result.doubt_after(:trusted) is not :trusted
+    or result.outcome.doubt_after(:trusted) is not :trusted
     or stroke.was_read_far_from(from)
     or stroke.angle_changed()
   claim Motor.wait_tick.calls.size <= most_drive_ticks + 2 * most_back_off_ticks
-  claim if result is :arrived(_) {
+  claim if result.outcome is :arrived(_) {
     Motor.wait_tick.calls.size <= most_back_off_ticks + most_arrival_ticks
   }
 
-  distance = learned.travel.steps_to(goal, from) else return :stopped(:out_of_range)
+  distance = learned.travel.steps_to(goal, from)
+    else return Drive { outcome: :stopped(:out_of_range) }
 
   Motor.engage_clutch()
   if distance >= back_off_steps or not may_be_frozen {
-    return drive_home(goal, push, from, learned, limits).outcome
+    return drive_home(goal, push, from, learned, limits)
   }
 
   // A sensor that froze at the end would make any jam look like the stop. So it has to be seen
@@ -128,12 +137,16 @@ pub fn move_from(
   (run_up, ending) = back_off(goal, from, learned, limits)
   stroke.settle()
   match ending {
-    :went_the_distance => match drive_home(goal, push, run_up.furthest, learned, limits).outcome {
-      :stuck(problem) => :stopped(problem)  // The run-up moved.
-      outcome => outcome
+    :went_the_distance => {
+      home = drive_home(goal, push, run_up.furthest, learned, limits)
+      :stuck(problem) = home.outcome else return home
+      Drive { ..home, outcome: :stopped(problem) }  // The run-up moved.
     }
     :resisted => give_way(goal.opposite(), run_up, learned, limits)
-    :fault(problem) => failed(problem, run_up.has_moved)
+    :fault(problem) => Drive {
+      outcome: failed(problem, run_up.has_moved),
+      last_turn: LastTurn { away_from: goal, angle: run_up.angle },
+    }
   }
 }
 
@@ -161,7 +174,7 @@ fn drive_home(goal: End, push: Push, from: Angle, learned: Profile, limits: Limi
   claim if result.outcome is :stopped(:jammed) | :stuck(:jammed) { has_backed_off() }
 
   distance = learned.travel.steps_to(goal, from)
-    else return Drive { outcome: :stopped(:out_of_range), was_opposed: false }
+    else return Drive { outcome: :stopped(:out_of_range) }
   plan = Plan {
     direction: learned.travel.direction_to(goal),
     from,
@@ -178,7 +191,7 @@ fn drive_home(goal: End, push: Push, from: Angle, learned: Profile, limits: Limi
     :resisted if learned.travel.is_at(goal, run.furthest) => :arrived(arrival)
     :resisted => {
       stroke.settle()
-      give_way(goal, run, learned, limits)
+      return Drive { ..give_way(goal, run, learned, limits), was_opposed: true }
     }
     :went_the_distance => match spring_back_to(goal, learned.travel) {
       none => :stopped(:out_of_range)
@@ -188,8 +201,8 @@ fn drive_home(goal: End, push: Push, from: Angle, learned: Profile, limits: Limi
     :fault(problem) => failed(problem, run.has_moved)
   }
 
-  was_opposed = ending is :resisted | :fault(:turned_back) and outcome is not :arrived(_)
-  Drive { outcome, was_opposed }
+  last_turn = LastTurn { away_from: goal.opposite(), angle: run.angle }
+  Drive { outcome, last_turn, was_opposed: ending is :fault(:turned_back) }
 }
 
 // A fast motor can wind a springy stop up past the overshoot before two readings have shown it. So
@@ -204,13 +217,15 @@ fn spring_back_to(goal: End, ends: Travel) -> Reading? {
 }
 
 // Backs off from the jam that ended a stroke toward `goal`.
-fn give_way(goal: End, jammed: Stroke, learned: Profile, limits: Limits) -> Outcome {
+fn give_way(goal: End, jammed: Stroke, learned: Profile, limits: Limits) -> Drive {
   (retreat, ending) = back_off(goal, jammed.furthest, learned, limits)
   has_moved = jammed.has_moved or retreat.has_moved
-  match ending {
+  outcome = match ending {
     :fault(problem) if problem.casts_doubt() => failed(problem, has_moved)
     _ => failed(:jammed, has_moved)
   }
+
+  Drive { outcome, last_turn: LastTurn { away_from: goal, angle: retreat.angle } }
 }
 
 fn failed(problem: Problem, has_moved: Bool) -> Outcome {

@@ -46,7 +46,7 @@ pub type Stroke {
   pub readonly efforts: Efforts = [0; 256],
   pub readonly has_moved: Bool = false,
   pub readonly may_have_jumped: Bool = false,  // A miss came where there'd have been a jump.
-  angle: Angle,
+  pub readonly angle: Angle,                   // The latest that was read, unless that was a jump.
   last_current: Milliamps = 0,
   last_step_tick: Size = 0,
   last_miss_tick: Size? = none,

@@ -343,14 +343,13 @@ fn Build.install_short(self) -> Home {
   installed(door)
 }
 
-type Call = lock | unlock | unlock_twice | refit
+type Call = lock | unlock | unlock_firmly | refit
 
 fn make_call(edit home: Home, call: Call) -> Report {
-  if call is :unlock_twice { _ = home.unlock() }
   match call {
     :lock => home.lock()
     :unlock => home.unlock()
-    :unlock_twice => home.unlock_firmly()
+    :unlock_firmly => home.unlock_firmly()
     :refit => home.refit()
   }
 }
@@ -364,13 +363,17 @@ test "whenever a sensor sticks in a call, it can't show the end that the motor t
   stuck_at: End,
 ) {
   var home = build.install_short()
-  if call is :unlock | :unlock_twice {
+  if call is :unlock | :unlock_firmly {
     home.door.turn_by_hand(home.door.travel)
     home.door.is_shut = is_shut
   }
 
   home.door.frame_at = frame.map(part => share(home.door.travel, part))
   home.door.snag_at = snag.map(part => share(home.door.travel, part))
+
+  // A firm unlock that has no leave doesn't run the motor.
+  if call is :unlock_firmly and home.unlock().problem != :jammed { return }
+
   learned = home.driver.profile else panic("the lock was learned")
   var rehearsal = copy home
   _ = make_call(edit rehearsal, call)

@@ -162,7 +162,7 @@ test "a withdrawal that met a snag or a hand isn't tried again" {
     2 => {
       home.door.stall_current = 850.0
       home.door.schedule(800, :hand(:forcing_back))
-      expect counted_refit(edit home) == (Report { state: :locked, problem: :turned_back }, 2)
+      expect counted_refit(edit home) == (uncertain(:turned_back), 2)
       expect home.door.bolt == 90.0
     }
     _ => {

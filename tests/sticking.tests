@@ -1,6 +1,8 @@
 // A sensor that sticks at one reading, while the bolt goes on moving.
 
-import ./helpers { installed, locked, uncertain }
+import ../carelock { Report }
+import ../simulator { Event }
+import ./helpers { installed, locked, uncertain, unlocked }
 
 test "a sensor that sticks at the locked end early in an unlock isn't believed until it's mended" {
   var home = installed()
@@ -28,4 +30,40 @@ test "a sensor that sticks at the locked end in a refit's withdrawal isn't belie
   var home = installed()
   home.door.schedule(500, :sensor(:frozen(15)))
   expect home.refit() == uncertain(:turned_back) and home.status() == :uncertain
+}
+
+test "nor is one that sticks while the door is open, or that then falls silent for the check" {
+  var home = installed()
+  expect home.lock() == locked
+  home.door.schedule(80, :sensor(:frozen(16)))
+  home.door.schedule(90, each(Event.door_opens, :sensor(:silent)))
+  expect home.unlock() == uncertain(:turned_back)
+
+  home.door.is_shut = true
+  home.door.sensor = :frozen(16)
+  expect home.status() == :uncertain
+}
+
+test "nor is one that sticks at the other end once the bolt has arrived" {
+  var home = installed()
+  expect home.lock() == locked
+  var rehearsal = copy home
+  expect rehearsal.unlock() == unlocked
+  home.door.schedule(rehearsal.door.awake_ms - home.door.awake_ms, :sensor(:frozen(16)))
+  expect home.unlock() == uncertain(:unconfirmed) and home.status() == :uncertain
+}
+
+test "nor is one that first shows the unlocked end as a refit looks for the bolt" {
+  var home = installed()
+  home.door.schedule(200, :sensor(:silent))
+  home.door.schedule(280, :sensor(:frozen(0)))
+  expect home.refit() == uncertain(:no_reading) and home.door.bolt > 45.0
+  expect home.status() == :uncertain
+}
+
+test "a jammed unlock that backs off to the locked end is still locked" {
+  var home = installed()
+  expect home.lock() == locked
+  home.door.snag_at = 80.0
+  expect home.unlock() == Report { state: :locked, problem: :jammed } and home.door.bolt == 90.0
 }
