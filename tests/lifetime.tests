@@ -389,6 +389,57 @@ test "whenever a sensor sticks in a call, it can't show the end that the motor t
   }
 }
 
+// Locks until that first jams, and then twenty times more.
+fn expect_retries_stay_put(edit home: Home) {
+  if not [1, 2, 3].any(_ => home.lock().problem == :jammed) { return }
+  first = home.door.bolt
+  for _ in 0..20 {
+    _ = home.lock()
+    expect (home.door.bolt - first).abs() <= 3.0 * 5.625
+  }
+}
+
+test "retries leave the bolt near its first jam, on any door that has plainly swollen" (
+  build: Build,
+  springs: Springs,
+  is_short: Bool,
+  refitted_at: Percent?,
+  start: Percent,
+  growth: Percent,
+) {
+  var door = build.springy_door(springs)
+  if is_short { door.travel = 52.0 + door.travel / 20.0 }
+  var home = fitted(door)
+  if home.learning_problem() is not none { return }
+  home.door.is_shut = true
+  if refitted_at is some(part) {
+    swell(edit home, part, 735.0)
+    expect home.refit() == unlocked
+  }
+
+  // A rub that's within noise of the limit may not be a jam on the next try. This one is clear of
+  // it even at the locked end, where the lock's own friction is least. It takes up to 1,400 mA,
+  // since a motor that's all but stalled can't back off.
+  highest = 80.0 + 2.0 * home.door.friction + home.door.rubbing
+  least = 1.25 * highest + 200.0 - (80.0 + home.door.friction)
+  most = 1400.0 - (80.0 + 2.0 * home.door.friction)
+  home.door.rubbing = least + share(most - least, growth)
+  home.door.turn_by_hand(share(home.door.travel, start))
+  expect_retries_stay_put(edit home)
+}
+
+test "retries leave the bolt near its first jam on any frame" (
+  build: Build,
+  springs: Springs,
+  part: Percent,
+  start: Percent,
+) {
+  var home = build.install_springy(springs) else return
+  home.door.frame_at = share(home.door.travel - 20.0, part)
+  home.door.turn_by_hand(share(home.door.travel, start))
+  expect_retries_stay_put(edit home)
+}
+
 // A mishap's number is how many ticks into the following calls it happens.
 type Step =
   | lock
