@@ -16,6 +16,7 @@
 10. A refit that fails still reports a problem, even when the bolt is back.
 11. A refit that's refused moves nothing, so a door that shows as locked stays locked.
 12. A call whose last push was to withdraw the bolt never tells me "locked".
+13. Trying to lock again after a jam neither works my door open nor works the bolt through the jam.
 
 They hold for every call, including a firm unlock and a refit.
 
@@ -25,7 +26,11 @@ They hold for every call, including a firm unlock and a refit.
   - The sensor *may be frozen* once the thumb turn has failed to follow the motor. That includes any attempt that runs the motor and never sees the angle go two steps with it, as when a hand holds it from the start. It also may be if a call runs the motor, and its last answered reading is at the end that the motor last turned away from, with the door open or shut. That holds even if a hand really put the bolt there, and doesn't change the problem that's reported. Any movement that reaches its end removes this doubt.
   - It *may have shifted* once an attempt has seen the angle jump or leave the learned travel (and not spring back, as below), or learning has failed after the motor ran. Only a movement from one end to the other removes this doubt, and only if the check after letting go confirms it, and the angle never moved more than four steps across a miss. Any other that reaches its end still moves the bolt, and reports `sensor_in_doubt`.
 - A bolt that's already within two steps of its end takes a run-up: it's moved three steps away and pressed home again, in about 200 ms. That shows that the sensor works. So unlocking an unlocked door throws the bolt by 17 degrees for a moment. A run-up that's resisted is a jam, and a problem during one can leave the bolt that far from its end.
-- A jam backs the thumb turn off by three steps, or less if that's resisted too. A hand that holds it or forces it back counts as a jam. Any other problem just stops the motor.
+- A jam backs the thumb turn off by three steps, unless it's a retry's, or less if that's resisted too. A hand that holds it or forces it back counts as a jam. Any other problem just stops the motor.
+- **A retry** is a `lock` after one that jammed, with the angle within a step of where the last try left it. Calls that move nothing may come between them, and so may retries that fail in any way. Once a lock succeeds, any other call runs the motor or the driver is restored, the next jam is a first one. Unlocking has no retries.
+  - It first backs away for up to 40 ms, or 10 ms more after a miss, so that the inrush doesn't hide the jam. Within two steps of the locked end it takes the usual run-up instead, and at the unlocked end it takes none.
+  - If it jams, it backs off to where the first jam left the bolt, even if it got further this time. That takes at least a tick, and stops if it's resisted or after 500 ms.
+  - One that gains less than two steps may cast doubt, as a frozen sensor would.
 - A battery that stalls below a movement's limit can't show it a jam. The motor presses for 250 ms, lets go without backing off, and reports `no_movement`. That goes for a firm unlock and a refit too.
 - A bolt that reached its end gets up to eight looks after letting go, before the attempt is called `unconfirmed`. The motor doesn't back off from that.
 - The current is ignored for the first 30 ms of each start, when the motor draws an inrush.

@@ -13,7 +13,7 @@ must only panic explicitly
 import ./driver/doubt { Doubt }
 import ./driver/force
 import ./driver/learning
-import ./driver/movement { Drive, LastTurn }
+import ./driver/movement { Drive, Jam, LastTurn }
 import ./driver/problem
 import ./driver/profile { Profile, Push }
 import ./driver/saved { Saved }
@@ -58,6 +58,7 @@ pub type Driver {
   profile: Profile? = none,
   doubt: Doubt = :trusted,
   may_unlock_firmly: Bool = false,  // The latest attempt was an ordinary unlock that jammed.
+  jam: Jam? = none,                 // A lock has jammed, and the motor has only retried it since.
 }
   claim every pub method { @limits == old @limits }
 
@@ -109,6 +110,7 @@ pub fn Driver.learn(edit self, locking: Direction) -> Int fails Problem uses Mot
 
   // A frozen sensor can make learning fail in many ways, and a shifted one may be why it's needed.
   @doubt = :may_have_shifted
+  @jam = none
   learned = learning.measure(locking, by_hand, @limits)
   @profile = learned
   @doubt = :trusted
@@ -322,16 +324,27 @@ fn Driver.attempt(edit self, goal: End, push: Push) -> Report {
   drive = match @profile {
     none => Drive.refused(:not_learned)
     some(_) if push is :firm and not @may_unlock_firmly => Drive.refused(:not_jammed)
-    some(learned) => movement.move_to(goal, push, learned, @limits)
+    some(learned) => movement.move_to(goal, push, learned, @limits, edit @jam)
   }
 
   report = @finish(goal, drive, :either).report
+  if goal is :locked { @note_jam(report.problem, drive.last_turn) }
   @may_unlock_firmly = push is :ordinary and goal is :unlocked and report.problem is some(:jammed)
   if push is :ordinary and report.problem is none and drive.outcome is :arrived(arrival) {
     if edit @profile is some(learned) { learned.adapt(goal, arrival.distance, arrival.efforts) }
   }
 
   report
+}
+
+// Keeps track of where a jam has left the bolt, until a lock succeeds.
+fn Driver.note_jam(edit self, problem: Problem?, last_turn: LastTurn?) {
+  left_at = last_turn?.angle else return
+  @jam = match @jam {
+    some(met) if problem is not none => Jam { ..met, last_left_at: left_at }
+    none if problem is some(:jammed) => Jam { first_left_at: left_at, last_left_at: left_at }
+    _ => none
+  }
 }
 
 // Makes a refit's six passes, and returns the profile that they give. It succeeds only with the
@@ -466,6 +479,7 @@ fn Driver.pass(edit self, goal: End, from: Angle, learned: Profile) -> Pass fail
   claim after Motor.turn returned _ { Motor.stop called }
   claim @limits == old @limits and @profile == old @profile
 
+  @jam = none
   drive = movement.pass_to(goal, from, learned, @limits)
   Check { report, seen } = @finish(goal, drive, :must_be_shut)
   if report.problem is none and drive.outcome is :arrived(arrival) and seen is some(rest) {

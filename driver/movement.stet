@@ -32,6 +32,9 @@ pub data Drive { outcome: Outcome, last_turn: LastTurn? = none, was_opposed: Boo
 
 pub fn Drive.refused(problem: Problem) -> Drive { Drive { outcome: :refused(problem) } }
 
+// Where a lock's first jam left the bolt, and where the latest try since then did.
+pub data Jam { first_left_at: Angle, last_left_at: Angle }
+
 // Returns the doubt that's left after this outcome, given the doubt before it.
 pub fn Outcome.doubt_after(self, doubt: Doubt) -> Doubt {
   match self {
@@ -43,8 +46,9 @@ pub fn Outcome.doubt_after(self, doubt: Doubt) -> Doubt {
   }
 }
 
-// This may leave the clutch engaged, so the caller has to let go afterward.
-pub fn move_to(goal: End, push: Push, learned: Profile, limits: Limits) -> Drive {
+// This may leave the clutch engaged, so the caller has to let go afterward. If it moves the bolt,
+// it forgets `jam` unless it's a retry of that.
+pub fn move_to(goal: End, push: Push, learned: Profile, limits: Limits, edit jam: Jam?) -> Drive {
   proved require push is not :firm or goal is :unlocked
   claim before Motor.wait_tick { force.is_gentle(push, learned, limits) }
   claim before Motor.turn { force.has_come_to_rest() }
@@ -85,11 +89,18 @@ pub fn move_to(goal: End, push: Push, learned: Profile, limits: Limits) -> Drive
   start = read_at_rest() else return Drive.refused(:no_reading)
   if door_rule(goal, push).refusal(start) is some(problem) { return Drive.refused(problem) }
   if learned.travel.steps_to(goal, start.angle) is none { return Drive.refused(:out_of_range) }
-  move_from(start.angle, goal, push, learned, limits, may_be_frozen: true)
+
+  // A bolt that's more than a flicker from where the last try left it has been turned by hand.
+  is_retry = goal is :locked
+    and jam is some(met)
+    and learned.travel.locking.offset(met.last_left_at, start.angle).abs() <= 1
+  if not is_retry { jam = none }
+  back_to = jam?.first_left_at
+  move_from(start.angle, goal, push, learned, limits, may_be_frozen: true, back_to: back_to)
 }
 
 // Like `move_to`, from where the bolt was just seen. The sensor may be frozen unless this call has
-// already seen it follow the motor.
+// already seen it follow the motor. A retry backs off from a jam as far as `back_to`.
 pub fn move_from(
   from: Angle,
   goal: End,
@@ -97,8 +108,10 @@ pub fn move_from(
   learned: Profile,
   limits: Limits,
   may_be_frozen: Bool,
+  back_to: Angle? = none,
 ) -> Drive {
   proved require push is not :firm or goal is :unlocked
+  proved require back_to is none or goal is :locked
   claim before Motor.wait_tick { force.is_gentle(push, learned, limits) }
   claim if result.outcome is :stopped(:jammed) | :stuck(:jammed) { has_backed_off() }
   claim if result.outcome is :stopped(:no_reading) | :stuck(:no_reading) {
@@ -128,19 +141,23 @@ pub fn move_from(
     else return Drive { outcome: :stopped(:out_of_range) }
 
   Motor.engage_clutch()
-  if distance >= back_off_steps or not may_be_frozen {
-    return drive_home(goal, push, from, learned, limits)
+  room = learned.travel.steps() - distance
+  (run_up, ending) = if may_be_frozen and distance < back_off_steps {
+    // A sensor that froze at the end would make any jam look like the stop. So it has to be seen
+    // following the motor, and that needs a run-up.
+    back_off(goal, from, learned, limits)
+  } else if back_to is some(first_left_at) and room > 0 {
+    run_up_to_jam(from, first_left_at, room, learned, limits)
+  } else {
+    return drive_home(goal, push, from, learned, limits, back_to)
   }
 
-  // A sensor that froze at the end would make any jam look like the stop. So it has to be seen
-  // following the motor, and that needs a run-up.
-  (run_up, ending) = back_off(goal, from, learned, limits)
   stroke.settle()
   match ending {
     :went_the_distance => {
-      home = drive_home(goal, push, run_up.furthest, learned, limits)
+      home = drive_home(goal, push, run_up.furthest, learned, limits, back_to)
       :stuck(problem) = home.outcome else return home
-      Drive { ..home, outcome: :stopped(problem) }  // The run-up moved.
+      Drive { ..home, outcome: failed(problem, run_up.has_moved) }
     }
     :resisted => give_way(goal.opposite(), run_up, learned, limits)
     :fault(problem) => Drive {
@@ -148,6 +165,24 @@ pub fn move_from(
       last_turn: LastTurn { away_from: goal, angle: run_up.angle },
     }
   }
+}
+
+// The inrush hides a jam, and could carry a fast motor through one that's just ahead. So a retry
+// first goes back for a tick longer than the inrush lasts. It takes a tick less for each step that
+// the bolt has lost since the first jam, or these run-ups could work the door open.
+fn run_up_to_jam(
+  from: Angle,
+  first_left_at: Angle,
+  room: Int,
+  learned: Profile,
+  limits: Limits,
+) -> (Stroke, Ending) {
+  proved require room <= travel.max_steps
+
+  steps_lost = learned.travel.locking.offset(from, first_left_at)
+  ticks = stroke.inrush_ticks + 1 - steps_lost.clamp(0, stroke.inrush_ticks)
+  (run_up, ending) = back_off(:locked, from, learned, limits, room, ticks)
+  (run_up, if ending is :fault(:too_slow) { :went_the_distance } else { ending })
 }
 
 // Makes one pass of a refit, from where the bolt was just seen at the other end, so it needs no
@@ -166,7 +201,14 @@ pub fn read_at_rest() -> Reading? {
 
 // Drives until the bolt meets something, which is its stop if that's at the end and a jam if not.
 // Stopping as soon as the sensor showed the end would leave the bolt up to a step short.
-fn drive_home(goal: End, push: Push, from: Angle, learned: Profile, limits: Limits) -> Drive {
+fn drive_home(
+  goal: End,
+  push: Push,
+  from: Angle,
+  learned: Profile,
+  limits: Limits,
+  back_to: Angle? = none,
+) -> Drive {
   proved require push is not :firm or goal is :unlocked
   claim before Motor.wait_tick { force.is_gentle(push, learned, limits) }
   claim Motor.wait_tick.calls.size <= most_drive_ticks + most_back_off_ticks
@@ -191,7 +233,7 @@ fn drive_home(goal: End, push: Push, from: Angle, learned: Profile, limits: Limi
     :resisted if learned.travel.is_at(goal, run.furthest) => :arrived(arrival)
     :resisted => {
       stroke.settle()
-      return Drive { ..give_way(goal, run, learned, limits), was_opposed: true }
+      return Drive { ..give_way(goal, run, learned, limits, back_to), was_opposed: true }
     }
     :went_the_distance => match spring_back_to(goal, learned.travel) {
       none => :stopped(:out_of_range)
@@ -216,9 +258,17 @@ fn spring_back_to(goal: End, ends: Travel) -> Reading? {
   if ends.steps_to(goal, rest.angle) is some(steps) and steps.abs() <= 1 { rest } else { none }
 }
 
-// Backs off from the jam that ended a stroke toward `goal`.
-fn give_way(goal: End, jammed: Stroke, learned: Profile, limits: Limits) -> Drive {
-  (retreat, ending) = back_off(goal, jammed.furthest, learned, limits)
+// Backs off from the jam that ended a stroke toward `goal`. A retry gives back just the ground that
+// it gained, since any fixed distance would work the bolt one way or the other.
+fn give_way(
+  goal: End,
+  jammed: Stroke,
+  learned: Profile,
+  limits: Limits,
+  back_to: Angle? = none,
+) -> Drive {
+  gained = back_to.map(angle => learned.travel.direction_to(goal).offset(angle, jammed.furthest))
+  (retreat, ending) = back_off(goal, jammed.furthest, learned, limits, gained else back_off_steps)
   has_moved = jammed.has_moved or retreat.has_moved
   outcome = match ending {
     :fault(problem) if problem.casts_doubt() => failed(problem, has_moved)
@@ -232,18 +282,22 @@ fn failed(problem: Problem, has_moved: Bool) -> Outcome {
   if has_moved { :stopped(problem) } else { :stuck(problem) }
 }
 
-// Moves a little way back from the goal, and gives up if that meets resistance too.
-fn back_off(goal: End, from: Angle, learned: Profile, limits: Limits) -> (Stroke, Ending) {
+// Moves a little way back from the goal, and gives up if that meets resistance too. With no steps
+// to go, it still eases off for a tick.
+fn back_off(
+  goal: End,
+  from: Angle,
+  learned: Profile,
+  limits: Limits,
+  max_steps: Int = back_off_steps,
+  max_ticks: Size = back_off_ticks,
+) -> (Stroke, Ending) {
+  proved require max_steps <= travel.max_steps
   claim before Motor.wait_tick { force.is_gentle(:ordinary, learned, limits) }
-  claim Motor.wait_tick.calls.size <= back_off_ticks + 1
+  claim Motor.wait_tick.calls.size <= max_ticks + 1
 
-  plan = Plan {
-    direction: learned.travel.direction_to(goal.opposite()),
-    from,
-    max_steps: back_off_steps,
-    max_ticks: back_off_ticks,
-  }
-
+  direction = learned.travel.direction_to(goal.opposite())
+  plan = Plan { direction, from, max_steps, max_ticks }
   stroke.run(plan, angle => learned.limit_at(goal.opposite(), angle, limits))
 }
 

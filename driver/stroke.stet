@@ -6,7 +6,7 @@ import ./force
 import ./problem { Problem }
 
 // A motor that's starting draws as much as one that's stalled, so these readings mean nothing.
-const inrush_ticks = 3
+pub const inrush_ticks = 3
 
 // A turning motor takes a step much more often than this.
 const max_still_ticks = 25

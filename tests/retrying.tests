@@ -1,14 +1,23 @@
 // Locking again after a jam.
 
 import ../simulator { Door }
-import ./helpers { installed, locked, uncertain, unlocked }
+import ./helpers { Home, Misses, installed, locked, uncertain, unlocked }
 
-test "locking a door that has swollen since it was locked doesn't work it open" {
+fn swollen_while_locked() -> Home {
   var home = installed()
   home.door.rubbing = 400.0
   expect home.refit() == unlocked and home.lock() == locked
-
   home.door.rubbing = 600.0
+  home
+}
+
+fn any_misses() -> Misses {
+  if each(false, true) { Misses { at: [1], period: each(2..=15) } } else { Misses {} }
+}
+
+test "locking a door that has swollen since it was locked doesn't work it open" {
+  var home = swollen_while_locked()
+  home.misses = any_misses()
   for _ in 0..20 {
     report = home.lock()
     expect (report == locked or report == uncertain(:jammed)) and home.door.bolt >= 50.0
@@ -23,6 +32,7 @@ test "a fast motor doesn't work the bolt through a jam" {
   var home = installed(door)
   before = home.driver.profile
   home.door.rubbing = 700.0
+  home.misses = any_misses()
   for _ in 0..20 {
     expect home.lock() == uncertain(:jammed) and 15.0 <= home.door.bolt <= 55.0
   }
@@ -36,5 +46,65 @@ test "each try backs off from the frame, even if a hand first put the bolt on it
   home.door.turn_by_hand(each(0.0, 60.0))
   for _ in 0..3 {
     expect home.lock() == uncertain(:jammed) and 35.0 <= home.door.bolt <= 55.0
+  }
+}
+
+test "a retry locks the door once the jam has gone, for at most 100 ms more than a first try" {
+  var home = installed()
+  home.door.frame_at = each(10.0, 30.0, 60.0, 80.0)
+  expect home.lock().problem == :jammed
+  home.door.frame_at = none
+  var restored = copy home
+  restored.change_battery()
+  expect home.lock() == locked and restored.lock() == locked
+  expect home.door.bolt == 90.0 and home.door.awake_ms <= restored.door.awake_ms + 100
+}
+
+test "a jam is a first one again once a hand or another call has moved the bolt" {
+  var home = installed()
+  home.door.frame_at = 15.0
+  expect home.lock().problem == :jammed and home.door.bolt < 5.625
+  home.door.frame_at = none
+  match each(0..5) {
+    0 => home.door.turn_by_hand(30.0)
+    1 => expect home.unlock() == unlocked
+    2 => expect home.refit() == unlocked
+    3 => {
+      expect home.lock() == locked
+      home.door.turn_by_hand(0.0)
+    }
+    _ => {
+      home.door.is_shut = false
+      home.door.turn_by_hand(90.0)
+      expect home.learning_problem() is none
+      home.door.is_shut = true
+    }
+  }
+
+  home.door.frame_at = 60.0
+  expect home.lock() == uncertain(:jammed) and 40.0 < home.door.bolt < 52.0
+}
+
+test "calls that move nothing, or that are cut short, don't let retries work the door open" {
+  var home = swollen_while_locked()
+  while home.lock() == locked {}
+  first = home.door.bolt
+  between = each(0..4)
+  for _ in 0..20 {
+    match between {
+      0 => expect home.refit().problem == :not_unlocked
+      1 => expect home.unlock_firmly().problem == :not_jammed
+      2 => {
+        home.door.is_shut = false
+        expect home.lock().problem == :door_open
+        home.door.is_shut = true
+      }
+      _ => {
+        home.misses = Misses { at: [8, 9] }
+        expect home.lock().problem == :no_reading
+      }
+    }
+
+    expect home.lock() == uncertain(:jammed) and (home.door.bolt - first).abs() <= 3.0 * 5.625
   }
 }
