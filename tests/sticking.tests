@@ -67,3 +67,20 @@ test "a jammed unlock that backs off to the locked end is still locked" {
   home.door.snag_at = 80.0
   expect home.unlock() == Report { state: :locked, problem: :jammed } and home.door.bolt == 90.0
 }
+
+test "with a frozen sensor, locking a locked door leaves it locked" {
+  var home = installed()
+  expect home.lock() == locked
+  home.door.sensor = :frozen(16)
+  for _ in 0..3 {
+    expect home.lock() == uncertain(:no_movement) and home.door.bolt >= 80.0
+  }
+}
+
+test "with a frozen sensor, unlocking an unlocked door leaves it unlocked" {
+  var home = installed()
+  home.door.sensor = :frozen(0)
+  for _ in 0..3 {
+    expect home.unlock() == uncertain(:no_movement) and home.door.bolt <= 10.0
+  }
+}
