@@ -134,6 +134,7 @@ pub fn Driver.lock(edit self) -> Report uses Motor {
   claim before Motor.turn { force.has_come_to_rest() }
   claim before Motor.turn { last Motor.read returned some(_) }
   claim before Motor.turn(direction) { (old self).may_start(direction, :locked) }
+  claim if result.problem is some(:no_movement) { @has_turned_toward(:locked) }
   claim if result.problem is some(:jammed) { movement.has_backed_off() }
   claim if result.problem is some(:no_reading) { force.has_missed_twice_running() }
   claim Motor.wait_tick.calls.size * tick_ms <= 11_130
@@ -161,6 +162,7 @@ pub fn Driver.unlock(edit self) -> Report uses Motor {
   claim before Motor.turn { force.has_come_to_rest() }
   claim before Motor.turn { last Motor.read returned some(_) }
   claim before Motor.turn(direction) { (old self).may_start(direction, :unlocked) }
+  claim if result.problem is some(:no_movement) { @has_turned_toward(:unlocked) }
   claim if result.problem is some(:jammed) { movement.has_backed_off() }
   claim if result.problem is some(:no_reading) { force.has_missed_twice_running() }
   claim Motor.wait_tick.calls.size * tick_ms <= 11_130
@@ -195,6 +197,7 @@ pub fn Driver.unlock_firmly(edit self) -> Report uses Motor {
   claim before Motor.turn { force.has_come_to_rest() }
   claim before Motor.turn { last Motor.read returned some(_) }
   claim before Motor.turn(direction) { (old self).may_start(direction, :unlocked) }
+  claim if result.problem is some(:no_movement) { @has_turned_toward(:unlocked) }
   claim if result.problem is some(:jammed) { movement.has_backed_off() }
   claim if result.problem is some(:no_reading) { force.has_missed_twice_running() }
   claim Motor.wait_tick.calls.size * tick_ms <= 11_130
@@ -574,6 +577,7 @@ fn Driver.withdraw(edit self, from: Angle, learned: Profile) -> Report {
   claim @doubt_follows(result.problem, old @doubt, :unlocked)
     or (result.problem is none and @doubt is :trusted and learned.travel.is_at(:locked, from))
   claim stroke.reports_doubt(result.problem)
+  claim if result.problem is some(:no_movement) { @has_turned_toward(:unlocked) }
   claim if result.problem is some(:jammed) { movement.has_backed_off() }
 
   // A pass that left no doubt has shown that the sensor works. A run-up could meet the frame again.
@@ -690,6 +694,12 @@ spec fn Driver.is_gentle(self, push: Push) -> Bool {
 
 spec fn Driver.may_start(self, direction: Direction, goal: End) -> Bool {
   @profile is some(learned) and force.is_no_retry(direction, learned.travel.direction_to(goal))
+}
+
+// A run-up wasn't all that the motor did.
+spec fn Driver.has_turned_toward(self, goal: End) -> Bool {
+  @profile is some(learned)
+    and any Motor.turn(direction) returned _ { direction == learned.travel.direction_to(goal) }
 }
 
 // An angle that stood still is in doubt until a movement reaches its end. One that jumped or left

@@ -389,6 +389,30 @@ test "whenever a sensor sticks in a call, it can't show the end that the motor t
   }
 }
 
+test "with a sensor that's frozen near its end, a bolt that's asked to stay there does" (
+  build: Build,
+  springs: Springs,
+  rubbing: Percent?,
+  goal: End,
+) {
+  var home = build.install_springy(springs) else return
+  if rubbing is some(part) {
+    swell(edit home, part, 735.0)
+    expect home.refit() == unlocked
+  }
+
+  home.door.turn_by_hand(if goal is :locked { home.door.travel } else { 0.0 })
+  ends = home.driver.profile?.travel else panic("the lock was learned")
+  for steps_past in -2..=3 {
+    var tried = copy home
+    tried.door.sensor = :frozen(ends.direction_to(goal).advance(ends.angle_of(goal), steps_past))
+    for _ in 0..3 {
+      report = if goal is :locked { tried.lock() } else { tried.unlock() }
+      expect report.state == :uncertain and (tried.door.bolt - home.door.bolt).abs() <= 10.0
+    }
+  }
+}
+
 // Locks until that first jams, and then twenty times more.
 fn expect_retries_stay_put(edit home: Home) {
   if not [1, 2, 3].any(_ => home.lock().problem == :jammed) { return }
