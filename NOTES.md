@@ -26,6 +26,7 @@ They hold for every call, including a firm unlock and a refit.
   - The sensor *may be frozen* once the thumb turn has failed to follow the motor. That includes any attempt that runs the motor and never sees the angle go two steps with it, as when a hand holds it from the start. It also may be if a call runs the motor, and its last answered reading is at the end that the motor last turned away from, with the door open or shut. That holds even if a hand really put the bolt there, and doesn't change the problem that's reported. Any movement that reaches its end removes this doubt.
   - It *may have shifted* once an attempt has seen the angle jump or leave the learned travel (and not spring back, as below), or learning has failed after the motor ran. Only a movement from one end to the other removes this doubt, and only if the check after letting go confirms it, and the angle never moved more than four steps across a miss. Any other that reaches its end still moves the bolt, and reports `sensor_in_doubt`.
 - A bolt that's already within two steps of its end takes a run-up: it's moved three steps away and pressed home again, in about 200 ms. That shows that the sensor works. So unlocking an unlocked door throws the bolt by 17 degrees for a moment. A run-up that's resisted is a jam, and a problem during one can leave the bolt that far from its end.
+- A run-up that stops with `no_movement` is still brought home, with the usual limits and rule for the door, but with no backing off. The problem stays `no_movement`, unless the angle jumps on the way home, which is `sensor_jumped`.
 - A jam backs the thumb turn off by three steps, unless it's a retry's, or less if that's resisted too. A hand that holds it or forces it back counts as a jam. Any other problem just stops the motor.
 - **A retry** is a `lock` after one that jammed, with the angle within a step of where the last try left it. Calls that move nothing may come between them, and so may retries that fail in any way. Once a lock succeeds, any other call runs the motor or the driver is restored, the next jam is a first one. Unlocking has no retries.
   - It first backs away for up to 40 ms, or 10 ms more after a miss, so that the inrush doesn't hide the jam. Within two steps of the locked end it takes the usual run-up instead, and at the unlocked end it takes none.

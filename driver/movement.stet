@@ -160,6 +160,17 @@ pub fn move_from(
       Drive { ..home, outcome: failed(problem, run_up.has_moved) }
     }
     :resisted => give_way(goal.opposite(), run_up, learned, limits)
+
+    // If the sensor is frozen, the bolt has gone a long way unseen. It comes home in the same time,
+    // and backing off from whatever it meets would only take it away again.
+    :fault(:no_movement) => {
+      (home, home_ending) = run_toward(goal, push, run_up.furthest, distance, learned, limits)
+      has_jumped = home_ending is :fault(:sensor_jumped)
+      Drive {
+        outcome: failed(if has_jumped { :sensor_jumped } else { :no_movement }, run_up.has_moved),
+        last_turn: LastTurn { away_from: goal.opposite(), angle: home.angle },
+      }
+    }
     :fault(problem) => Drive {
       outcome: failed(problem, run_up.has_moved),
       last_turn: LastTurn { away_from: goal, angle: run_up.angle },
@@ -177,7 +188,7 @@ fn run_up_to_jam(
   learned: Profile,
   limits: Limits,
 ) -> (Stroke, Ending) {
-  proved require room <= travel.max_steps
+  proved require room <= stroke.max_stroke_steps
 
   steps_lost = learned.travel.locking.offset(from, first_left_at)
   ticks = stroke.inrush_ticks + 1 - steps_lost.clamp(0, stroke.inrush_ticks)
@@ -217,14 +228,7 @@ fn drive_home(
 
   distance = learned.travel.steps_to(goal, from)
     else return Drive { outcome: :stopped(:out_of_range) }
-  plan = Plan {
-    direction: learned.travel.direction_to(goal),
-    from,
-    max_steps: distance + overshoot_steps + 1,
-    door: door_rule(goal, push),
-  }
-
-  (run, ending) = stroke.run(plan, angle => learned.limit_for(push, goal, angle, limits))
+  (run, ending) = run_toward(goal, push, from, distance, learned, limits)
 
   // If a miss hid a jump, the angle that it started from may have been a frozen one.
   is_from_other_end = learned.travel.is_at(goal.opposite(), from) and not run.may_have_jumped
@@ -245,6 +249,30 @@ fn drive_home(
 
   last_turn = LastTurn { away_from: goal.opposite(), angle: run.angle }
   Drive { outcome, last_turn, was_opposed: ending is :fault(:turned_back) }
+}
+
+// Makes one stroke toward a goal that's this many steps away.
+fn run_toward(
+  goal: End,
+  push: Push,
+  from: Angle,
+  distance: Int,
+  learned: Profile,
+  limits: Limits,
+) -> (Stroke, Ending) {
+  proved require push is not :firm or goal is :unlocked
+  proved require distance <= travel.max_steps + overshoot_steps
+  claim before Motor.wait_tick { force.is_gentle(push, learned, limits) }
+  claim Motor.wait_tick.calls.size <= most_drive_ticks
+
+  plan = Plan {
+    direction: learned.travel.direction_to(goal),
+    from,
+    max_steps: distance + overshoot_steps + 1,
+    door: door_rule(goal, push),
+  }
+
+  stroke.run(plan, angle => learned.limit_for(push, goal, angle, limits))
 }
 
 // A fast motor can wind a springy stop up past the overshoot before two readings have shown it. So
@@ -292,7 +320,7 @@ fn back_off(
   max_steps: Int = back_off_steps,
   max_ticks: Size = back_off_ticks,
 ) -> (Stroke, Ending) {
-  proved require max_steps <= travel.max_steps
+  proved require max_steps <= stroke.max_stroke_steps
   claim before Motor.wait_tick { force.is_gentle(:ordinary, learned, limits) }
   claim Motor.wait_tick.calls.size <= max_ticks + 1
 

@@ -25,6 +25,9 @@ pub const settle_ticks = 2
 // Ten seconds, which is about twice what the longest travel takes.
 pub const max_stroke_ticks = 1000
 
+// The count of steps mustn't wrap around.
+pub const max_stroke_steps = 255 - 2 * max_steps_per_tick
+
 // The effort at each angle, or 0 where there's none on record.
 pub type Efforts = [Milliamps; 256]
 
@@ -37,7 +40,7 @@ pub data Plan {
   max_ticks: Size = max_stroke_ticks,
   door: DoorRule = :either,
   allows_miss: Bool = true,  // Whether it takes two missed readings in a row to stop it.
-} where max_steps <= 255 - 2 * max_steps_per_tick  // The count of steps mustn't wrap around.
+} where max_steps <= max_stroke_steps
 
 pub type Ending = resisted | went_the_distance | fault(Problem)
 
@@ -209,13 +212,18 @@ spec fn angle_before(from: Angle, reads: [CallOf<Motor.read>], at: Int) -> Angle
   from
 }
 
-// Whichever stroke saw the angle jump or stand still, that's the problem that's reported.
+// Whichever stroke saw the angle jump or stand still, that's the problem that's reported. If one
+// saw each, it's the jump, which casts more doubt.
 pub spec fn reports_doubt(problem: Problem?) -> Bool {
   every run returned outcome {
     match outcome.1 {
       :fault(:sensor_jumped) => problem is some(:sensor_jumped)
-      :fault(:no_movement) => problem is some(:no_movement)
+      :fault(:no_movement) => problem is some(:no_movement) or has_seen_jump()
       _ => true
     }
   }
+}
+
+spec fn has_seen_jump() -> Bool {
+  any run returned outcome { outcome.1 is :fault(:sensor_jumped) }
 }

@@ -402,10 +402,19 @@ test "with a sensor that's frozen near its end, a bolt that's asked to stay ther
   }
 
   home.door.turn_by_hand(if goal is :locked { home.door.travel } else { 0.0 })
-  ends = home.driver.profile?.travel else panic("the lock was learned")
+  learned = home.driver.profile else panic("the lock was learned")
+  highest = 80.0 + 2.0 * home.door.friction + home.door.rubbing
   for steps_past in -2..=3 {
+    angle = learned.travel.direction_to(goal).advance(learned.travel.angle_of(goal), steps_past)
+
+    // Both ways are judged by the frozen angle's limits, and the motor has to yield to a stretch
+    // that let the run-up through but is a jam on the way home.
+    limit_home = F64(learned.limit_at(goal, angle, home.driver.limits))
+    limit_away = F64(learned.limit_at(goal.opposite(), angle, home.driver.limits))
+    if limit_home - 15.0 < highest < limit_away + 30.0 { continue }
+
     var tried = copy home
-    tried.door.sensor = :frozen(ends.direction_to(goal).advance(ends.angle_of(goal), steps_past))
+    tried.door.sensor = :frozen(angle)
     for _ in 0..3 {
       report = if goal is :locked { tried.lock() } else { tried.unlock() }
       expect report.state == :uncertain and (tried.door.bolt - home.door.bolt).abs() <= 10.0

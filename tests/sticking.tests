@@ -84,3 +84,28 @@ test "with a frozen sensor, unlocking an unlocked door leaves it unlocked" {
     expect home.unlock() == uncertain(:no_movement) and home.door.bolt <= 10.0
   }
 }
+
+test "a sensor that jumps as an unseen run-up is brought home may have shifted" {
+  var home = installed()
+  expect home.lock() == locked
+  home.door.sensor = :frozen(16)
+  home.door.schedule(300, :sensor(:working))
+  expect home.lock() == uncertain(:sensor_jumped) and home.driver.doubt == :may_have_shifted
+}
+
+test "bringing an unseen run-up home yields to a hand, and stops if the door opens" {
+  var home = installed()
+  expect home.lock() == locked
+  home.door.sensor = :frozen(16)
+  home.door.schedule(350, each(Event.hand(:holding), :door_opens))
+  pressed = home.door.pressing_ms
+  expect home.lock() == uncertain(:no_movement) and 35.0 < home.door.bolt < 50.0
+  expect home.door.pressing_ms - pressed <= 40
+}
+
+test "backing off from a stop takes the bolt some 66 degrees unseen, as README.md warns" {
+  var home = installed()
+  expect home.lock() == locked
+  home.door.sensor = :frozen(8)
+  expect home.lock() == uncertain(:no_movement) and 22.0 < home.door.bolt < 30.0
+}
