@@ -174,6 +174,21 @@ test "a withdrawal that met a snag or a hand isn't tried again" {
   }
 }
 
+test "a snag that a tired battery can't show as a jam is pushed once" {
+  var home = installed()
+  home.door.snag_at = 30.0
+  home.door.stall_current = 850.0
+  expect counted_refit(edit home) == (uncertain(:no_movement), 2) and home.door.bolt == 30.0
+}
+
+test "a springy snag that the thumb turn winds past is pushed once" {
+  var door = Door.new()
+  door.stiffness = 30.0
+  var home = installed(door)
+  home.door.snag_at = 20.0
+  expect counted_refit(edit home) == (uncertain(:unconfirmed), 2) and home.door.bolt == 20.0
+}
+
 test "the longest lock is put back from its last throw, by a motor that only just has time" {
   var door = Door.new()
   door.travel = 1260.0
