@@ -231,6 +231,10 @@ pub fn Driver.refit(edit self) -> Report uses Motor {
 
   // A pass that failed is followed only by putting the bolt back, once, if it allows that.
   claim every Driver.pass failed setback { setback.may_put_back == (Driver.put_back called) }
+  claim every Driver.pass(_, goal) failed setback {
+    if goal is :unlocked and may_be_a_snag(setback.report.problem) { not setback.may_put_back }
+  }
+
   claim before Driver.put_back(_, failed) {
     Driver.put_back never called and any Driver.pass failed setback { setback.report == failed }
   }
@@ -459,6 +463,10 @@ fn Driver.pass(edit self, goal: End, from: Angle, learned: Profile) -> Pass fail
       and @doubt_follows(report.problem, old @doubt, goal)
       and stroke.reports_doubt(report.problem)
       and (report.problem is not some(:jammed) or movement.has_backed_off())
+  }
+
+  claim if fails Setback { report, may_put_back, .. } {
+    if goal is :unlocked and may_be_a_snag(report.problem) { not may_put_back }
   }
 
   // Only a withdrawal that met a jam, or was forced back, rules out putting the bolt back.
@@ -754,6 +762,11 @@ spec fn door_stayed_shut() -> Bool {
   every Motor.read returned answer {
     if answer is some(seen) { seen.is_door_shut }
   }
+}
+
+// The problems that a snag or a hand gives.
+spec fn may_be_a_snag(problem: Problem?) -> Bool {
+  problem is some(:jammed | :turned_back | :no_movement | :unconfirmed)
 }
 
 spec fn has_made_passes(count: Int) -> Bool {

@@ -2,7 +2,7 @@
 
 import ../carelock { Report, State }
 import ../driver/travel { End }
-import ../motor { Direction, Motor }
+import ../motor { Direction, Motor, Reading }
 import ../simulator { Door, Hand }
 import ./helpers { Home, Misses, fitted, installed, locked, uncertain, unlocked }
 
@@ -302,6 +302,48 @@ test "a refit that meets a frame puts the bolt back, on any door that it could u
   report = home.refit()
   expect report.problem is some(:jammed | :unconfirmed)
   expect report.state == :unlocked and home.door.bolt < resolution
+}
+
+// The door opens just as the motor lets go after a refit's first withdrawal.
+data OpensAfterWithdrawal { releases: Int = 0 }
+
+OpensAfterWithdrawal is Motor {
+  forward engage_clutch, turn, stop, wait_tick
+
+  fn release_clutch(edit self) {
+    @releases += 1
+    Motor.release_clutch()
+  }
+
+  fn read(edit self) -> Reading? {
+    Motor.read().map(seen => Reading { ..seen, is_door_shut: @releases < 2 })
+  }
+}
+
+test "a refit pushes once on any snag, however the driver comes to notice it" (
+  build: Build,
+  springs: Springs,
+  battery: Percent,
+  part: Percent,
+  does_door_open: Bool,
+) {
+  var home = build.install_springy(springs) else return
+  home.door.stall_current = 1600.0 - share(790.0, battery)
+  for out_by in [share(30.0, part), share(home.door.travel - resolution, part)] {
+    var tried = copy home
+    tried.door.snag_at = resolution + out_by
+    starts = Motor.turn.calls.size
+    report = with Motor = edit tried.door {
+      if does_door_open {
+        with Motor = OpensAfterWithdrawal {} { tried.driver.refit() }
+      } else {
+        tried.driver.refit()
+      }
+    }
+
+    pushes = Motor.turn.calls[starts..].count(call => call.args.direction != build.locking)
+    expect report.problem is not none and pushes == 1
+  }
 }
 
 test "a door that opens at any time in a refit can be shut again" (
