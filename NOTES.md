@@ -1,7 +1,7 @@
 # Notes
 
 ## Open questions
-- Should a refit try to put the bolt back when it was one of its withdrawals that jammed, or was forced back? For now it doesn't, by rule 4: that would push the same way, just as hard, against the same snag or hand. The cost is that the bolt stays out even if the hand lets go at once.
+- Should a refit put the bolt back after a withdrawal that a springy snag ended, if that's reported as `door_open` or `out_of_range`? That happens if the door opens during the check, or if the thumb turn winds far past the end. The ticket puts the bolt back after those problems, but rule 14 forbids a second push. For now rule 14 wins.
 
 ## Rules that must always hold
 1. I'm told "locked" only when the bolt has reached its learned end and the door is shut.
@@ -17,6 +17,7 @@
 11. A refit that's refused moves nothing, so a door that shows as locked stays locked.
 12. A call whose last push was to withdraw the bolt never tells me "locked".
 13. Trying to lock again after a jam neither works my door open nor works the bolt through the jam.
+14. When a snag or a hand ends one of a refit's withdrawals, the motor doesn't push that way again.
 
 They hold for every call, including a firm unlock and a refit.
 
@@ -52,7 +53,7 @@ They hold for every call, including a firm unlock and a refit.
   - Each pass is checked as a lock or unlock is, and the first problem ends the passes.
   - Any reading that shows the door open ends them with `door_open`, even in the check after a pass, unless it has already met another problem.
   - The normal effort becomes the middle one of three passes each way, but never less than what learning measured. A pass that's too quick to measure counts as the normal effort that the lock already had. `too_stiff` is judged on the result, by learning's rule.
-- **Putting the bolt back.** After a pass that failed, the refit makes one try at withdrawing a bolt that's out, with the door open or shut. It doesn't if that pass was a withdrawal that met a jam or was forced back.
+- **Putting the bolt back.** After a pass that failed, the refit makes one try at withdrawing a bolt that's out, with the door open or shut. It doesn't after a withdrawal that ends as `jammed`, `turned_back`, `no_movement` or `unconfirmed`, even if a hand has since let go. Nor does it after one that met a jam or seemed to reach its end, and then reported another problem.
   - The bolt is out if four more looks don't show the angle at the unlocked end, whatever the doubt. Nothing moves if the sensors don't answer, or if the angle is outside the travel, which is `out_of_range`.
   - It has the limits of a firm unlock: `max_current` on its way, and the ordinary ones at the unlocked end and in backing off. But it counts as one of the refit's withdrawals, so rule 8 asks for no leave, and it gives none.
   - It takes a run-up only while the angle is in doubt. Otherwise the pass has just shown that the sensor works, and a run-up could meet the frame again.

@@ -465,13 +465,13 @@ fn Driver.pass(edit self, goal: End, from: Angle, learned: Profile) -> Pass fail
       and (report.problem is not some(:jammed) or movement.has_backed_off())
   }
 
-  claim if fails Setback { report, may_put_back, .. } {
-    if goal is :unlocked and may_be_a_snag(report.problem) { not may_put_back }
+  // Only a withdrawal that a snag or a hand may have ended rules out putting the bolt back.
+  claim if fails Setback { may_put_back, .. } {
+    may_put_back == (goal is :locked or movement.was_interrupted())
   }
 
-  // Only a withdrawal that met a jam, or was forced back, rules out putting the bolt back.
-  claim if fails Setback { may_put_back, .. } {
-    may_put_back == (goal is :locked or not movement.was_opposed())
+  claim if fails Setback { report, may_put_back, .. } {
+    if goal is :unlocked and may_be_a_snag(report.problem) { not may_put_back }
   }
 
   // The rest is for the claims of `refit`.
@@ -498,7 +498,7 @@ fn Driver.pass(edit self, goal: End, from: Angle, learned: Profile) -> Pass fail
   }
 
   // Putting the bolt back would push just as hard against whatever stopped a withdrawal.
-  may_put_back = goal is :locked or not drive.was_opposed
+  may_put_back = goal is :locked or drive.was_interrupted
   fail Setback { report, may_put_back, last_turn: drive.last_turn }
 }
 

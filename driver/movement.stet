@@ -26,9 +26,9 @@ pub type Outcome = arrived(Arrival) | refused(Problem) | stopped(Problem) | stuc
 // The end that the motor last turned away from, and the angle at which it stopped.
 pub data LastTurn { away_from: End, angle: Angle }
 
-// `was_opposed` says that something stopped the bolt short of its end, or forced it back, even if
-// the outcome names a later fault.
-pub data Drive { outcome: Outcome, last_turn: LastTurn? = none, was_opposed: Bool = false }
+// `was_interrupted` says that the door, the sensors or the time limit ended the stroke toward the
+// goal. A snag or a hand may be behind any other ending, whatever the outcome is called.
+pub data Drive { outcome: Outcome, last_turn: LastTurn? = none, was_interrupted: Bool = false }
 
 pub fn Drive.refused(problem: Problem) -> Drive { Drive { outcome: :refused(problem) } }
 
@@ -237,7 +237,7 @@ fn drive_home(
     :resisted if learned.travel.is_at(goal, run.furthest) => :arrived(arrival)
     :resisted => {
       stroke.settle()
-      return Drive { ..give_way(goal, run, learned, limits, back_to), was_opposed: true }
+      return give_way(goal, run, learned, limits, back_to)
     }
     :went_the_distance => match spring_back_to(goal, learned.travel) {
       none => :stopped(:out_of_range)
@@ -248,7 +248,8 @@ fn drive_home(
   }
 
   last_turn = LastTurn { away_from: goal.opposite(), angle: run.angle }
-  Drive { outcome, last_turn, was_opposed: ending is :fault(:turned_back) }
+  was_interrupted = ending is :fault(:door_open | :no_reading | :sensor_jumped | :too_slow)
+  Drive { outcome, last_turn, was_interrupted }
 }
 
 // Makes one stroke toward a goal that's this many steps away.
@@ -341,8 +342,10 @@ pub spec fn has_backed_off() -> Bool {
   strokes.size >= 2 and strokes[strokes.size - 2].result is some((_, :resisted))
 }
 
-// A movement that took no run-up had to back off, or its one stroke was forced back.
-pub spec fn was_opposed() -> Bool {
+// A movement's only stroke ended for a reason that has nothing to do with the bolt's path.
+pub spec fn was_interrupted() -> Bool {
   strokes = stroke.run.calls
-  has_backed_off() or (strokes.size == 1 and strokes[0].result is some((_, :fault(:turned_back))))
+  strokes.size == 1
+    and strokes[0].result is some((_, :fault(problem)))
+    and problem is :door_open | :no_reading | :sensor_jumped | :too_slow
 }

@@ -329,6 +329,11 @@ test "a refit pushes once on any snag, however the driver comes to notice it" (
 ) {
   var home = build.install_springy(springs) else return
   home.door.stall_current = 1600.0 - share(790.0, battery)
+
+  // A withdrawal that runs out of time wasn't ended by the snag, so another follows it.
+  load = (80.0 + 2.0 * home.door.friction) / home.door.stall_current
+  if home.door.travel > 9.0 * home.door.degrees_per_second * (1.0 - load) { return }
+
   for out_by in [share(30.0, part), share(home.door.travel - resolution, part)] {
     var tried = copy home
     tried.door.snag_at = resolution + out_by
