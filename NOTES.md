@@ -32,7 +32,7 @@ They hold for every call, including a firm unlock and a refit.
 - **A retry** is a `lock` after one that jammed, with the angle within a step of where the last try left it. Calls that move nothing may come between them, and so may retries that fail in any way. Once a lock succeeds, any other call runs the motor or the driver is restored, the next jam is a first one. Unlocking has no retries.
   - It first backs away for up to 40 ms, or 10 ms more after a miss, so that the inrush doesn't hide the jam. Within two steps of the locked end it takes the usual run-up instead, and at the unlocked end it takes none.
   - If it jams, it backs off to where the first jam left the bolt, even if it got further this time. That takes at least a tick, and stops if it's resisted or after 500 ms.
-  - One that gains less than two steps may cast doubt, as a frozen sensor would.
+  - One that gains less than two steps may cast doubt, as a frozen sensor would. One that took a run-up doesn't count as going from end to end.
 - A battery that stalls below a movement's limit can't show it a jam. The motor presses for 250 ms, lets go without backing off, and reports `no_movement`. That goes for a firm unlock and a refit too.
 - A bolt that reached its end gets up to eight looks after letting go, before the attempt is called `unconfirmed`. The motor doesn't back off from that.
 - The current is ignored for the first 30 ms of each start, when the motor draws an inrush.

@@ -156,8 +156,14 @@ pub fn move_from(
   match ending {
     :went_the_distance => {
       home = drive_home(goal, push, run_up.furthest, learned, limits, back_to)
-      :stuck(problem) = home.outcome else return home
-      Drive { ..home, outcome: failed(problem, run_up.has_moved) }
+      outcome: Outcome = match home.outcome {
+        // A run-up may wind a stop up until even a shifted sensor shows the other end.
+        :arrived(arrival) => :arrived(Arrival { ..arrival, is_from_other_end: false })
+        :stuck(problem) => failed(problem, run_up.has_moved)
+        other => other
+      }
+
+      Drive { ..home, outcome }
     }
     :resisted => give_way(goal.opposite(), run_up, learned, limits)
 
@@ -192,8 +198,7 @@ fn run_up_to_jam(
 
   steps_lost = learned.travel.locking.offset(from, first_left_at)
   ticks = stroke.inrush_ticks + 1 - steps_lost.clamp(0, stroke.inrush_ticks)
-  (run_up, ending) = back_off(:locked, from, learned, limits, room, ticks)
-  (run_up, if ending is :fault(:too_slow) { :went_the_distance } else { ending })
+  back_off(:locked, from, learned, limits, room, ticks)
 }
 
 // Makes one pass of a refit, from where the bolt was just seen at the other end, so it needs no
@@ -319,14 +324,14 @@ fn back_off(
   learned: Profile,
   limits: Limits,
   max_steps: Int = back_off_steps,
-  max_ticks: Size = back_off_ticks,
+  enough_ticks: Size? = none,
 ) -> (Stroke, Ending) {
   proved require max_steps <= stroke.max_stroke_steps
   claim before Motor.wait_tick { force.is_gentle(:ordinary, learned, limits) }
-  claim Motor.wait_tick.calls.size <= max_ticks + 1
+  claim Motor.wait_tick.calls.size <= back_off_ticks + 1
 
   direction = learned.travel.direction_to(goal.opposite())
-  plan = Plan { direction, from, max_steps, max_ticks }
+  plan = Plan { direction, from, max_steps, max_ticks: back_off_ticks, enough_ticks }
   stroke.run(plan, angle => learned.limit_at(goal.opposite(), angle, limits))
 }
 

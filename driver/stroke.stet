@@ -38,6 +38,7 @@ pub data Plan {
   from: Angle,
   max_steps: Int,
   max_ticks: Size = max_stroke_ticks,
+  enough_ticks: Size? = none,  // It has also gone the distance at the first answer after this long.
   door: DoorRule = :either,
   allows_miss: Bool = true,  // Whether it takes two missed readings in a row to stop it.
 } where max_steps <= max_stroke_steps
@@ -62,7 +63,10 @@ pub fn run(plan: Plan, limit_at: pure fn(Angle) -> Milliamps) -> (Stroke, Ending
   claim Motor.turn.calls.size == 1 and Motor.turn.calls[0].args.direction == plan.direction
   claim result.0.furthest == plan.from or was_read_at(result.0.furthest)
   claim if result.0.has_moved { was_read_far_from(plan.from) }
-  claim if result.1 is :went_the_distance and plan.max_steps >= 2 { result.0.has_moved }
+  claim if result.1 is :went_the_distance and plan.max_steps >= 2 and plan.enough_ticks is none {
+    result.0.has_moved
+  }
+
   claim result.1 is not :fault(:jammed)
   claim result.1 is :fault(_)
     or every Motor.read returned answer {
@@ -152,6 +156,7 @@ fn Stroke.observe(
   if plan.door.refusal(reading) is some(problem) { return :fault(problem) }
   if gained <= -turned_back_steps { return :fault(:turned_back) }
   if steps >= plan.max_steps { return :went_the_distance }
+  if plan.enough_ticks is some(enough) and tick + 1 >= enough { return :went_the_distance }
   if effort > limit_at(@furthest) { return :resisted }
   if tick - @last_step_tick >= max_still_ticks { return :fault(:no_movement) }
 

@@ -108,3 +108,28 @@ test "calls that move nothing, or that are cut short, don't let retries work the
     expect home.lock() == uncertain(:jammed) and (home.door.bolt - first).abs() <= 3.0 * 5.625
   }
 }
+
+test "a retry stops at two misses in a row, even where its run-up ends" {
+  var home = installed()
+  home.door.frame_at = 60.0
+  expect home.lock().problem == :jammed
+  first = each(3..=7)
+  home.misses = Misses { at: [1, first, first + 1] }
+  expect home.lock() == uncertain(:no_reading)
+}
+
+test "a retry's run-up doesn't wind a shifted sensor up to the unlocked end, and so clear it" {
+  var door = Door.new()
+  door.degrees_per_second = 1050.0
+  door.friction = 20.0
+  var home = installed(door)
+  home.door.stiffness = F64(each(24..=34))
+  home.door.sensor = :shifted(28.2)
+  expect home.lock() == uncertain(:out_of_range)
+
+  home.door.turn_by_hand(0.0)
+  home.door.frame_at = F64(each(0..=12))
+  expect home.lock() == uncertain(:jammed)
+  home.door.frame_at = 64.0  // The sensor shows the locked end here.
+  expect home.lock().state == :uncertain
+}
