@@ -362,6 +362,11 @@ fn Driver.measure_afresh(edit self) -> Profile fails Setback {
   claim before Motor.wait_tick { (old self).is_gentle(:refitting) }
   claim after Motor.turn returned _ { Motor.stop called }
   claim Motor.wait_tick.calls.size <= 4 + 6 * most_pass_ticks
+  claim @doubts_end_left_behind()
+  claim if succeeds { @last_turned_from(:locked) and @is_borne_out(:unlocked) }
+  claim if succeeds { Driver.pass never failed }
+  claim if fails Setback { report, .. } { stroke.reports_doubt(report.problem) }
+  claim if fails Setback { may_put_back: true, last_turn, .. } { @knows(last_turn) }
   claim if fails Setback { may_put_back: true, .. } { Motor.turn called }
   claim if fails Setback { report, .. } {
     @is_borne_out(report.state) and @doubt_follows(report.problem, old @doubt, :unlocked)
@@ -403,6 +408,7 @@ fn Driver.measure_afresh(edit self) -> Profile fails Setback {
     invariant if trip > 0 { Motor.release_clutch called and stroke.angle_changed() }
     invariant if trip == 0 { Motor.turn never called }
     invariant stroke.was_read_at(from)
+    invariant if trip > 0 { @last_turned_from(:locked) }
 
     out = @pass(:locked, from, learned)
     prove stroke.angle_changed()
@@ -436,6 +442,11 @@ fn Driver.start_of_refit(self) -> Angle fails Problem {
 }
 
 fn Driver.refuse(edit self, problem: Problem) -> Setback {
+  claim result.report.problem == problem and not result.may_put_back
+  claim @is_borne_out(result.report.state)
+  claim problem.casts_doubt() or @doubt == old @doubt
+  claim Motor.wait_tick.calls.size < status_readings
+
   report = @finish(:unlocked, Drive.refused(problem), :either).report
   Setback { report, may_put_back: false }
 }
@@ -475,7 +486,11 @@ fn Driver.pass(edit self, goal: End, from: Angle, learned: Profile) -> Pass fail
   }
 
   // The rest is for the claims of `refit`.
-  claim if succeeds { door_stayed_shut() }
+  claim Motor.turn called and Motor.release_clutch called and has_sprung_back()
+  claim if succeeds { door_stayed_shut() and @last_turned_from(goal.opposite()) }
+  claim if succeeds { stroke.reports_doubt(none) }
+  claim @doubts_end_left_behind()
+  claim if fails Setback { last_turn, .. } { @knows(last_turn) }
   claim if fails Setback { report: Report { problem: some(:no_reading), .. }, .. } {
     force.has_missed_twice_running()
   }
@@ -542,6 +557,9 @@ fn Driver.put_back(edit self, failed: Report, last_turn: LastTurn?) -> Report {
 
   // The rest is for the claims of `refit`.
   claim Motor.wait_tick.calls.size * tick_ms <= 11_200
+  claim Motor.turn called or @doubts(last_turn)
+  claim Driver.withdraw called or stroke.run never called
+  claim @doubts_end_left_behind()
   claim old @doubt is :trusted or @doubt is not :trusted or stroke.angle_changed()
   claim result.problem is not some(:no_reading) or failed.problem is some(:no_reading)
   claim before Motor.wait_tick { (old self).is_gentle(:refitting) }
@@ -585,6 +603,7 @@ fn Driver.withdraw(edit self, from: Angle, learned: Profile) -> Report {
   claim @doubt_follows(result.problem, old @doubt, :unlocked)
     or (result.problem is none and @doubt is :trusted and learned.travel.is_at(:locked, from))
   claim stroke.reports_doubt(result.problem)
+  claim @doubts_end_left_behind()
   claim if result.problem is some(:no_movement) { @has_turned_toward(:unlocked) }
   claim if result.problem is some(:jammed) { movement.has_backed_off() }
 
@@ -596,6 +615,13 @@ fn Driver.withdraw(edit self, from: Angle, learned: Profile) -> Report {
 
 // Lets go after a movement, and checks where the bolt has come to rest.
 fn Driver.finish(edit self, goal: End, drive: Drive, door: DoorRule) -> Check {
+  claim @doubts(drive.last_turn)
+
+  // A movement that reached its end is doubted only if the check may have shown the other one.
+  claim if result.report.problem is some(:unconfirmed) and drive.outcome is :arrived(_) {
+    @doubt is :trusted or (drive.last_turn is some(turn) and @may_be_at(turn.away_from))
+  }
+
   outcome = drive.outcome
   stroke.let_go()
   if outcome is not :refused(_) { stroke.settle() }
@@ -706,8 +732,7 @@ spec fn Driver.may_start(self, direction: Direction, goal: End) -> Bool {
 
 // A run-up wasn't all that the motor did.
 spec fn Driver.has_turned_toward(self, goal: End) -> Bool {
-  @profile is some(learned)
-    and any Motor.turn(direction) returned _ { direction == learned.travel.direction_to(goal) }
+  @profile is some(learned) and movement.has_turned(learned.travel.direction_to(goal))
 }
 
 // An angle that stood still is in doubt until a movement reaches its end. One that jumped or left
@@ -716,8 +741,7 @@ spec fn Driver.has_turned_toward(self, goal: End) -> Bool {
 spec fn Driver.doubt_follows(self, problem: Problem?, was: Doubt, goal: End) -> Bool {
   match problem {
     none => @doubt is :trusted and (was is not :may_have_shifted or @was_seen_at(goal.opposite()))
-    some(:unconfirmed) => was is not :may_have_shifted
-      and (@doubt is :trusted or (@doubt is :may_be_frozen and @may_be_at(goal.opposite())))
+    some(:unconfirmed) => @doubt is not :may_have_shifted and was is not :may_have_shifted
     some(:sensor_jumped | :out_of_range) => @doubt is :may_have_shifted
     some(:sensor_in_doubt) => @doubt is :may_have_shifted and was is :may_have_shifted
     some(:no_movement) => @doubt == if was is :trusted { :may_be_frozen } else { was }
@@ -732,6 +756,19 @@ spec fn Driver.doubts_end_left_behind(self) -> Bool {
       @doubt is not :trusted
     }
   }
+}
+
+// The same, of a turn that the driver has kept track of.
+spec fn Driver.doubts(self, last_turn: LastTurn?) -> Bool {
+  if last_turn is some(turn)
+      and last Motor.read returned some(seen)
+      and @is_at(turn.away_from, seen) {
+    @doubt is not :trusted
+  }
+}
+
+spec fn Driver.knows(self, last_turn: LastTurn?) -> Bool {
+  if last_turn is some(turn) { @last_turned_from(turn.away_from) } else { @doubt is not :trusted }
 }
 
 spec fn Driver.last_turned_from(self, end: End) -> Bool {

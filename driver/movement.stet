@@ -1,6 +1,6 @@
 // Moves the bolt to one of its ends, comparing the effort with the profile all the way.
 
-import ../motor { Angle, Motor, Reading }
+import ../motor { Angle, Direction, Motor, Reading }
 import ./doubt { Doubt }
 import ./force
 import ./problem { Problem }
@@ -81,6 +81,12 @@ pub fn move_to(goal: End, push: Push, learned: Profile, limits: Limits, edit jam
     any Motor.read returned some(seen) { learned.travel.is_at(goal.opposite(), seen.angle) }
   }
 
+  claim result.tells_last_turn(learned.travel)
+  claim if result.outcome is :arrived(_) { result.last_turn?.away_from == goal.opposite() }
+  claim if result.outcome is :stopped(:no_movement) | :stuck(:no_movement) {
+    has_turned(learned.travel.direction_to(goal))
+  }
+
   claim Motor.wait_tick.calls.size <= 1 + most_drive_ticks + 2 * most_back_off_ticks
   claim if result.outcome is :arrived(_) {
     Motor.wait_tick.calls.size <= 1 + most_back_off_ticks + most_arrival_ticks
@@ -118,6 +124,10 @@ pub fn move_from(
     force.has_missed_twice_running()
   }
 
+  claim if result.outcome is :stopped(:sensor_jumped) | :stuck(:sensor_jumped) {
+    stroke.has_seen_jump()
+  }
+
   claim result.outcome is not :refused(_)
   claim if result.outcome is :stopped(problem) | :stuck(problem) {
     problem is not (:unconfirmed | :sensor_in_doubt | :not_learned | :not_unlocked | :not_jammed)
@@ -132,6 +142,12 @@ pub fn move_from(
     or result.outcome.doubt_after(:trusted) is not :trusted
     or stroke.was_read_far_from(from)
     or stroke.angle_changed()
+  claim result.tells_last_turn(learned.travel)
+  claim if result.outcome is :arrived(_) { result.last_turn?.away_from == goal.opposite() }
+  claim if result.outcome is :stopped(:no_movement) | :stuck(:no_movement) {
+    has_turned(learned.travel.direction_to(goal))
+  }
+
   claim Motor.wait_tick.calls.size <= most_drive_ticks + 2 * most_back_off_ticks
   claim if result.outcome is :arrived(_) {
     Motor.wait_tick.calls.size <= most_back_off_ticks + most_arrival_ticks
@@ -227,6 +243,19 @@ fn drive_home(
 ) -> Drive {
   proved require push is not :firm or goal is :unlocked
   claim before Motor.wait_tick { force.is_gentle(push, learned, limits) }
+  claim result.tells_last_turn(learned.travel)
+  claim if result.outcome is :arrived(_) { result.last_turn?.away_from == goal.opposite() }
+  claim result.outcome is :stopped(:out_of_range) or has_turned(learned.travel.direction_to(goal))
+  claim result.outcome is :stopped(:out_of_range) or result.last_turn is not none
+  claim if result.outcome is :stopped(problem) | :stuck(problem) {
+    problem is not (:unconfirmed | :sensor_in_doubt | :not_learned | :not_unlocked | :not_jammed)
+  }
+
+  claim result.outcome is not :refused(_)
+  claim result.outcome.doubt_after(:trusted) is not :trusted
+    or stroke.was_read_far_from(from)
+    or stroke.angle_changed()
+    or (learned.travel.steps_to(goal, from) is some(steps) and steps < 2)
   claim Motor.wait_tick.calls.size <= most_drive_ticks + most_back_off_ticks
   claim if result.outcome is :arrived(_) { Motor.wait_tick.calls.size <= most_arrival_ticks }
   claim if result.outcome is :stopped(:jammed) | :stuck(:jammed) { has_backed_off() }
@@ -270,6 +299,8 @@ fn run_toward(
   proved require distance <= travel.max_steps + overshoot_steps
   claim before Motor.wait_tick { force.is_gentle(push, learned, limits) }
   claim Motor.wait_tick.calls.size <= most_drive_ticks
+  claim last Motor.turn(way) returned _ and way != learned.travel.direction_to(goal.opposite())
+  claim has_turned(learned.travel.direction_to(goal))
 
   plan = Plan {
     direction: learned.travel.direction_to(goal),
@@ -329,6 +360,7 @@ fn back_off(
   proved require max_steps <= stroke.max_stroke_steps
   claim before Motor.wait_tick { force.is_gentle(:ordinary, learned, limits) }
   claim Motor.wait_tick.calls.size <= back_off_ticks + 1
+  claim last Motor.turn(way) returned _ and way != learned.travel.direction_to(goal)
 
   direction = learned.travel.direction_to(goal.opposite())
   plan = Plan { direction, from, max_steps, max_ticks: back_off_ticks, enough_ticks }
@@ -353,4 +385,18 @@ pub spec fn was_interrupted() -> Bool {
   strokes.size == 1
     and strokes[0].result is some((_, :fault(problem)))
     and problem is :door_open | :no_reading | :sensor_jumped | :too_slow
+}
+
+// `last_turn` is the motor's latest start. It's left out only if there was none, or if the angle is
+// in doubt anyway.
+pub spec fn Drive.tells_last_turn(self, ends: Travel) -> Bool {
+  if @last_turn is some(turn) {
+    last Motor.turn(direction) returned _ and direction != ends.direction_to(turn.away_from)
+  } else {
+    not Motor.turn called or @outcome is :stopped(:out_of_range)
+  }
+}
+
+pub spec fn has_turned(toward: Direction) -> Bool {
+  any Motor.turn(direction) returned _ { direction == toward }
 }

@@ -61,6 +61,7 @@ pub type Stroke {
 pub fn run(plan: Plan, limit_at: pure fn(Angle) -> Milliamps) -> (Stroke, Ending) {
   claim Motor.wait_tick.calls.size <= plan.max_ticks + if plan.allows_miss { 1 } else { 0 }
   claim Motor.turn.calls.size == 1 and Motor.turn.calls[0].args.direction == plan.direction
+  claim last Motor.turn(direction) returned _ and direction == plan.direction
   claim result.0.furthest == plan.from or was_read_at(result.0.furthest)
   claim if result.0.has_moved { was_read_far_from(plan.from) }
   claim if result.1 is :went_the_distance and plan.max_steps >= 2 and plan.enough_ticks is none {
@@ -74,7 +75,7 @@ pub fn run(plan: Plan, limit_at: pure fn(Angle) -> Milliamps) -> (Stroke, Ending
     }
 
   claim (result.1 is :fault(:sensor_jumped)) == has_jumped(plan.from, Motor.read.calls)
-  claim result.1 is :fault(_) or last Motor.read returned some(_)
+  claim result.1 is :fault(:no_reading | :too_slow) or last Motor.read returned some(_)
   claim if plan.allows_miss and result.1 is :fault(:no_reading) { force.has_missed_twice_running() }
 
   var stroke = Stroke { furthest: plan.from, angle: plan.from }, ending = Ending.fault(:too_slow)
@@ -223,12 +224,12 @@ pub spec fn reports_doubt(problem: Problem?) -> Bool {
   every run returned outcome {
     match outcome.1 {
       :fault(:sensor_jumped) => problem is some(:sensor_jumped)
-      :fault(:no_movement) => problem is some(:no_movement) or has_seen_jump()
+      :fault(:no_movement) => problem is some(:no_movement | :sensor_jumped)
       _ => true
     }
   }
 }
 
-spec fn has_seen_jump() -> Bool {
+pub spec fn has_seen_jump() -> Bool {
   any run returned outcome { outcome.1 is :fault(:sensor_jumped) }
 }
