@@ -514,7 +514,16 @@ fn Driver.pass(edit self, goal: End, from: Angle, learned: Profile) -> Pass fail
 
   // Putting the bolt back would push just as hard against whatever stopped a withdrawal.
   may_put_back = goal is :locked or drive.was_interrupted
-  fail Setback { report, may_put_back, last_turn: drive.last_turn }
+
+  // An open door cuts the check short, so a flicker may have hidden a bolt that's home.
+  var state = report.state
+  if not may_put_back and state is :uncertain and report.problem is some(:door_open) {
+    latest = @look(:either)
+    @doubt_end_left_behind(drive.last_turn, latest)
+    state = @state_at(latest)
+  }
+
+  fail Setback { report: Report { ..report, state }, may_put_back, last_turn: drive.last_turn }
 }
 
 // Withdraws the bolt if a pass that failed has left it out, and returns the refit's report.

@@ -189,6 +189,17 @@ test "a springy snag that the thumb turn winds past is pushed once" {
   expect counted_refit(edit home) == (uncertain(:unconfirmed), 2) and home.door.bolt == 20.0
 }
 
+test "a flicker as the door opens doesn't hide a bolt that a withdrawal has brought home" {
+  var home = installed()
+  var rehearsal = copy home
+  expect rehearsal.refit() == unlocked
+  check_ms = rehearsal.door.awake_ms - home.door.awake_ms
+  home.door.schedule(check_ms, :door_opens)
+  home.door.schedule(check_ms, :sensor(:shifted(6.5)))
+  home.door.schedule(check_ms + 10, :sensor(:working))
+  expect counted_refit(edit home) == (Report { state: :unlocked, problem: :door_open }, 6)
+}
+
 test "the longest lock is put back from its last throw, by a motor that only just has time" {
   var door = Door.new()
   door.travel = 1260.0
