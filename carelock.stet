@@ -366,7 +366,7 @@ fn Driver.measure_afresh(edit self) -> Profile fails Setback {
   claim if succeeds { @last_turned_from(:locked) and @is_borne_out(:unlocked) }
   claim if succeeds { Driver.pass never failed }
   claim if fails Setback { report, .. } { stroke.reports_doubt(report.problem) }
-  claim if fails Setback { may_put_back: true, last_turn, .. } { @knows(last_turn) }
+  claim if fails Setback { may_put_back: true, last_turn, .. } { @has_kept_track_of(last_turn) }
   claim if fails Setback { may_put_back: true, .. } { Motor.turn called }
   claim if fails Setback { report, .. } {
     @is_borne_out(report.state) and @doubt_follows(report.problem, old @doubt, :unlocked)
@@ -490,7 +490,7 @@ fn Driver.pass(edit self, goal: End, from: Angle, learned: Profile) -> Pass fail
   claim if succeeds { door_stayed_shut() and @last_turned_from(goal.opposite()) }
   claim if succeeds { stroke.reports_doubt(none) }
   claim @doubts_end_left_behind()
-  claim if fails Setback { last_turn, .. } { @knows(last_turn) }
+  claim if fails Setback { last_turn, .. } { @has_kept_track_of(last_turn) }
   claim if fails Setback { report: Report { problem: some(:no_reading), .. }, .. } {
     force.has_missed_twice_running()
   }
@@ -519,7 +519,7 @@ fn Driver.pass(edit self, goal: End, from: Angle, learned: Profile) -> Pass fail
   var state = report.state
   if not may_put_back and state is :uncertain and report.problem is some(:door_open) {
     latest = @look(:either)
-    @doubt_end_left_behind(drive.last_turn, latest)
+    @check_against_last_turn(drive.last_turn, latest)
     state = @state_at(latest)
   }
 
@@ -566,7 +566,7 @@ fn Driver.put_back(edit self, failed: Report, last_turn: LastTurn?) -> Report {
 
   // The rest is for the claims of `refit`.
   claim Motor.wait_tick.calls.size * tick_ms <= 11_200
-  claim Motor.turn called or @doubts(last_turn)
+  claim Motor.turn called or @heeds(last_turn)
   claim Driver.withdraw called or stroke.run never called
   claim @doubts_end_left_behind()
   claim old @doubt is :trusted or @doubt is not :trusted or stroke.angle_changed()
@@ -584,7 +584,7 @@ fn Driver.put_back(edit self, failed: Report, last_turn: LastTurn?) -> Report {
     return if is_new_doubt { report } else { Report { ..failed, state: report.state } }
   }
 
-  @doubt_end_left_behind(last_turn, seen)
+  @check_against_last_turn(last_turn, seen)
   Report { ..failed, state: @state_at(seen) }
 }
 
@@ -624,7 +624,7 @@ fn Driver.withdraw(edit self, from: Angle, learned: Profile) -> Report {
 
 // Lets go after a movement, and checks where the bolt has come to rest.
 fn Driver.finish(edit self, goal: End, drive: Drive, door: DoorRule) -> Check {
-  claim @doubts(drive.last_turn)
+  claim @heeds(drive.last_turn)
 
   // A movement that reached its end is doubted only if the check may have shown the other one.
   claim if result.report.problem is some(:unconfirmed) and drive.outcome is :arrived(_) {
@@ -661,13 +661,13 @@ fn Driver.finish(edit self, goal: End, drive: Drive, door: DoorRule) -> Check {
     :arrived(_) => none
   }
 
-  @doubt_end_left_behind(drive.last_turn, seen)
+  @check_against_last_turn(drive.last_turn, seen)
   Check { report: Report { state: @state_at(seen), problem }, seen }
 }
 
 // If the angle is at the end that the motor last turned away from, either a hand has put the bolt
 // there or the sensor has stuck there. `seen` is the latest reading since that turn, if any.
-fn Driver.doubt_end_left_behind(edit self, last_turn: LastTurn?, seen: Reading?) {
+fn Driver.check_against_last_turn(edit self, last_turn: LastTurn?, seen: Reading?) {
   turn = last_turn else return
   learned = @profile else return
   if learned.travel.is_at(turn.away_from, seen?.angle else turn.angle) {
@@ -768,7 +768,7 @@ spec fn Driver.doubts_end_left_behind(self) -> Bool {
 }
 
 // The same, of a turn that the driver has kept track of.
-spec fn Driver.doubts(self, last_turn: LastTurn?) -> Bool {
+spec fn Driver.heeds(self, last_turn: LastTurn?) -> Bool {
   if last_turn is some(turn)
       and last Motor.read returned some(seen)
       and @is_at(turn.away_from, seen) {
@@ -776,7 +776,8 @@ spec fn Driver.doubts(self, last_turn: LastTurn?) -> Bool {
   }
 }
 
-spec fn Driver.knows(self, last_turn: LastTurn?) -> Bool {
+// This is the motor's latest turn. Without one, the angle is in doubt anyway.
+spec fn Driver.has_kept_track_of(self, last_turn: LastTurn?) -> Bool {
   if last_turn is some(turn) { @last_turned_from(turn.away_from) } else { @doubt is not :trusted }
 }
 
