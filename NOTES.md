@@ -2,6 +2,7 @@
 
 ## Open questions
 - Should a refit put the bolt back after a withdrawal that a springy snag ended, if that's reported as `door_open` or `out_of_range`? That happens if the door opens during the check, or if the thumb turn winds far past the end. The ticket puts the bolt back after those problems, but rule 14 forbids a second push. For now rule 14 wins.
+- Should a retry lock a door whose rub is only just over the limit, and happens to measure under it this time? Rule 13 suggests not, but that looks just like a door that has been eased. For now it does, as a first try would have.
 
 ## Rules that must always hold
 1. I'm told "locked" only when the bolt has reached its learned end and the door is shut.
