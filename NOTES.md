@@ -1,9 +1,5 @@
 # Notes
 
-## Open questions
-- Should a refit put the bolt back after a withdrawal that a springy snag ended, if that's reported as `door_open` or `out_of_range`? That happens if the door opens during the check, or if the thumb turn winds far past the end. The ticket puts the bolt back after those problems, but rule 14 forbids a second push. For now rule 14 wins.
-- Should a retry lock a door whose rub is only just over the limit, and happens to measure under it this time? Rule 13 suggests not, but that looks just like a door that has been eased. For now it does, as a first try would have.
-
 ## Rules that must always hold
 1. I'm told "locked" only when the bolt has reached its learned end and the door is shut.
 2. I can always turn my lock by hand afterward: every attempt, even a failed one, ends with the motor stopped and the clutch released.
@@ -17,8 +13,8 @@
 10. A refit that fails still reports a problem, even when the bolt is back.
 11. A refit that's refused moves nothing, so a door that shows as locked stays locked.
 12. A call whose last push was to withdraw the bolt never tells me "locked".
-13. Trying to lock again after a jam neither works my door open nor works the bolt through the jam.
-14. When a snag or a hand ends one of a refit's withdrawals, the motor doesn't push that way again.
+13. Trying to lock again after a jam neither works my door open nor works the bolt through the jam. A rub that measures under the limit on a later try isn't a jam that time, so that try may lock the door.
+14. When a snag or a hand ends one of a refit's withdrawals, the motor doesn't push that way again, whatever problem is reported.
 
 They hold for every call, including a firm unlock and a refit.
 
