@@ -1,5 +1,5 @@
 import ../carelock { Driver, Limits, Problem, Report, State }
-import ../motor { Direction, Motor, Reading }
+import ../motor { Direction, Motor, Reading, tick_ms }
 import ../simulator { Door }
 
 pub const locked = Report { state: :locked, problem: none }
@@ -20,9 +20,43 @@ pub Misses is Motor {
   }
 }
 
+// One start of the motor, and how long it ran.
+pub data Start { direction: Direction, ms: Int = 0 }
+
+// Writes down each start of the motor.
+pub data Recorder { starts: List<Start> = [], is_running: Bool = false }
+
+pub Recorder is Motor {
+  forward engage_clutch, release_clutch, read
+
+  fn turn(edit self, direction: Direction) {
+    @starts.push(Start { direction })
+    @is_running = true
+    Motor.turn(direction)
+  }
+
+  fn stop(edit self) {
+    @is_running = false
+    Motor.stop()
+  }
+
+  fn wait_tick(edit self) {
+    if @is_running and edit @starts.last() is some(start) { start.ms += tick_ms }
+    Motor.wait_tick()
+  }
+}
+
+// The calls that return a Report.
+pub type Call = lock | unlock | unlock_firmly | refit
+
 // A driver and the door that it's fitted to. Every call checks that the lock is free afterward.
 // Learning and `status` don't meet the misses.
-pub data Home { driver: Driver, door: Door, misses: Misses = Misses {} }
+pub data Home {
+  driver: Driver,
+  door: Door,
+  misses: Misses = Misses {},
+  starts: List<Start> = [],  // Those of the latest Call.
+}
 
 // Returns a home that's ready for learning: the door is open, and the bolt is thrown.
 pub fn fitted(take door: Door = Door.new(), limits: Limits = Limits {}) -> Home {
@@ -70,38 +104,27 @@ pub fn Home.learn_with(edit self, locking: Direction) -> Int {
   degrees
 }
 
-pub fn Home.lock(edit self) -> Report {
+pub fn Home.lock(edit self) -> Report { @call(:lock) }
+pub fn Home.unlock(edit self) -> Report { @call(:unlock) }
+pub fn Home.unlock_firmly(edit self) -> Report { @call(:unlock_firmly) }
+pub fn Home.refit(edit self) -> Report { @call(:refit) }
+
+pub fn Home.call(edit self, call: Call) -> Report {
+  var recorder = Recorder {}
   report = with Motor = edit @door {
-    with Motor = edit @misses { @driver.lock() }
+    with Motor = edit @misses {
+      with Motor = edit recorder {
+        match call {
+          :lock => @driver.lock()
+          :unlock => @driver.unlock()
+          :unlock_firmly => @driver.unlock_firmly()
+          :refit => @driver.refit()
+        }
+      }
+    }
   }
 
-  @expect_free()
-  report
-}
-
-pub fn Home.unlock(edit self) -> Report {
-  report = with Motor = edit @door {
-    with Motor = edit @misses { @driver.unlock() }
-  }
-
-  @expect_free()
-  report
-}
-
-pub fn Home.unlock_firmly(edit self) -> Report {
-  report = with Motor = edit @door {
-    with Motor = edit @misses { @driver.unlock_firmly() }
-  }
-
-  @expect_free()
-  report
-}
-
-pub fn Home.refit(edit self) -> Report {
-  report = with Motor = edit @door {
-    with Motor = edit @misses { @driver.refit() }
-  }
-
+  @starts = recorder.starts
   @expect_free()
   report
 }

@@ -4,7 +4,7 @@ import ../carelock { Report, State }
 import ../driver/travel { End }
 import ../motor { Direction, Motor, Reading }
 import ../simulator { Door, Hand }
-import ./helpers { Home, Misses, fitted, installed, locked, uncertain, unlocked }
+import ./helpers { Call, Home, Recorder, Misses, fitted, installed, locked, uncertain, unlocked }
 
 // One step of the sensor, and its noise on either side.
 const resolution = 5.625 + 1.0
@@ -337,16 +337,18 @@ test "a refit pushes once on any snag, however the driver comes to notice it" (
   for out_by in [share(30.0, part), share(home.door.travel - resolution, part)] {
     var tried = copy home
     tried.door.snag_at = resolution + out_by
-    starts = Motor.turn.calls.size
+    var recorder = Recorder {}
     report = with Motor = edit tried.door {
-      if does_door_open {
-        with Motor = OpensAfterWithdrawal {} { tried.driver.refit() }
-      } else {
-        tried.driver.refit()
+      with Motor = edit recorder {
+        if does_door_open {
+          with Motor = OpensAfterWithdrawal {} { tried.driver.refit() }
+        } else {
+          tried.driver.refit()
+        }
       }
     }
 
-    pushes = Motor.turn.calls[starts..].count(call => call.args.direction != build.locking)
+    pushes = recorder.starts.count(start => start.direction != build.locking)
     expect report.problem is not none and pushes == 1
   }
 }
@@ -390,17 +392,6 @@ fn Build.install_short(self) -> Home {
   installed(door)
 }
 
-type Call = lock | unlock | unlock_firmly | refit
-
-fn make_call(edit home: Home, call: Call) -> Report {
-  match call {
-    :lock => home.lock()
-    :unlock => home.unlock()
-    :unlock_firmly => home.unlock_firmly()
-    :refit => home.refit()
-  }
-}
-
 test "whenever a sensor sticks in a call, it can't show the end that the motor turned away from" (
   build: Build,
   call: Call,
@@ -423,14 +414,14 @@ test "whenever a sensor sticks in a call, it can't show the end that the motor t
 
   learned = home.driver.profile else panic("the lock was learned")
   var rehearsal = copy home
-  _ = make_call(edit rehearsal, call)
+  _ = rehearsal.call(call)
 
   for ms in 10..=min(rehearsal.door.awake_ms - home.door.awake_ms, 1000) by 10 {
     var tried = copy home
     tried.door.schedule(ms, :sensor(:frozen(learned.travel.angle_of(stuck_at))))
-    report = make_call(edit tried, call)
-    pushed = Motor.turn.calls.last() else panic("the motor has run")
-    left_behind: State = if pushed.args.direction == build.locking { :unlocked } else { :locked }
+    report = tried.call(call)
+    pushed = tried.starts.last() else panic("the motor has run")
+    left_behind: State = if pushed.direction == build.locking { :unlocked } else { :locked }
     tried.door.is_shut = true
     expect report.state != left_behind and tried.status() != left_behind
   }

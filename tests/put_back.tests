@@ -1,20 +1,12 @@
 // What a refit does with a bolt that a failed pass has left out.
 
 import ../carelock { Problem, Report }
-import ../motor { Motor }
 import ../simulator { Door, Hand }
 import ./helpers { Home, Misses, failed_refit, installed, swollen, uncertain, unlocked }
 
 fn expect_put_back(edit home: Home, problem: Problem) {
   expect failed_refit(edit home) == Report { state: :unlocked, problem }
   expect home.door.bolt == 0.0 and home.status() == :unlocked
-}
-
-// Returns the report, and how many times the motor was started.
-fn counted_refit(edit home: Home) -> (Report, Int) {
-  starts = Motor.turn.calls.size
-  report = failed_refit(edit home)
-  (report, Motor.turn.calls.size - starts)
 }
 
 test "a bolt that met the frame is put back, so the next refit can start" {
@@ -43,7 +35,8 @@ test "the bolt is put back from a frame anywhere, without meeting it again" {
 test "a bolt that's barely out takes a run-up if the sensor hasn't been seen to work" {
   var home = installed()
   home.door.schedule(30, :door_opens)
-  expect counted_refit(edit home) == (Report { state: :unlocked, problem: :door_open }, 3)
+  expect failed_refit(edit home) == Report { state: :unlocked, problem: :door_open }
+    and home.starts.size == 3
   expect home.door.bolt == 0.0
 }
 
@@ -98,23 +91,26 @@ test "putting the bolt back bears any one missed reading" {
 test "a door that's too stiff takes six starts, since its bolt ends up withdrawn" {
   var home = installed()
   home.door.rubbing = 490.0
-  expect counted_refit(edit home) == (Report { state: :unlocked, problem: :too_stiff }, 6)
+  expect failed_refit(edit home) == Report { state: :unlocked, problem: :too_stiff }
+    and home.starts.size == 6
 }
 
 test "a bolt that shows as withdrawn isn't moved again, even if the angle is in doubt" {
   var slipping = installed(), tired = installed()
   slipping.door.is_clutch_slipping = true
-  expect counted_refit(edit slipping) == (uncertain(:no_movement), 1)
+  expect failed_refit(edit slipping) == uncertain(:no_movement) and slipping.starts.size == 1
 
   tired.door.stall_current = 850.0  // It can show a throw its stop, but not a withdrawal.
-  expect counted_refit(edit tired) == (uncertain(:no_movement), 2)
+  expect failed_refit(edit tired) == uncertain(:no_movement) and tired.starts.size == 2
 }
 
 test "a jam on the way back doesn't hide the first problem, or give leave to unlock firmly" {
   var home = swollen()
   home.door.snag_at = 30.0
   home.door.schedule(300, :door_opens)
-  expect counted_refit(edit home) == (uncertain(:door_open), 3) and home.door.bolt > 35.0
+  expect failed_refit(edit home) == uncertain(:door_open)
+    and home.starts.size == 3
+    and home.door.bolt > 35.0
   expect home.unlock_firmly() == uncertain(:not_jammed)
 }
 
@@ -134,7 +130,7 @@ test "a new problem that casts doubt is reported in place of the first" {
     }
     _ => {
       home.door.schedule(420, :sensor(:shifted(90.0)))  // The motor is at rest then.
-      expect counted_refit(edit home) == (uncertain(:out_of_range), 2)
+      expect failed_refit(edit home) == uncertain(:out_of_range) and home.starts.size == 2
       expect home.driver.doubt == :may_have_shifted
     }
   }
@@ -153,23 +149,23 @@ test "a withdrawal that met a snag or a hand isn't tried again" {
   match each(0..4) {
     0 => {
       home.door.snag_at = 30.0
-      expect counted_refit(edit home) == (uncertain(:jammed), 3)
+      expect failed_refit(edit home) == uncertain(:jammed) and home.starts.size == 3
     }
     1 => {
       home.door.schedule(700, :hand(each(Hand.holding, :forcing_back)))
-      expect counted_refit(edit home) == (uncertain(:jammed), 3)
+      expect failed_refit(edit home) == uncertain(:jammed) and home.starts.size == 3
     }
     2 => {
       home.door.stall_current = 850.0
       home.door.schedule(800, :hand(:forcing_back))
-      expect counted_refit(edit home) == (uncertain(:turned_back), 2)
+      expect failed_refit(edit home) == uncertain(:turned_back) and home.starts.size == 2
       expect home.door.bolt == 90.0
     }
     _ => {
       // A fault in backing off hides the jam from the report.
       home.door.schedule(700, :hand(:holding))
       home.door.schedule(750, :clutch_slips(true))
-      expect counted_refit(edit home) == (uncertain(:no_movement), 3)
+      expect failed_refit(edit home) == uncertain(:no_movement) and home.starts.size == 3
     }
   }
 }
@@ -178,7 +174,9 @@ test "a snag that a tired battery can't show as a jam is pushed once" {
   var home = installed()
   home.door.snag_at = 30.0
   home.door.stall_current = 850.0
-  expect counted_refit(edit home) == (uncertain(:no_movement), 2) and home.door.bolt == 30.0
+  expect failed_refit(edit home) == uncertain(:no_movement)
+    and home.starts.size == 2
+    and home.door.bolt == 30.0
 }
 
 test "a springy snag that the thumb turn winds past is pushed once" {
@@ -186,7 +184,9 @@ test "a springy snag that the thumb turn winds past is pushed once" {
   door.stiffness = 30.0
   var home = installed(door)
   home.door.snag_at = 20.0
-  expect counted_refit(edit home) == (uncertain(:unconfirmed), 2) and home.door.bolt == 20.0
+  expect failed_refit(edit home) == uncertain(:unconfirmed)
+    and home.starts.size == 2
+    and home.door.bolt == 20.0
 }
 
 test "a flicker as the door opens doesn't hide a bolt that a withdrawal has brought home" {
@@ -197,7 +197,8 @@ test "a flicker as the door opens doesn't hide a bolt that a withdrawal has brou
   home.door.schedule(check_ms, :door_opens)
   home.door.schedule(check_ms, :sensor(:shifted(6.5)))
   home.door.schedule(check_ms + 10, :sensor(:working))
-  expect counted_refit(edit home) == (Report { state: :unlocked, problem: :door_open }, 6)
+  expect failed_refit(edit home) == Report { state: :unlocked, problem: :door_open }
+    and home.starts.size == 6
 }
 
 test "the longest lock is put back from its last throw, by a motor that only just has time" {
