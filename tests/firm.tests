@@ -127,3 +127,17 @@ test "a battery that can't show a firm unlock a jam presses for a moment, and le
   expect home.unlock_firmly() == uncertain(:no_movement)
   expect home.door.pressing_ms - pressed <= 300
 }
+
+test "a firm unlock keeps its force right up to the end" {
+  var home = installed()
+  home.door.turn_by_hand(90.0)
+  home.door.friction = 350.0
+  expect home.unlock() == Report { state: :locked, problem: :jammed }
+  expect home.unlock_firmly() == unlocked and home.door.bolt < 7.0
+}
+
+test "a firm unlock carries on when the door is pushed open" {
+  var home = locked_out()
+  home.door.schedule(250, :door_opens)
+  expect home.unlock_firmly() == unlocked and home.door.bolt == 0.0
+}

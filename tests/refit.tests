@@ -214,3 +214,15 @@ test "the longest lock is refitted by a motor that only just has time" {
   home.door.degrees_per_second = 140.0
   expect failed_refit(edit home) == Report { state: :unlocked, problem: :too_slow }
 }
+
+test "learning forgets a refit" {
+  var home = swollen()
+  expect home.refit() == unlocked and home.driver.strain() is some(70..=76)
+
+  home.door.is_shut = false
+  home.door.turn_by_hand(90.0)
+  expect home.learning_problem() is none and home.driver.strain() is some(33..=38)
+
+  home.door.is_shut = true
+  expect home.lock() == uncertain(:jammed)
+}

@@ -1,13 +1,22 @@
 // Locking again after a jam.
 
+import ../carelock { Report }
 import ../simulator { Door }
-import ./helpers { Home, Misses, installed, locked, uncertain, unlocked }
+import ./helpers { Home, Misses, Start, installed, locked, uncertain, unlocked }
 
 fn swollen_while_locked() -> Home {
   var home = installed()
   home.door.rubbing = 400.0
   expect home.refit() == unlocked and home.lock() == locked
   home.door.rubbing = 600.0
+  home
+}
+
+// A first lock has met the frame, and backed off.
+fn jammed_on_frame() -> Home {
+  var home = installed()
+  home.door.frame_at = 60.0
+  expect home.lock().problem == :jammed and 46.0 < home.door.bolt < 50.0
   home
 }
 
@@ -110,9 +119,7 @@ test "calls that move nothing, or that are cut short, don't let retries work the
 }
 
 test "a retry stops at two misses in a row, even where its run-up ends" {
-  var home = installed()
-  home.door.frame_at = 60.0
-  expect home.lock().problem == :jammed
+  var home = jammed_on_frame()
   first = each(3..=7)
   home.misses = Misses { at: [1, first, first + 1] }
   expect home.lock() == uncertain(:no_reading)
@@ -132,4 +139,50 @@ test "a retry's run-up doesn't wind a shifted sensor up to the unlocked end, and
   expect home.lock() == uncertain(:jammed)
   home.door.frame_at = 64.0  // The sensor shows the locked end here.
   expect home.lock().state == :uncertain
+}
+
+test "a lock is a first try once a hand has turned the bolt two steps back" {
+  var home = jammed_on_frame()
+  home.door.turn_by_hand(36.0)
+  expect home.lock() == uncertain(:jammed) and home.starts.size == 2
+}
+
+test "a retry's run-up lasts 40 ms, or 30 ms if the bolt is a step further back" {
+  var home = jammed_on_frame()
+  (turned_to, ms) = each((none, 40), (some(42.0), 30))
+  if turned_to is some(position) { home.door.turn_by_hand(position) }
+  _ = home.lock()
+  expect home.starts.size == 3 and home.starts[0] == Start { direction: :counterclockwise, ms }
+}
+
+test "a retry takes no run-up at the unlocked end" {
+  var home = installed()
+  home.door.frame_at = 14.0
+  for _ in 0..3 {
+    expect home.lock() == Report { state: :unlocked, problem: :jammed }
+    expect home.door.bolt < 6.0 and home.starts.size == 2
+  }
+}
+
+test "a lock that didn't jam has no retry" {
+  var home = installed()
+  home.door.schedule(100, :door_opens)
+  expect home.lock() == uncertain(:door_open)
+
+  home.door.is_shut = true
+  home.door.frame_at = 60.0
+  expect home.lock() == uncertain(:jammed) and home.starts.size == 2
+  expect 40.0 < home.door.bolt < 55.0
+}
+
+test "a restored driver takes its next lock for a first try" {
+  var home = jammed_on_frame()
+  home.change_battery()
+  expect home.lock() == uncertain(:jammed) and home.starts.size == 2
+}
+
+test "a lock is still a retry after learning that's refused" {
+  var home = jammed_on_frame()
+  expect home.learn() fails :door_shut
+  expect home.lock() == uncertain(:jammed) and home.starts.size == 3
 }
