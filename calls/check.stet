@@ -1,0 +1,99 @@
+// Reads the state, for `status` and for the check after letting go.
+
+part of carelock
+
+// How a movement ended, and the reading that its state was taken from, if any was answered.
+data Check { report: Report, seen: Reading? }
+
+// A sensor may flicker at an end, or miss a reading, so "uncertain" takes this many looks.
+const status_readings = 4
+
+// Lets go after a movement, and checks where the bolt has come to rest.
+fn Driver.finish(edit self, goal: End, drive: Drive, door: DoorRule) -> Check {
+  claim @heeds(drive.last_turn)
+
+  // A movement that reached its end is doubted only if the check may have shown the other one.
+  claim if result.report.problem is some(:unconfirmed) and drive.outcome is :arrived(_) {
+    @doubt is :trusted or (drive.last_turn is some(turn) and @may_be_at(turn.away_from))
+  }
+
+  outcome = drive.outcome
+  stroke.let_go()
+  if outcome is not :refused(_) { stroke.settle() }
+  may_have_shifted = @doubt is :may_have_shifted
+  @doubt = outcome.doubt_after(@doubt)
+
+  var seen = @look(door)
+
+  // A bolt that arrived is most likely home, so it's worth staying awake to rule out a flicker.
+  if not @is_conclusive(seen, door) and outcome is :arrived(_) and @doubt is :trusted {
+    Motor.wait_tick()
+    seen = @look(door) else seen
+  }
+
+  // A frame with some give can let the thumb turn wind up to the end, and then push it back.
+  is_confirmed = @state_at(seen) == if goal is :locked { :locked } else { :unlocked }
+  problem: Problem? = match outcome {
+    :refused(cause) | :stopped(cause) | :stuck(cause) => cause
+    _ if seen is some(rest) and door.refusal(rest) is some(cause) => cause
+    _ if @doubt is not :trusted => :sensor_in_doubt
+
+    // Winding up a springy stop can make even a shifted sensor show the second end.
+    _ if not is_confirmed and may_have_shifted => {
+      @doubt = :may_have_shifted
+      :sensor_in_doubt
+    }
+    _ if not is_confirmed => :unconfirmed
+    :arrived(_) => none
+  }
+
+  @check_against_last_turn(drive.last_turn, seen)
+  Check { report: Report { state: @state_at(seen), problem }, seen }
+}
+
+// If the angle is at the end that the motor last turned away from, either a hand has put the bolt
+// there or the sensor has stuck there. `seen` is the latest reading since that turn, if any.
+fn Driver.check_against_last_turn(edit self, last_turn: LastTurn?, seen: Reading?) {
+  turn = last_turn else return
+  learned = @profile else return
+  if learned.travel.is_at(turn.away_from, seen?.angle else turn.angle) {
+    @doubt = @doubt.raised_to(:may_be_frozen)
+  }
+}
+
+// Returns the first of a few readings that's conclusive, or else the last that was answered.
+fn Driver.look(self, door: DoorRule) -> Reading? {
+  claim Motor.read called and Motor.wait_tick.calls.size < status_readings
+  claim @is_borne_out(@state_at(result))
+  claim if last Motor.read returned some(latest) {
+    result == latest
+  } else {
+    not @is_conclusive(result, door)
+  }
+
+  claim every Motor.read returned answer {
+    answer == result or not (answer is some(seen) and door.refusal(seen) is not none)
+  }
+
+  var seen: Reading? = none
+  for look in 0..status_readings {
+    if look > 0 { Motor.wait_tick() }
+    seen = Motor.read() else seen
+    if @is_conclusive(seen, door) { break }
+  }
+
+  seen
+}
+
+// Whether a reading shows a state, or breaks the rule for the door.
+fn Driver.is_conclusive(self, seen: Reading?, door: DoorRule) -> Bool {
+  @state_at(seen) is not :uncertain or (seen is some(reading) and door.refusal(reading) is not none)
+}
+
+fn Driver.state_at(self, seen: Reading?) -> State {
+  reading = seen else return :uncertain
+  learned = @profile else return :uncertain
+  if @doubt is not :trusted { return :uncertain }
+  if learned.travel.is_at(:locked, reading.angle) and reading.is_door_shut { return :locked }
+  if learned.travel.is_at(:unlocked, reading.angle) { :unlocked } else { :uncertain }
+}
