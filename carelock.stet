@@ -49,7 +49,28 @@ pub type Driver {
   may_unlock_firmly: Bool = false,  // The latest attempt was an ordinary unlock that jammed.
   jam: Jam? = none,                 // A lock has jammed, and the motor has only retried it since.
 }
+  // Every call that can move the bolt keeps these promises.
+  claim every pub method { has_let_go() }
+  claim every pub method {
+    before Motor.turn { force.has_come_to_rest() }
+  }
   claim every pub method { @limits == old @limits }
+
+  // `lock`, `unlock`, `unlock_firmly` and `refit` keep these too.
+  claim every pub method except [learn] { @profile?.as_learned() == (old @profile)?.as_learned() }
+  claim every pub method except [learn] { @doubts_a_stuck_sensor() }
+  claim every pub method except [learn] {
+    before Motor.turn { last Motor.read returned some(_) }
+  }
+  claim every pub method except [learn] {
+    before Motor.read { has_sprung_back() }
+  }
+  claim every pub method except [learn] {
+    after Motor.release_clutch returned _ { Motor.read called }
+  }
+
+  // Each call that makes just one attempt is over in this time.
+  claim every pub method except [learn, refit] { Motor.wait_tick.calls.size * tick_ms <= 11_130 }
 
 // Makes a driver that hasn't learned its lock yet.
 pub fn Driver.new(limits: Limits = Limits {}) -> Driver {
@@ -79,7 +100,6 @@ pub fn Driver.save(self) -> Block? {
 // Learns the lock, and returns its travel in degrees. Open the door and throw the bolt fully by
 // hand first. The bolt ends up withdrawn. If this fails, what was learned before is kept.
 pub fn Driver.learn(edit self, locking: Direction) -> Int fails Problem uses Motor {
-  claim has_let_go()
   claim not @may_unlock_firmly
   claim if fails { @profile == old @profile }
   claim if succeeds { learning.door_stayed_open() and @doubt is :trusted }
@@ -89,7 +109,6 @@ pub fn Driver.learn(edit self, locking: Direction) -> Int fails Problem uses Mot
   }
 
   claim before Motor.wait_tick { force.is_within(old @limits.max_current) }
-  claim before Motor.turn { force.has_come_to_rest() }
   claim Motor.wait_tick.calls.size * tick_ms <= 81_360
   claim terminates
 
@@ -108,55 +127,25 @@ pub fn Driver.learn(edit self, locking: Direction) -> Int fails Problem uses Mot
 
 // Throws the bolt, if the door is shut. It backs off from a jam, and doesn't try again.
 pub fn Driver.lock(edit self) -> Report uses Motor {
-  claim has_let_go()
-  claim @is_borne_out(result.state)
-  claim @doubts_end_left_behind()
-  claim if result.state is :locked { not @last_turned_from(:locked) }
-  claim after Motor.release_clutch returned _ { Motor.read called }
-  claim before Motor.read { has_sprung_back() }
-  claim if result.problem is none { result.state == :locked } else { @profile == old @profile }
-  claim @profile?.as_learned() == (old @profile)?.as_learned()
-  claim @doubt_follows(result.problem, old @doubt, :locked)
-  claim stroke.reports_doubt(result.problem)
-  claim @doubt is not :trusted or not Motor.turn called or stroke.angle_changed()
-  claim before Motor.wait_tick { (old self).is_gentle(:ordinary) }
-  claim before Motor.turn { force.has_come_to_rest() }
-  claim before Motor.turn { last Motor.read returned some(_) }
-  claim before Motor.turn(direction) { (old self).may_start(direction, :locked) }
-  claim if result.problem is some(:no_movement) { @has_turned_toward(:locked) }
-  claim if result.problem is some(:jammed) { movement.has_backed_off() }
-  claim if result.problem is some(:no_reading) { force.has_missed_twice_running() }
-  claim Motor.wait_tick.calls.size * tick_ms <= 11_130
-  claim terminates
   claim before Motor.engage_clutch { last Motor.read returned some(seen) and seen.is_door_shut }
   claim not @may_unlock_firmly
+
+  claim @has_attempted(:locked, result, old self)
+  claim before Motor.turn(direction) { (old self).may_start(direction, :locked) }
+  claim before Motor.wait_tick { (old self).is_gentle(:ordinary) }
+  claim terminates
 
   @attempt(:locked, :ordinary)
 }
 
 // Withdraws the bolt. It backs off from a jam, and doesn't try again.
 pub fn Driver.unlock(edit self) -> Report uses Motor {
-  claim has_let_go()
-  claim @is_borne_out(result.state)
-  claim @doubts_end_left_behind()
-  claim if result.state is :locked { not @last_turned_from(:locked) }
-  claim after Motor.release_clutch returned _ { Motor.read called }
-  claim before Motor.read { has_sprung_back() }
-  claim if result.problem is none { result.state == :unlocked } else { @profile == old @profile }
-  claim @profile?.as_learned() == (old @profile)?.as_learned()
-  claim @doubt_follows(result.problem, old @doubt, :unlocked)
-  claim stroke.reports_doubt(result.problem)
-  claim @doubt is not :trusted or not Motor.turn called or stroke.angle_changed()
-  claim before Motor.wait_tick { (old self).is_gentle(:ordinary) }
-  claim before Motor.turn { force.has_come_to_rest() }
-  claim before Motor.turn { last Motor.read returned some(_) }
-  claim before Motor.turn(direction) { (old self).may_start(direction, :unlocked) }
-  claim if result.problem is some(:no_movement) { @has_turned_toward(:unlocked) }
-  claim if result.problem is some(:jammed) { movement.has_backed_off() }
-  claim if result.problem is some(:no_reading) { force.has_missed_twice_running() }
-  claim Motor.wait_tick.calls.size * tick_ms <= 11_130
-  claim terminates
   claim @may_unlock_firmly == (result.problem is some(:jammed))
+
+  claim @has_attempted(:unlocked, result, old self)
+  claim before Motor.turn(direction) { (old self).may_start(direction, :unlocked) }
+  claim before Motor.wait_tick { (old self).is_gentle(:ordinary) }
+  claim terminates
 
   @attempt(:unlocked, :ordinary)
 }
@@ -170,26 +159,10 @@ pub fn Driver.unlock_firmly(edit self) -> Report uses Motor {
   claim (result.problem is some(:not_jammed))
     == (@profile is not none and not old @may_unlock_firmly)
   claim @profile == old @profile
-  claim before Motor.wait_tick { (old self).is_gentle(:firm) }
 
-  // The rest is as in `unlock`.
-  claim has_let_go()
-  claim @is_borne_out(result.state)
-  claim @doubts_end_left_behind()
-  claim if result.state is :locked { not @last_turned_from(:locked) }
-  claim after Motor.release_clutch returned _ { Motor.read called }
-  claim before Motor.read { has_sprung_back() }
-  claim if result.problem is none { result.state == :unlocked }
-  claim @doubt_follows(result.problem, old @doubt, :unlocked)
-  claim stroke.reports_doubt(result.problem)
-  claim @doubt is not :trusted or not Motor.turn called or stroke.angle_changed()
-  claim before Motor.turn { force.has_come_to_rest() }
-  claim before Motor.turn { last Motor.read returned some(_) }
+  claim @has_attempted(:unlocked, result, old self)
   claim before Motor.turn(direction) { (old self).may_start(direction, :unlocked) }
-  claim if result.problem is some(:no_movement) { @has_turned_toward(:unlocked) }
-  claim if result.problem is some(:jammed) { movement.has_backed_off() }
-  claim if result.problem is some(:no_reading) { force.has_missed_twice_running() }
-  claim Motor.wait_tick.calls.size * tick_ms <= 11_130
+  claim before Motor.wait_tick { (old self).is_gentle(:firm) }
   claim terminates
 
   @attempt(:unlocked, :firm)
@@ -209,10 +182,8 @@ pub fn Driver.refit(edit self) -> Report uses Motor {
 
   claim if result.problem is some(:not_learned | :not_unlocked) { Motor.engage_clutch never called }
   claim Driver.pass called or (Motor.engage_clutch never called and Motor.turn never called)
-  claim if result.problem is none { result.state == :unlocked } else { @profile == old @profile }
   claim if result.problem is none { door_stayed_shut() and has_made_passes(6) }
   claim if result.problem is none { @profile is some(learned) and learned.is_within(@limits) }
-  claim @profile?.as_learned() == (old @profile)?.as_learned()
   claim before Motor.wait_tick { (old self).is_gentle(:refitting) }
   claim before Driver.pass { Driver.pass never failed }
   claim Motor.wait_tick.calls.size * tick_ms <= 80_000
@@ -237,18 +208,10 @@ pub fn Driver.refit(edit self) -> Report uses Motor {
   claim Driver.put_back called
     or after Driver.pass failed setback { result == setback.report and Motor.turn never called }
 
-  // The rest is as in `unlock`. Where the bolt was put back, each movement has its own claims.
-  claim has_let_go()
-  claim @is_borne_out(result.state)
-  claim @doubts_end_left_behind()
-  claim if result.state is :locked { not @last_turned_from(:locked) }
-  claim after Motor.release_clutch returned _ { Motor.read called }
-  claim before Motor.read { has_sprung_back() }
+  // These are as in `unlock`. Where the bolt was put back, each movement has its own claims.
+  claim @is_true_report(:unlocked, result, old self)
   claim Driver.withdraw called or @doubt_follows(result.problem, old @doubt, :unlocked)
   claim Driver.withdraw called or stroke.reports_doubt(result.problem)
-  claim @doubt is not :trusted or not Motor.turn called or stroke.angle_changed()
-  claim before Motor.turn { force.has_come_to_rest() }
-  claim before Motor.turn { last Motor.read returned some(_) }
   claim if result.problem is some(:jammed) { Driver.withdraw called or movement.has_backed_off() }
 
   // `put_back` reports `no_reading` only if it was given that.

@@ -3,12 +3,38 @@
 
 part of carelock
 
+// What `lock`, `unlock` and `unlock_firmly` promise of their report. `was` is the driver before.
+spec fn Driver.has_attempted(self, goal: End, report: Report, was: Driver) -> Bool {
+  problem = report.problem
+  @is_true_report(goal, report, was)
+    and @doubt_follows(problem, was.doubt, goal)
+    and stroke.reports_doubt(problem)
+    and (problem is not some(:no_movement) or @has_turned_toward(goal))
+    and (problem is not some(:jammed) or movement.has_backed_off())
+    and (problem is not some(:no_reading) or force.has_missed_twice_running())
+}
+
+// The state is what the latest reading shows, and is never "locked" after a withdrawal. With no
+// problem it's the goal, and with one the profile is as it was.
+spec fn Driver.is_true_report(self, goal: End, report: Report, was: Driver) -> Bool {
+  wanted: State = if goal is :locked { :locked } else { :unlocked }
+  @is_borne_out(report.state)
+    and not (report.state is :locked and @last_turned_from(:locked))
+    and if report.problem is none { report.state == wanted } else { @profile == was.profile }
+}
+
 // The motor was stopped after each start, and the clutch was released after each time it engaged.
 // It's released even if it never did.
 spec fn has_let_go() -> Bool {
   Motor.release_clutch called
     and (after Motor.engage_clutch returned _ { Motor.release_clutch called })
     and (after Motor.turn returned _ { Motor.stop called })
+}
+
+// The angle is in doubt if it never followed the motor, or is at the end that the motor left.
+spec fn Driver.doubts_a_stuck_sensor(self) -> Bool {
+  (@doubt is not :trusted or not Motor.turn called or stroke.angle_changed())
+    and @doubts_end_left_behind()
 }
 
 // If the clutch was released after a movement, the thumb turn has had 20 ms to spring back.
