@@ -47,7 +47,8 @@ pub type Driver {
   profile: Profile? = none,
   doubt: Doubt = :trusted,
   may_unlock_firmly: Bool = false,  // The latest attempt was an ordinary unlock that jammed.
-  jam: Jam? = none,                 // A lock has jammed, and the motor has only retried it since.
+  jam: Jam? = none,  // A lock has jammed, and the motor has only retried it since.
+  last_turn: LastTurn? = none,  // That of the latest movement, if it ran the motor. See `conclude`.
 }
   // Every call that can move the bolt keeps these promises.
   claim every pub method { has_let_go() }
@@ -231,11 +232,7 @@ pub fn Driver.refit(edit self) -> Report uses Motor {
     prove @doubt is not :trusted or not Motor.turn called or stroke.angle_changed()
     prove @limits == old @limits and @profile == old @profile
     prove if setback.report.problem is some(:no_reading) { force.has_missed_twice_running() }
-    return if setback.may_put_back {
-      @put_back(setback.report, setback.last_turn)
-    } else {
-      setback.report
-    }
+    return if setback.may_put_back { @put_back(setback.report) } else { setback.report }
   }
 
   if not refitted.is_within(@limits) { return Report { state: :unlocked, problem: :too_stiff } }

@@ -10,7 +10,7 @@ const status_readings = 4
 
 // Lets go after a movement, and checks where the bolt has come to rest.
 fn Driver.finish(edit self, goal: End, drive: Drive, door: DoorRule) -> Check {
-  claim @heeds(drive.last_turn)
+  claim @last_turn == drive.last_turn and @doubts_end_on_record()
 
   // A movement that reached its end is doubted only if the check may have shown the other one.
   claim if result.report.problem is some(:unconfirmed) and drive.outcome is :arrived(_) {
@@ -20,8 +20,9 @@ fn Driver.finish(edit self, goal: End, drive: Drive, door: DoorRule) -> Check {
   outcome = drive.outcome
   stroke.let_go()
   if outcome is not :refused(_) { stroke.settle() }
-  may_have_shifted = @doubt is :may_have_shifted
+  was_shift_suspected = @doubt is :may_have_shifted
   @doubt = outcome.doubt_after(@doubt)
+  @last_turn = drive.last_turn
 
   var seen = @look(door)
 
@@ -31,34 +32,36 @@ fn Driver.finish(edit self, goal: End, drive: Drive, door: DoorRule) -> Check {
     seen = @look(door) else seen
   }
 
-  // A frame with some give can let the thumb turn wind up to the end, and then push it back.
-  is_confirmed = @state_at(seen) == if goal is :locked { :locked } else { :unlocked }
   problem: Problem? = match outcome {
     :refused(cause) | :stopped(cause) | :stuck(cause) => cause
     _ if seen is some(rest) and door.refusal(rest) is some(cause) => cause
-    _ if @doubt is not :trusted => :sensor_in_doubt
+    _ if @state_at(seen) == if goal is :locked { :locked } else { :unlocked } => none
 
-    // Winding up a springy stop can make even a shifted sensor show the second end.
-    _ if not is_confirmed and may_have_shifted => {
-      @doubt = :may_have_shifted
-      :sensor_in_doubt
-    }
-    _ if not is_confirmed => :unconfirmed
-    :arrived(_) => none
+    // A frame with some give can let the thumb turn wind up to the end, and then push it back. In
+    // that way, even a shifted sensor can show the second end.
+    :arrived(_) => if was_shift_suspected { :sensor_in_doubt } else { :unconfirmed }
   }
 
-  @check_against_last_turn(drive.last_turn, seen)
-  Check { report: Report { state: @state_at(seen), problem }, seen }
+  Check { report: @conclude(problem, seen), seen }
 }
 
-// If the angle is at the end that the motor last turned away from, either a hand has put the bolt
-// there or the sensor has stuck there. `seen` is the latest reading since that turn, if any.
-fn Driver.check_against_last_turn(edit self, last_turn: LastTurn?, seen: Reading?) {
-  turn = last_turn else return
-  learned = @profile else return
-  if learned.travel.is_at(turn.away_from, seen?.angle else turn.angle) {
-    @doubt = @doubt.raised_to(:may_be_frozen)
-  }
+// Turns what was seen after a movement into a report. Each state that follows one comes from here,
+// since what was seen may itself cast doubt.
+fn Driver.conclude(edit self, problem: Problem?, seen: Reading?) -> Report {
+  @doubt = @doubt.raised_to(@doubt_from_check(problem, seen))
+  Report { state: @state_at(seen), problem }
+}
+
+fn Driver.doubt_from_check(self, problem: Problem?, seen: Reading?) -> Doubt {
+  // A movement from end to end rules out a shift only if the check confirms it.
+  if problem is some(:sensor_in_doubt) { return :may_have_shifted }
+
+  // If the angle is at the end that the motor last turned away from, either a hand has put the bolt
+  // there or the sensor has stuck there.
+  turn = @last_turn else return :trusted
+  learned = @profile else return :trusted
+  angle = seen?.angle else turn.angle
+  if learned.travel.is_at(turn.away_from, angle) { :may_be_frozen } else { :trusted }
 }
 
 // Returns the first of a few readings that's conclusive, or else the last that was answered.

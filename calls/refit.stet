@@ -6,7 +6,7 @@ part of carelock
 data Pass { end: Angle, efforts: Efforts }
 
 // Why a refit's passes didn't all succeed, and whether the motor may still withdraw the bolt.
-data Setback { report: Report, may_put_back: Bool, last_turn: LastTurn? = none }
+data Setback { report: Report, may_put_back: Bool }
 
 // A refit's pass takes less than this, with backing off and the check afterward.
 const most_pass_ticks = 1100
@@ -19,12 +19,14 @@ fn Driver.measure_afresh(edit self) -> Profile fails Setback {
   claim before Motor.wait_tick { (old self).is_gentle(:refitting) }
   claim after Motor.turn returned _ { Motor.stop called }
   claim Motor.wait_tick.calls.size <= 4 + 6 * most_pass_ticks
-  claim @doubts_end_left_behind()
+  claim @doubts_end_motor_left()
   claim if succeeds { @last_turned_from(:locked) and @is_borne_out(:unlocked) }
   claim if succeeds { Driver.pass never failed }
   claim if fails Setback { report, .. } { stroke.reports_doubt(report.problem) }
-  claim if fails Setback { may_put_back: true, last_turn, .. } { @has_kept_track_of(last_turn) }
-  claim if fails Setback { may_put_back: true, .. } { Motor.turn called }
+  claim if fails Setback { may_put_back: true, .. } {
+    Motor.turn called and @record_matches_motor()
+  }
+
   claim if fails Setback { report, .. } {
     @is_borne_out(report.state) and @doubt_follows(report.problem, old @doubt, :unlocked)
   }
@@ -99,9 +101,10 @@ fn Driver.start_of_refit(self) -> Angle fails Problem {
 }
 
 fn Driver.refuse(edit self, problem: Problem) -> Setback {
+  proved require problem is :not_learned | :no_reading | :door_open | :not_unlocked
   claim result.report.problem == problem and not result.may_put_back
   claim @is_borne_out(result.report.state)
-  claim problem.casts_doubt() or @doubt == old @doubt
+  claim @doubt == old @doubt
   claim Motor.wait_tick.calls.size < status_readings
 
   report = @finish(:unlocked, Drive.refused(problem), :either).report
@@ -146,8 +149,8 @@ fn Driver.pass(edit self, goal: End, from: Angle, learned: Profile) -> Pass fail
   claim Motor.turn called and Motor.release_clutch called and has_sprung_back()
   claim if succeeds { door_stayed_shut() and @last_turned_from(goal.opposite()) }
   claim if succeeds { stroke.reports_doubt(none) }
-  claim @doubts_end_left_behind()
-  claim if fails Setback { last_turn, .. } { @has_kept_track_of(last_turn) }
+  claim @doubts_end_motor_left()
+  claim if fails { @record_matches_motor() }
   claim if fails Setback { report: Report { problem: some(:no_reading), .. }, .. } {
     force.has_missed_twice_running()
   }
@@ -173,18 +176,17 @@ fn Driver.pass(edit self, goal: End, from: Angle, learned: Profile) -> Pass fail
   may_put_back = goal is :locked or drive.was_interrupted
 
   // An open door cuts the check short, so a flicker may have hidden a bolt that's home.
-  var state = report.state
-  if not may_put_back and state is :uncertain and report.problem is some(:door_open) {
-    latest = @look(:either)
-    @check_against_last_turn(drive.last_turn, latest)
-    state = @state_at(latest)
+  if not may_put_back and report.state is :uncertain and report.problem is some(:door_open) {
+    fail Setback { report: @conclude(report.problem, @look(:either)), may_put_back }
   }
 
-  fail Setback { report: Report { ..report, state }, may_put_back, last_turn: drive.last_turn }
+  fail Setback { report, may_put_back }
 }
 
 // Withdraws the bolt if a pass that failed has left it out, and returns the refit's report.
-fn Driver.put_back(edit self, failed: Report, last_turn: LastTurn?) -> Report {
+fn Driver.put_back(edit self, failed: Report) -> Report {
+  proved require if failed.problem is some(:sensor_in_doubt) { @doubt is :may_have_shifted }
+
   // It moves the bolt only if that's seen to be out, and then it does.
   claim before Motor.engage_clutch {
     failed.state is not :unlocked
@@ -218,14 +220,15 @@ fn Driver.put_back(edit self, failed: Report, last_turn: LastTurn?) -> Report {
     or @doubt == old @doubt
     or (old @doubt is :trusted
       and @doubt is :may_be_frozen
-      and last_turn is some(turn)
+      and old @last_turn is some(turn)
       and @may_be_at(turn.away_from))
 
   // The rest is for the claims of `refit`.
   claim Motor.wait_tick.calls.size * tick_ms <= 11_200
-  claim Motor.turn called or @heeds(last_turn)
+  claim Motor.turn called or @doubt is not :trusted or @last_turn == old @last_turn
+  claim @doubts_end_on_record() or Motor.read never called
   claim Driver.withdraw called or stroke.run never called
-  claim @doubts_end_left_behind()
+  claim @doubts_end_motor_left()
   claim old @doubt is :trusted or @doubt is not :trusted or stroke.angle_changed()
   claim result.problem is not some(:no_reading) or failed.problem is some(:no_reading)
   claim before Motor.wait_tick { (old self).is_gentle(:refitting) }
@@ -241,8 +244,7 @@ fn Driver.put_back(edit self, failed: Report, last_turn: LastTurn?) -> Report {
     return if is_new_doubt { report } else { Report { ..failed, state: report.state } }
   }
 
-  @check_against_last_turn(last_turn, seen)
-  Report { ..failed, state: @state_at(seen) }
+  @conclude(failed.problem, seen)
 }
 
 // Returns the first of a few readings that's at the unlocked end, or else the last. Unlike the
@@ -269,7 +271,7 @@ fn Driver.withdraw(edit self, from: Angle, learned: Profile) -> Report {
   claim @doubt_follows(result.problem, old @doubt, :unlocked)
     or (result.problem is none and @doubt is :trusted and learned.travel.is_at(:locked, from))
   claim stroke.reports_doubt(result.problem)
-  claim @doubts_end_left_behind()
+  claim @doubts_end_motor_left()
   claim if result.problem is some(:no_movement) { @has_turned_toward(:unlocked) }
   claim if result.problem is some(:jammed) { movement.has_backed_off() }
 

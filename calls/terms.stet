@@ -34,7 +34,7 @@ spec fn has_let_go() -> Bool {
 // The angle is in doubt if it never followed the motor, or is at the end that the motor left.
 spec fn Driver.doubts_a_stuck_sensor(self) -> Bool {
   (@doubt is not :trusted or not Motor.turn called or stroke.angle_changed())
-    and @doubts_end_left_behind()
+    and @doubts_end_motor_left()
 }
 
 // If the clutch was released after a movement, the thumb turn has had 20 ms to spring back.
@@ -76,7 +76,7 @@ spec fn Driver.doubt_follows(self, problem: Problem?, was: Doubt, goal: End) -> 
 }
 
 // The angle is in doubt if the latest reading is at the end that the motor last turned away from.
-spec fn Driver.doubts_end_left_behind(self) -> Bool {
+spec fn Driver.doubts_end_motor_left(self) -> Bool {
   every end: End {
     if @last_turned_from(end) and last Motor.read returned some(seen) and @is_at(end, seen) {
       @doubt is not :trusted
@@ -84,18 +84,19 @@ spec fn Driver.doubts_end_left_behind(self) -> Bool {
   }
 }
 
-// The same, of a turn that the driver has kept track of.
-spec fn Driver.heeds(self, last_turn: LastTurn?) -> Bool {
-  if last_turn is some(turn)
+// The code goes by its record of that turn. So the rule above is proved from two halves: that it
+// holds of the record, and that the record is right.
+spec fn Driver.doubts_end_on_record(self) -> Bool {
+  if @last_turn is some(turn)
       and last Motor.read returned some(seen)
       and @is_at(turn.away_from, seen) {
     @doubt is not :trusted
   }
 }
 
-// This is the motor's latest turn. Without one, the angle is in doubt anyway.
-spec fn Driver.has_kept_track_of(self, last_turn: LastTurn?) -> Bool {
-  if last_turn is some(turn) { @last_turned_from(turn.away_from) } else { @doubt is not :trusted }
+// The record is of the motor's latest turn. Without one, the angle is in doubt anyway.
+spec fn Driver.record_matches_motor(self) -> Bool {
+  if @last_turn is some(turn) { @last_turned_from(turn.away_from) } else { @doubt is not :trusted }
 }
 
 spec fn Driver.last_turned_from(self, end: End) -> Bool {

@@ -81,7 +81,7 @@ pub fn move_to(goal: End, push: Push, learned: Profile, limits: Limits, edit jam
     any Motor.read returned some(seen) { learned.travel.is_at(goal.opposite(), seen.angle) }
   }
 
-  claim result.tells_last_turn(learned.travel)
+  claim result.record_matches_motor(learned.travel)
   claim if result.outcome is :arrived(_) { result.last_turn?.away_from == goal.opposite() }
   claim if result.outcome is :stopped(:no_movement) | :stuck(:no_movement) {
     has_turned(learned.travel.direction_to(goal))
@@ -142,7 +142,7 @@ pub fn move_from(
     or result.outcome.doubt_after(:trusted) is not :trusted
     or stroke.was_read_far_from(from)
     or stroke.angle_changed()
-  claim result.tells_last_turn(learned.travel)
+  claim result.record_matches_motor(learned.travel)
   claim if result.outcome is :arrived(_) { result.last_turn?.away_from == goal.opposite() }
   claim if result.outcome is :stopped(:no_movement) | :stuck(:no_movement) {
     has_turned(learned.travel.direction_to(goal))
@@ -243,7 +243,7 @@ fn drive_home(
 ) -> Drive {
   proved require push is not :firm or goal is :unlocked
   claim before Motor.wait_tick { force.is_gentle(push, learned, limits) }
-  claim result.tells_last_turn(learned.travel)
+  claim result.record_matches_motor(learned.travel)
   claim if result.outcome is :arrived(_) { result.last_turn?.away_from == goal.opposite() }
   claim result.outcome is :stopped(:out_of_range) or has_turned(learned.travel.direction_to(goal))
   claim result.outcome is :stopped(:out_of_range) or result.last_turn is not none
@@ -389,7 +389,7 @@ pub spec fn was_interrupted() -> Bool {
 
 // `last_turn` is the motor's latest start. It's left out only if there was none, or if the angle is
 // in doubt anyway.
-pub spec fn Drive.tells_last_turn(self, ends: Travel) -> Bool {
+pub spec fn Drive.record_matches_motor(self, ends: Travel) -> Bool {
   if @last_turn is some(turn) {
     last Motor.turn(direction) returned _ and direction != ends.direction_to(turn.away_from)
   } else {
