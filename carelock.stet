@@ -258,7 +258,7 @@ pub fn Driver.status(self) -> State uses Motor {
       }
   }
 
-  @state_at(@look(:either))
+  @state_at(@look_for_state(:either))
 }
 
 // Returns how much of the motor's force the door normally takes, as a percentage, or none if

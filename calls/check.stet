@@ -5,8 +5,8 @@ part of carelock
 // How a movement ended, and the reading that its state was taken from, if any was answered.
 data Check { report: Report, seen: Reading? }
 
-// A sensor may flicker at an end, or miss a reading, so "uncertain" takes this many looks.
-const status_readings = 4
+// A sensor may flicker at an end, or miss a reading, so a search takes up to this many looks.
+const most_looks = 4
 
 // Lets go after a movement, and checks where the bolt has come to rest.
 fn Driver.finish(edit self, goal: End, drive: Drive, door: DoorRule) -> Check {
@@ -24,12 +24,12 @@ fn Driver.finish(edit self, goal: End, drive: Drive, door: DoorRule) -> Check {
   @doubt = outcome.doubt_after(@doubt)
   @last_turn = drive.last_turn
 
-  var seen = @look(door)
+  var seen = @look_for_state(door)
 
   // A bolt that arrived is most likely home, so it's worth staying awake to rule out a flicker.
   if not @is_conclusive(seen, door) and outcome is :arrived(_) and @doubt is :trusted {
     Motor.wait_tick()
-    seen = @look(door) else seen
+    seen = @look_for_state(door) else seen
   }
 
   problem: Problem? = match outcome {
@@ -65,8 +65,8 @@ fn Driver.doubt_from_check(self, problem: Problem?, seen: Reading?) -> Doubt {
 }
 
 // Returns the first of a few readings that's conclusive, or else the last that was answered.
-fn Driver.look(self, door: DoorRule) -> Reading? {
-  claim Motor.read called and Motor.wait_tick.calls.size < status_readings
+fn Driver.look_for_state(self, door: DoorRule) -> Reading? {
+  claim Motor.read called and Motor.wait_tick.calls.size < most_looks
   claim @is_borne_out(@state_at(result))
   claim if last Motor.read returned some(latest) {
     result == latest
@@ -78,14 +78,30 @@ fn Driver.look(self, door: DoorRule) -> Reading? {
     answer == result or not (answer is some(seen) and door.refusal(seen) is not none)
   }
 
-  var seen: Reading? = none
-  for look in 0..status_readings {
-    if look > 0 { Motor.wait_tick() }
-    seen = Motor.read() else seen
-    if @is_conclusive(seen, door) { break }
+  look(most_looks, seen => @is_conclusive(seen, door))
+}
+
+// Returns the first of a few readings that's at the unlocked end, or else the last. Unlike the
+// state, this says where the angle is even while that's in doubt.
+fn look_for_bolt(ends: Travel) -> Reading? {
+  early = look(most_looks - 1, seen => ends.is_at(:unlocked, seen.angle))
+  if early is some(seen) and ends.is_at(:unlocked, seen.angle) { return seen }
+
+  // The motor may start from the last look, so an earlier reading can't stand in for it.
+  Motor.wait_tick()
+  movement.read_at_rest()
+}
+
+// Reads a tick apart. Returns the first reading that's wanted, or else the last that was answered.
+fn look(tries: Int, is_wanted: pure fn(Reading) -> Bool) -> Reading? {
+  var latest: Reading? = none
+  for tried in 0..tries {
+    if tried > 0 { Motor.wait_tick() }
+    latest = Motor.read() else latest
+    if latest is some(seen) and is_wanted(seen) { break }
   }
 
-  seen
+  latest
 }
 
 // Whether a reading shows a state, or breaks the rule for the door.

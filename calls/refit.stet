@@ -94,7 +94,10 @@ fn Driver.start_of_refit(self) -> Angle fails Problem {
   claim if fails :no_reading { force.has_missed_twice_running() }
 
   var seen = movement.read_at_rest() else fail :no_reading
-  if seen.is_door_shut and @state_at(seen) is :uncertain { seen = @look(:must_be_shut) else seen }
+  if seen.is_door_shut and @state_at(seen) is :uncertain {
+    seen = @look_for_state(:must_be_shut) else seen
+  }
+
   if not seen.is_door_shut { fail :door_open }
   if @state_at(seen) is not :unlocked { fail :not_unlocked }
   seen.angle
@@ -105,7 +108,7 @@ fn Driver.refuse(edit self, problem: Problem) -> Setback {
   claim result.report.problem == problem and not result.may_put_back
   claim @is_borne_out(result.report.state)
   claim @doubt == old @doubt
-  claim Motor.wait_tick.calls.size < status_readings
+  claim Motor.wait_tick.calls.size < most_looks
 
   report = @finish(:unlocked, Drive.refused(problem), :either).report
   Setback { report, may_put_back: false }
@@ -177,7 +180,7 @@ fn Driver.pass(edit self, goal: End, from: Angle, learned: Profile) -> Pass fail
 
   // An open door cuts the check short, so a flicker may have hidden a bolt that's home.
   if not may_put_back and report.state is :uncertain and report.problem is some(:door_open) {
-    fail Setback { report: @conclude(report.problem, @look(:either)), may_put_back }
+    fail Setback { report: @conclude(report.problem, @look_for_state(:either)), may_put_back }
   }
 
   fail Setback { report, may_put_back }
@@ -237,7 +240,7 @@ fn Driver.put_back(edit self, failed: Report) -> Report {
   learned = @profile else return failed
   if failed.state is :unlocked { return failed }
 
-  seen = find_bolt(learned.travel)
+  seen = look_for_bolt(learned.travel)
   if seen is some(rest) and not learned.travel.is_at(:unlocked, rest.angle) {
     report = @withdraw(rest.angle, learned)
     is_new_doubt = report.problem is some(problem) and problem.casts_doubt()
@@ -245,17 +248,6 @@ fn Driver.put_back(edit self, failed: Report) -> Report {
   }
 
   @conclude(failed.problem, seen)
-}
-
-// Returns the first of a few readings that's at the unlocked end, or else the last. Unlike the
-// state, this says where the angle is even while that's in doubt.
-fn find_bolt(ends: Travel) -> Reading? {
-  for _ in 1..status_readings {
-    if Motor.read() is some(seen) and ends.is_at(:unlocked, seen.angle) { return seen }
-    Motor.wait_tick()
-  }
-
-  movement.read_at_rest()
 }
 
 // The door may rub, so this has the limits of a firm unlock.
