@@ -17,9 +17,10 @@ part calls/attempt, calls/check, calls/refit, calls/terms
 import ./driver/doubt { Doubt }
 import ./driver/force
 import ./driver/learning
-import ./driver/movement { Drive, Jam, LastTurn }
+import ./driver/movement { Drive, LastTurn }
 import ./driver/problem
 import ./driver/profile { Profile, Push }
+import ./driver/retry { Retries }
 import ./driver/saved { Saved }
 import ./driver/stroke { DoorRule, Efforts }
 import ./driver/travel { End, Travel }
@@ -47,7 +48,7 @@ pub type Driver {
   profile: Profile? = none,
   doubt: Doubt = :trusted,
   may_unlock_firmly: Bool = false,  // The latest attempt was an ordinary unlock that jammed.
-  jam: Jam? = none,  // A lock has jammed, and the motor has only retried it since.
+  retries: Retries = Retries.new(),
   last_turn: LastTurn? = none,  // That of the latest movement, if it ran the motor. See `conclude`.
 }
   // Every call that can move the bolt keeps these promises.
@@ -119,7 +120,7 @@ pub fn Driver.learn(edit self, locking: Direction) -> Int fails Problem uses Mot
 
   // A frozen sensor can make learning fail in many ways, and a shifted one may be why it's needed.
   @doubt = :may_have_shifted
-  @jam = none
+  @retries.forget()
   learned = learning.measure(locking, by_hand, @limits)
   @profile = learned
   @doubt = :trusted

@@ -168,7 +168,7 @@ fn Driver.pass(edit self, goal: End, from: Angle, learned: Profile) -> Pass fail
   claim after Motor.turn returned _ { Motor.stop called }
   claim @limits == old @limits and @profile == old @profile
 
-  @jam = none
+  @retries.forget()
   drive = movement.pass_to(goal, from, learned, @limits)
   Check { report, seen } = @finish(goal, drive, :must_be_shut)
   if report.problem is none and drive.outcome is :arrived(arrival) and seen is some(rest) {

@@ -5,6 +5,7 @@ import ./doubt { Doubt }
 import ./force
 import ./problem { Problem }
 import ./profile { Limits, Profile, Push }
+import ./retry { Jam, Retries }
 import ./stroke { DoorRule, Efforts, Ending, Plan, Stroke }
 import ./travel { End, Travel, overshoot_steps }
 
@@ -32,9 +33,6 @@ pub data Drive { outcome: Outcome, last_turn: LastTurn? = none, was_interrupted:
 
 pub fn Drive.refused(problem: Problem) -> Drive { Drive { outcome: :refused(problem) } }
 
-// Where a lock's first jam left the bolt, and where the latest try since then did.
-pub data Jam { first_left_at: Angle, last_left_at: Angle }
-
 // Returns the doubt that's left after this outcome, given the doubt before it.
 pub fn Outcome.doubt_after(self, doubt: Doubt) -> Doubt {
   match self {
@@ -46,9 +44,14 @@ pub fn Outcome.doubt_after(self, doubt: Doubt) -> Doubt {
   }
 }
 
-// This may leave the clutch engaged, so the caller has to let go afterward. If it moves the bolt,
-// it forgets `jam` unless it's a retry of that.
-pub fn move_to(goal: End, push: Push, learned: Profile, limits: Limits, edit jam: Jam?) -> Drive {
+// This may leave the clutch engaged, so the caller has to let go afterward.
+pub fn move_to(
+  goal: End,
+  push: Push,
+  learned: Profile,
+  limits: Limits,
+  edit retries: Retries,
+) -> Drive {
   proved require push is not :firm or goal is :unlocked
   claim before Motor.wait_tick { force.is_gentle(push, learned, limits) }
   claim before Motor.turn { force.has_come_to_rest() }
@@ -96,17 +99,12 @@ pub fn move_to(goal: End, push: Push, learned: Profile, limits: Limits, edit jam
   if door_rule(goal, push).refusal(start) is some(problem) { return Drive.refused(problem) }
   if learned.travel.steps_to(goal, start.angle) is none { return Drive.refused(:out_of_range) }
 
-  // A bolt that's more than a flicker from where the last try left it has been turned by hand.
-  is_retry = goal is :locked
-    and jam is some(met)
-    and learned.travel.locking.offset(met.last_left_at, start.angle).abs() <= 1
-  if not is_retry { jam = none }
-  back_to = jam?.first_left_at
-  move_from(start.angle, goal, push, learned, limits, may_be_frozen: true, back_to: back_to)
+  retried = retries.begin(goal, start.angle, learned.travel)
+  move_from(start.angle, goal, push, learned, limits, may_be_frozen: true, retried: retried)
 }
 
 // Like `move_to`, from where the bolt was just seen. The sensor may be frozen unless this call has
-// already seen it follow the motor. A retry backs off from a jam as far as `back_to`.
+// already seen it follow the motor. `retried` is the jam that it retries, if any.
 pub fn move_from(
   from: Angle,
   goal: End,
@@ -114,10 +112,10 @@ pub fn move_from(
   learned: Profile,
   limits: Limits,
   may_be_frozen: Bool,
-  back_to: Angle? = none,
+  retried: Jam? = none,
 ) -> Drive {
   proved require push is not :firm or goal is :unlocked
-  proved require back_to is none or goal is :locked
+  proved require retried is none or goal is :locked
   claim before Motor.wait_tick { force.is_gentle(push, learned, limits) }
   claim if result.outcome is :stopped(:jammed) | :stuck(:jammed) { has_backed_off() }
   claim if result.outcome is :stopped(:no_reading) | :stuck(:no_reading) {
@@ -162,16 +160,16 @@ pub fn move_from(
     // A sensor that froze at the end would make any jam look like the stop. So it has to be seen
     // following the motor, and that needs a run-up.
     back_off(goal, from, learned, limits)
-  } else if back_to is some(first_left_at) and room > 0 {
-    run_up_to_jam(from, first_left_at, room, learned, limits)
+  } else if retried is some(jam) and room > 0 {
+    back_off(goal, from, learned, limits, room, jam.run_up_ticks(from, learned.travel))
   } else {
-    return drive_home(goal, push, from, learned, limits, back_to)
+    return drive_home(goal, push, from, learned, limits, retried)
   }
 
   stroke.settle()
   match ending {
     :went_the_distance => {
-      home = drive_home(goal, push, run_up.furthest, learned, limits, back_to)
+      home = drive_home(goal, push, run_up.furthest, learned, limits, retried)
       outcome: Outcome = match home.outcome {
         // A run-up may wind a stop up until even a shifted sensor shows the other end.
         :arrived(arrival) => :arrived(Arrival { ..arrival, is_from_other_end: false })
@@ -200,23 +198,6 @@ pub fn move_from(
   }
 }
 
-// The inrush hides a jam, and could carry a fast motor through one that's just ahead. So a retry
-// first goes back for a tick longer than the inrush lasts. It takes a tick less for each step that
-// the bolt has lost since the first jam, or these run-ups could work the door open.
-fn run_up_to_jam(
-  from: Angle,
-  first_left_at: Angle,
-  room: Int,
-  learned: Profile,
-  limits: Limits,
-) -> (Stroke, Ending) {
-  proved require room <= stroke.max_stroke_steps
-
-  steps_lost = learned.travel.locking.offset(from, first_left_at)
-  ticks = stroke.inrush_ticks + 1 - steps_lost.clamp(0, stroke.inrush_ticks)
-  back_off(:locked, from, learned, limits, room, ticks)
-}
-
 // Makes one pass of a refit, from where the bolt was just seen at the other end, so it needs no
 // run-up. The caller has to let go afterward.
 pub fn pass_to(goal: End, from: Angle, learned: Profile, limits: Limits) -> Drive {
@@ -239,7 +220,7 @@ fn drive_home(
   from: Angle,
   learned: Profile,
   limits: Limits,
-  back_to: Angle? = none,
+  retried: Jam? = none,
 ) -> Drive {
   proved require push is not :firm or goal is :unlocked
   claim before Motor.wait_tick { force.is_gentle(push, learned, limits) }
@@ -271,7 +252,7 @@ fn drive_home(
     :resisted if learned.travel.is_at(goal, run.furthest) => :arrived(arrival)
     :resisted => {
       stroke.settle()
-      return give_way(goal, run, learned, limits, back_to)
+      return give_way(goal, run, learned, limits, retried)
     }
     :went_the_distance => match spring_back_to(goal, learned.travel) {
       none => :stopped(:out_of_range)
@@ -323,16 +304,15 @@ fn spring_back_to(goal: End, ends: Travel) -> Reading? {
   if ends.steps_to(goal, rest.angle) is some(steps) and steps.abs() <= 1 { rest } else { none }
 }
 
-// Backs off from the jam that ended a stroke toward `goal`. A retry gives back just the ground that
-// it gained, since any fixed distance would work the bolt one way or the other.
+// Backs off from the jam that ended a stroke toward `goal`.
 fn give_way(
   goal: End,
   jammed: Stroke,
   learned: Profile,
   limits: Limits,
-  back_to: Angle? = none,
+  retried: Jam? = none,
 ) -> Drive {
-  gained = back_to.map(angle => learned.travel.direction_to(goal).offset(angle, jammed.furthest))
+  gained = retried?.steps_gained(jammed.furthest, learned.travel)
   (retreat, ending) = back_off(goal, jammed.furthest, learned, limits, gained else back_off_steps)
   has_moved = jammed.has_moved or retreat.has_moved
   outcome = match ending {
