@@ -268,7 +268,7 @@ fn Driver.withdraw(edit self, from: Angle, learned: Profile) -> Report {
   claim if result.problem is some(:jammed) { movement.has_backed_off() }
 
   // A pass that left no doubt has shown that the sensor works. A run-up could meet the frame again.
-  may_be_frozen = @doubt is not :trusted
-  drive = movement.move_from(from, :unlocked, :firm, learned, @limits, may_be_frozen)
+  must_test_sensor = @doubt is not :trusted
+  drive = movement.move_from(from, :unlocked, :firm, learned, @limits, must_test_sensor)
   @finish(:unlocked, drive, :either).report
 }

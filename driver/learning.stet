@@ -116,7 +116,7 @@ fn run_to_stop(direction: Direction, from: Angle, limits: Limits) -> Pass {
   (pass, ending) = run_once(direction, from, travel.max_steps + 2 * max_wind_steps, limits)
   match ending {
     :resisted => Pass { end: resting_angle(direction), efforts: pass.efforts }
-    :went_the_distance => fail Problem.travel_too_long
+    :completed => fail Problem.travel_too_long
     :fault(problem) => fail problem
   }
 }

@@ -11,11 +11,16 @@ import ./travel { End, Travel, overshoot_steps }
 
 // The first step or so only unwinds the twist. The rest takes the bolt off whatever it met.
 const back_off_steps = 3
-const back_off_ticks = 50
+
+// Enough to see that the sensor follows the motor.
+const run_up_steps = 3
+
+// The time limit for a stroke away from the goal, whether it's a run-up or backing off.
+const max_away_ticks = 50
 
 // The most that these can take, with the tick that's allowed for a missed reading.
 const most_drive_ticks = stroke.max_stroke_ticks + 1
-const most_back_off_ticks = stroke.settle_ticks + back_off_ticks + 1
+const most_away_ticks = stroke.settle_ticks + max_away_ticks + 1
 const most_arrival_ticks = most_drive_ticks + stroke.settle_ticks + 1
 
 // How many steps the bolt had to go, and the effort that it took.
@@ -90,9 +95,9 @@ pub fn move_to(
     has_turned(learned.travel.direction_to(goal))
   }
 
-  claim Motor.wait_tick.calls.size <= 1 + most_drive_ticks + 2 * most_back_off_ticks
+  claim Motor.wait_tick.calls.size <= 1 + most_drive_ticks + 2 * most_away_ticks
   claim if result.outcome is :arrived(_) {
-    Motor.wait_tick.calls.size <= 1 + most_back_off_ticks + most_arrival_ticks
+    Motor.wait_tick.calls.size <= 1 + most_away_ticks + most_arrival_ticks
   }
 
   start = read_at_rest() else return Drive.refused(:no_reading)
@@ -100,18 +105,18 @@ pub fn move_to(
   if learned.travel.steps_to(goal, start.angle) is none { return Drive.refused(:out_of_range) }
 
   retried = retries.begin(goal, start.angle, learned.travel)
-  move_from(start.angle, goal, push, learned, limits, may_be_frozen: true, retried: retried)
+  move_from(start.angle, goal, push, learned, limits, must_test_sensor: true, retried: retried)
 }
 
-// Like `move_to`, from where the bolt was just seen. The sensor may be frozen unless this call has
-// already seen it follow the motor. `retried` is the jam that it retries, if any.
+// Like `move_to`, from where the bolt was just seen. It has to test the sensor unless this call
+// has already seen that follow the motor. `retried` is the jam that it retries, if any.
 pub fn move_from(
   from: Angle,
   goal: End,
   push: Push,
   learned: Profile,
   limits: Limits,
-  may_be_frozen: Bool,
+  must_test_sensor: Bool,
   retried: Jam? = none,
 ) -> Drive {
   proved require push is not :firm or goal is :unlocked
@@ -136,7 +141,7 @@ pub fn move_from(
       or any Motor.read returned some(seen) { learned.travel.is_at(goal.opposite(), seen.angle) }
   }
 
-  claim not may_be_frozen
+  claim not must_test_sensor
     or result.outcome.doubt_after(:trusted) is not :trusted
     or stroke.was_read_far_from(from)
     or stroke.angle_changed()
@@ -146,9 +151,9 @@ pub fn move_from(
     has_turned(learned.travel.direction_to(goal))
   }
 
-  claim Motor.wait_tick.calls.size <= most_drive_ticks + 2 * most_back_off_ticks
+  claim Motor.wait_tick.calls.size <= most_drive_ticks + 2 * most_away_ticks
   claim if result.outcome is :arrived(_) {
-    Motor.wait_tick.calls.size <= most_back_off_ticks + most_arrival_ticks
+    Motor.wait_tick.calls.size <= most_away_ticks + most_arrival_ticks
   }
 
   distance = learned.travel.steps_to(goal, from)
@@ -156,19 +161,19 @@ pub fn move_from(
 
   Motor.engage_clutch()
   room = learned.travel.steps() - distance
-  (run_up, ending) = if may_be_frozen and distance < back_off_steps {
+  (run_up, ending) = if must_test_sensor and distance < run_up_steps {
     // A sensor that froze at the end would make any jam look like the stop. So it has to be seen
     // following the motor, and that needs a run-up.
-    back_off(goal, from, learned, limits)
+    run_away(goal, from, learned, limits, run_up_steps)
   } else if retried is some(jam) and room > 0 {
-    back_off(goal, from, learned, limits, room, jam.run_up_ticks(from, learned.travel))
+    run_away(goal, from, learned, limits, room, jam.run_up_ticks(from, learned.travel))
   } else {
     return drive_home(goal, push, from, learned, limits, retried)
   }
 
   stroke.settle()
   match ending {
-    :went_the_distance => {
+    :completed => {
       home = drive_home(goal, push, run_up.furthest, learned, limits, retried)
       outcome: Outcome = match home.outcome {
         // A run-up may wind a stop up until even a shifted sensor shows the other end.
@@ -179,7 +184,10 @@ pub fn move_from(
 
       Drive { ..home, outcome }
     }
-    :resisted => give_way(goal.opposite(), run_up, learned, limits)
+
+    // The run-up was heading for the other end, so backing off from what it met goes toward the
+    // goal.
+    :resisted => back_off(goal.opposite(), run_up, learned, limits)
 
     // If the sensor is frozen, the bolt has gone a long way unseen. It comes home in the same time,
     // and backing off from whatever it meets would only take it away again.
@@ -237,7 +245,7 @@ fn drive_home(
     or stroke.was_read_far_from(from)
     or stroke.angle_changed()
     or (learned.travel.steps_to(goal, from) is some(steps) and steps < 2)
-  claim Motor.wait_tick.calls.size <= most_drive_ticks + most_back_off_ticks
+  claim Motor.wait_tick.calls.size <= most_drive_ticks + most_away_ticks
   claim if result.outcome is :arrived(_) { Motor.wait_tick.calls.size <= most_arrival_ticks }
   claim if result.outcome is :stopped(:jammed) | :stuck(:jammed) { has_backed_off() }
 
@@ -252,9 +260,9 @@ fn drive_home(
     :resisted if learned.travel.is_at(goal, run.furthest) => :arrived(arrival)
     :resisted => {
       stroke.settle()
-      return give_way(goal, run, learned, limits, retried)
+      return back_off(goal, run, learned, limits, retried)
     }
-    :went_the_distance => match spring_back_to(goal, learned.travel) {
+    :completed => match spring_back_to(goal, learned.travel) {
       none => :stopped(:out_of_range)
       some(rest) if push is :refitting and not rest.is_door_shut => :stopped(:door_open)
       some(_) => :arrived(arrival)
@@ -305,7 +313,7 @@ fn spring_back_to(goal: End, ends: Travel) -> Reading? {
 }
 
 // Backs off from the jam that ended a stroke toward `goal`.
-fn give_way(
+fn back_off(
   goal: End,
   jammed: Stroke,
   learned: Profile,
@@ -313,7 +321,7 @@ fn give_way(
   retried: Jam? = none,
 ) -> Drive {
   gained = retried?.steps_gained(jammed.furthest, learned.travel)
-  (retreat, ending) = back_off(goal, jammed.furthest, learned, limits, gained else back_off_steps)
+  (retreat, ending) = run_away(goal, jammed.furthest, learned, limits, gained else back_off_steps)
   has_moved = jammed.has_moved or retreat.has_moved
   outcome = match ending {
     :fault(problem) if problem.casts_doubt() => failed(problem, has_moved)
@@ -327,23 +335,23 @@ fn failed(problem: Problem, has_moved: Bool) -> Outcome {
   if has_moved { :stopped(problem) } else { :stuck(problem) }
 }
 
-// Moves a little way back from the goal, and gives up if that meets resistance too. With no steps
-// to go, it still eases off for a tick.
-fn back_off(
+// Makes one stroke away from the goal, with the ordinary limits. With no steps to go, it still
+// eases off for a tick.
+fn run_away(
   goal: End,
   from: Angle,
   learned: Profile,
   limits: Limits,
-  max_steps: Int = back_off_steps,
+  max_steps: Int,
   enough_ticks: Size? = none,
 ) -> (Stroke, Ending) {
   proved require max_steps <= stroke.max_stroke_steps
   claim before Motor.wait_tick { force.is_gentle(:ordinary, learned, limits) }
-  claim Motor.wait_tick.calls.size <= back_off_ticks + 1
+  claim Motor.wait_tick.calls.size <= max_away_ticks + 1
   claim last Motor.turn(way) returned _ and way != learned.travel.direction_to(goal)
 
   direction = learned.travel.direction_to(goal.opposite())
-  plan = Plan { direction, from, max_steps, max_ticks: back_off_ticks, enough_ticks }
+  plan = Plan { direction, from, max_steps, max_ticks: max_away_ticks, enough_ticks }
   stroke.run(plan, angle => learned.limit_at(goal.opposite(), angle, limits))
 }
 

@@ -38,12 +38,13 @@ pub data Plan {
   from: Angle,
   max_steps: Int,
   max_ticks: Size = max_stroke_ticks,
-  enough_ticks: Size? = none,  // It has also gone the distance at the first answer after this long.
+  enough_ticks: Size? = none,  // It's also completed at the first answer after this long.
   door: DoorRule = :either,
   allows_miss: Bool = true,  // Whether it takes two missed readings in a row to stop it.
 } where max_steps <= max_stroke_steps
 
-pub type Ending = resisted | went_the_distance | fault(Problem)
+// A stroke is `completed` once it has gone its plan's `max_steps`, or run for its `enough_ticks`.
+pub type Ending = resisted | completed | fault(Problem)
 
 pub type Stroke {
   pub readonly furthest: Angle,
@@ -64,7 +65,7 @@ pub fn run(plan: Plan, limit_at: pure fn(Angle) -> Milliamps) -> (Stroke, Ending
   claim last Motor.turn(direction) returned _ and direction == plan.direction
   claim result.0.furthest == plan.from or was_read_at(result.0.furthest)
   claim if result.0.has_moved { was_read_far_from(plan.from) }
-  claim if result.1 is :went_the_distance and plan.max_steps >= 2 and plan.enough_ticks is none {
+  claim if result.1 is :completed and plan.max_steps >= 2 and plan.enough_ticks is none {
     result.0.has_moved
   }
 
@@ -156,8 +157,8 @@ fn Stroke.observe(
 
   if plan.door.refusal(reading) is some(problem) { return :fault(problem) }
   if gained <= -turned_back_steps { return :fault(:turned_back) }
-  if steps >= plan.max_steps { return :went_the_distance }
-  if plan.enough_ticks is some(enough) and tick + 1 >= enough { return :went_the_distance }
+  if steps >= plan.max_steps { return :completed }
+  if plan.enough_ticks is some(enough) and tick + 1 >= enough { return :completed }
   if effort > limit_at(@furthest) { return :resisted }
   if tick - @last_step_tick >= max_still_ticks { return :fault(:no_movement) }
 

@@ -30,7 +30,7 @@ test "a stroke ends soon after it meets the stop, and records the effort on the 
 test "a stroke ends when it has gone the distance" {
   var door = quiet_door()
   (stroke, ending) = run_on(edit door, Plan { ..throw, max_steps: 3 })
-  expect ending == :went_the_distance and stroke.furthest == 3
+  expect ending == :completed and stroke.furthest == 3
 }
 
 test "each fault stops the motor in time" {
