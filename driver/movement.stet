@@ -1,5 +1,7 @@
 // Moves the bolt to one of its ends, comparing the effort with the profile all the way.
 
+part run_up
+
 import ../motor { Angle, Direction, Motor, Reading }
 import ./doubt { Doubt }
 import ./force
@@ -11,9 +13,6 @@ import ./travel { End, Travel, overshoot_steps }
 
 // The first step or so only unwinds the twist. The rest takes the bolt off whatever it met.
 const back_off_steps = 3
-
-// Enough to see that the sensor follows the motor.
-const run_up_steps = 3
 
 // The time limit for a stroke away from the goal, whether it's a run-up or backing off.
 const max_away_ticks = 50
@@ -37,6 +36,14 @@ pub data LastTurn { away_from: End, angle: Angle }
 pub data Drive { outcome: Outcome, last_turn: LastTurn? = none, was_interrupted: Bool = false }
 
 pub fn Drive.refused(problem: Problem) -> Drive { Drive { outcome: :refused(problem) } }
+
+// One stroke of a movement.
+data Leg { away_from: End, run: Stroke, ending: Ending }
+
+// Ends the movement, with this stroke as its last.
+fn Leg.end_with(self, outcome: Outcome) -> Drive {
+  Drive { outcome, last_turn: LastTurn { away_from: @away_from, angle: @run.angle } }
+}
 
 // Returns the doubt that's left after this outcome, given the doubt before it.
 pub fn Outcome.doubt_after(self, doubt: Doubt) -> Doubt {
@@ -160,49 +167,18 @@ pub fn move_from(
     else return Drive { outcome: :stopped(:out_of_range) }
 
   Motor.engage_clutch()
-  room = learned.travel.steps() - distance
-  (run_up, ending) = if must_test_sensor and distance < run_up_steps {
-    // A sensor that froze at the end would make any jam look like the stop. So it has to be seen
-    // following the motor, and that needs a run-up.
-    run_away(goal, from, learned, limits, run_up_steps)
-  } else if retried is some(jam) and room > 0 {
-    run_away(goal, from, learned, limits, room, jam.run_up_ticks(from, learned.travel))
-  } else {
-    return drive_home(goal, push, from, learned, limits, retried)
-  }
+  run_up = choose_run_up(from, distance, learned.travel, must_test_sensor, retried)
+    else return drive_home(goal, push, from, learned, limits, retried)
 
+  away = run_away(goal, from, learned, limits, run_up.max_steps, run_up.enough_ticks)
   stroke.settle()
-  match ending {
-    :completed => {
-      home = drive_home(goal, push, run_up.furthest, learned, limits, retried)
-      outcome: Outcome = match home.outcome {
-        // A run-up may wind a stop up until even a shifted sensor shows the other end.
-        :arrived(arrival) => :arrived(Arrival { ..arrival, is_from_other_end: false })
-        :stuck(problem) => failed(problem, run_up.has_moved)
-        other => other
-      }
+  match away.ending {
+    :completed => drive_home(goal, push, away.run.furthest, learned, limits, retried).after(away)
 
-      Drive { ..home, outcome }
-    }
-
-    // The run-up was heading for the other end, so backing off from what it met goes toward the
-    // goal.
-    :resisted => back_off(goal.opposite(), run_up, learned, limits)
-
-    // If the sensor is frozen, the bolt has gone a long way unseen. It comes home in the same time,
-    // and backing off from whatever it meets would only take it away again.
-    :fault(:no_movement) => {
-      (home, home_ending) = run_toward(goal, push, run_up.furthest, distance, learned, limits)
-      has_jumped = home_ending is :fault(:sensor_jumped)
-      Drive {
-        outcome: failed(if has_jumped { :sensor_jumped } else { :no_movement }, run_up.has_moved),
-        last_turn: LastTurn { away_from: goal.opposite(), angle: home.angle },
-      }
-    }
-    :fault(problem) => Drive {
-      outcome: failed(problem, run_up.has_moved),
-      last_turn: LastTurn { away_from: goal, angle: run_up.angle },
-    }
+    // The run-up was heading for the other end, so backing off from what it met is toward the goal.
+    :resisted => back_off(goal.opposite(), away.run, learned, limits)
+    :fault(:no_movement) => undo_unseen(away, goal, push, distance, learned, limits)
+    :fault(problem) => away.end_with(failed(problem, away.run.has_moved))
   }
 }
 
@@ -251,7 +227,8 @@ fn drive_home(
 
   distance = learned.travel.steps_to(goal, from)
     else return Drive { outcome: :stopped(:out_of_range) }
-  (run, ending) = run_toward(goal, push, from, distance, learned, limits)
+  home = run_toward(goal, push, from, distance, learned, limits)
+  Leg { run, ending, .. } = home
 
   // If a miss hid a jump, the angle that it started from may have been a frozen one.
   is_from_other_end = learned.travel.is_at(goal.opposite(), from) and not run.may_have_jumped
@@ -270,9 +247,8 @@ fn drive_home(
     :fault(problem) => failed(problem, run.has_moved)
   }
 
-  last_turn = LastTurn { away_from: goal.opposite(), angle: run.angle }
   was_interrupted = ending is :fault(:door_open | :no_reading | :sensor_jumped | :too_slow)
-  Drive { outcome, last_turn, was_interrupted }
+  Drive { ..home.end_with(outcome), was_interrupted }
 }
 
 // Makes one stroke toward a goal that's this many steps away.
@@ -283,7 +259,7 @@ fn run_toward(
   distance: Int,
   learned: Profile,
   limits: Limits,
-) -> (Stroke, Ending) {
+) -> Leg {
   proved require push is not :firm or goal is :unlocked
   proved require distance <= travel.max_steps + overshoot_steps
   claim before Motor.wait_tick { force.is_gentle(push, learned, limits) }
@@ -298,7 +274,29 @@ fn run_toward(
     door: door_rule(goal, push),
   }
 
-  stroke.run(plan, angle => learned.limit_for(push, goal, angle, limits))
+  (run, ending) = stroke.run(plan, angle => learned.limit_for(push, goal, angle, limits))
+  Leg { away_from: goal.opposite(), run, ending }
+}
+
+// Makes one stroke away from the goal, with the ordinary limits. With no steps to go, it still
+// eases off for a tick.
+fn run_away(
+  goal: End,
+  from: Angle,
+  learned: Profile,
+  limits: Limits,
+  max_steps: Int,
+  enough_ticks: Size? = none,
+) -> Leg {
+  proved require max_steps <= stroke.max_stroke_steps
+  claim before Motor.wait_tick { force.is_gentle(:ordinary, learned, limits) }
+  claim Motor.wait_tick.calls.size <= max_away_ticks + 1
+  claim last Motor.turn(way) returned _ and way != learned.travel.direction_to(goal)
+
+  direction = learned.travel.direction_to(goal.opposite())
+  plan = Plan { direction, from, max_steps, max_ticks: max_away_ticks, enough_ticks }
+  (run, ending) = stroke.run(plan, angle => learned.limit_at(goal.opposite(), angle, limits))
+  Leg { away_from: goal, run, ending }
 }
 
 // A fast motor can wind a springy stop up past the overshoot before two readings have shown it. So
@@ -321,38 +319,18 @@ fn back_off(
   retried: Jam? = none,
 ) -> Drive {
   gained = retried?.steps_gained(jammed.furthest, learned.travel)
-  (retreat, ending) = run_away(goal, jammed.furthest, learned, limits, gained else back_off_steps)
-  has_moved = jammed.has_moved or retreat.has_moved
-  outcome = match ending {
+  retreat = run_away(goal, jammed.furthest, learned, limits, gained else back_off_steps)
+  has_moved = jammed.has_moved or retreat.run.has_moved
+  outcome = match retreat.ending {
     :fault(problem) if problem.casts_doubt() => failed(problem, has_moved)
     _ => failed(:jammed, has_moved)
   }
 
-  Drive { outcome, last_turn: LastTurn { away_from: goal, angle: retreat.angle } }
+  retreat.end_with(outcome)
 }
 
 fn failed(problem: Problem, has_moved: Bool) -> Outcome {
   if has_moved { :stopped(problem) } else { :stuck(problem) }
-}
-
-// Makes one stroke away from the goal, with the ordinary limits. With no steps to go, it still
-// eases off for a tick.
-fn run_away(
-  goal: End,
-  from: Angle,
-  learned: Profile,
-  limits: Limits,
-  max_steps: Int,
-  enough_ticks: Size? = none,
-) -> (Stroke, Ending) {
-  proved require max_steps <= stroke.max_stroke_steps
-  claim before Motor.wait_tick { force.is_gentle(:ordinary, learned, limits) }
-  claim Motor.wait_tick.calls.size <= max_away_ticks + 1
-  claim last Motor.turn(way) returned _ and way != learned.travel.direction_to(goal)
-
-  direction = learned.travel.direction_to(goal.opposite())
-  plan = Plan { direction, from, max_steps, max_ticks: max_away_ticks, enough_ticks }
-  stroke.run(plan, angle => learned.limit_at(goal.opposite(), angle, limits))
 }
 
 // A worker may push the door open as soon as the bolt is clear, so unlocking carries on. A refit's
