@@ -22,7 +22,7 @@ import ./driver/problem
 import ./driver/profile { Profile, Push }
 import ./driver/retry { Retries }
 import ./driver/saved { Saved }
-import ./driver/stroke { DoorRule, Efforts }
+import ./driver/stroke { DoorRule, Efforts, Pass }
 import ./driver/travel { End, Travel }
 import ./motor { Angle, Direction, Motor, Reading, tick_ms }
 

@@ -2,9 +2,6 @@
 
 part of carelock
 
-// One pass of a refit, and where the thumb turn came to rest after it.
-data Pass { end: Angle, efforts: Efforts }
-
 // Why a refit's passes didn't all succeed, and whether the motor may still withdraw the bolt.
 data Setback { report: Report, may_put_back: Bool }
 

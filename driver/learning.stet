@@ -5,7 +5,7 @@ import ../motor { Angle, Direction, Motor, Reading }
 import ./force
 import ./problem { Problem }
 import ./profile { Limits, Profile, middle }
-import ./stroke { DoorRule, Efforts, Ending, Plan, Stroke }
+import ./stroke { DoorRule, Ending, Pass, Plan, Stroke }
 import ./travel { Travel, overshoot_steps }
 
 // A hand may leave the thumb turn this many steps from where the motor does.
@@ -18,9 +18,6 @@ const max_wind_steps = hand_slack_steps + overshoot_steps + 1
 const rest_readings = 16
 
 const max_pass_ticks = stroke.max_stroke_ticks + stroke.settle_ticks + rest_readings - 1
-
-// One stroke to a stop, and where the thumb turn came to rest after it.
-data Pass { end: Angle, efforts: Efforts }
 
 // Starts from where a hand threw the bolt, visits each end four times, and leaves the bolt
 // withdrawn.
@@ -122,7 +119,7 @@ fn run_to_stop(direction: Direction, from: Angle, limits: Limits) -> Pass {
 }
 
 fn run_once(direction: Direction, from: Angle, max_steps: Int, limits: Limits) -> (Stroke, Ending) {
-  require max_steps <= 247
+  require max_steps <= stroke.max_stroke_steps
   claim before Motor.wait_tick { force.is_within(limits.max_current) }
   claim Motor.wait_tick.calls.size <= stroke.max_stroke_ticks
 

@@ -274,7 +274,7 @@ fn run_toward(
     door: door_rule(goal, push),
   }
 
-  (run, ending) = stroke.run(plan, angle => learned.limit_for(push, goal, angle, limits))
+  (run, ending) = stroke.run(plan, angle => learned.limit_for_push(push, goal, angle, limits))
   Leg { away_from: goal.opposite(), run, ending }
 }
 
@@ -295,7 +295,7 @@ fn run_away(
 
   direction = learned.travel.direction_to(goal.opposite())
   plan = Plan { direction, from, max_steps, max_ticks: max_away_ticks, enough_ticks }
-  (run, ending) = stroke.run(plan, angle => learned.limit_at(goal.opposite(), angle, limits))
+  (run, ending) = stroke.run(plan, angle => learned.ordinary_limit(goal.opposite(), angle, limits))
   Leg { away_from: goal, run, ending }
 }
 

@@ -59,8 +59,16 @@ pub fn Profile.from_measured(travel: Travel, locking: Efforts, unlocking: Effort
   )
 }
 
-// Returns the most effort that isn't a jam.
-pub fn Profile.limit_at(self, goal: End, angle: Angle, limits: Limits) -> Milliamps {
+fn Profile.normal_toward(self, goal: End) -> edit Efforts {
+  if goal is :locked { @locking } else { @unlocking }
+}
+
+fn Profile.learned_toward(self, goal: End) -> Efforts {
+  if goal is :locked { @learned_locking } else { @learned_unlocking }
+}
+
+// Returns the most effort that isn't a jam in an ordinary movement.
+pub fn Profile.ordinary_limit(self, goal: End, angle: Angle, limits: Limits) -> Milliamps {
   claim result <= limits.max_current
 
   var normal = highest_near(@locking, angle)
@@ -74,14 +82,20 @@ pub fn Profile.limit_at(self, goal: End, angle: Angle, limits: Limits) -> Millia
   u16(min(normal + normal / 4 + limits.margin, Int(ceiling(goal, limits))))
 }
 
-// Like `limit_at`, for a movement that may push harder than is normal.
-pub fn Profile.limit_for(self, push: Push, goal: End, angle: Angle, limits: Limits) -> Milliamps {
+// Returns the most effort that isn't a jam for this push, which may be above the ordinary limit.
+pub fn Profile.limit_for_push(
+  self,
+  push: Push,
+  goal: End,
+  angle: Angle,
+  limits: Limits,
+) -> Milliamps {
   if push is :refitting { return ceiling(goal, limits) }
 
   // A firm unlock eases off at the end, since a tired battery may never reach the ceiling.
   is_on_its_way = @travel.steps_to(goal, angle) is some(steps) and steps > 0
   if push is :firm and is_on_its_way { return ceiling(goal, limits) }
-  @limit_at(goal, angle, limits)
+  @ordinary_limit(goal, angle, limits)
 }
 
 // Whether the motor may use the normal effort at every angle, with a little to spare for noise.
@@ -121,12 +135,14 @@ fn highest_near(efforts: Efforts, angle: Angle) -> Int {
 // Whatever has been learned, an effort that the motor would use to lock a door is one that it would
 // use to unlock it.
 pub proof fn unlocks_as_hard_as_it_locks(profile: Profile, angle: Angle, limits: Limits) {
-  claim profile.limit_at(:unlocked, angle, limits) >= profile.limit_at(:locked, angle, limits)
+  claim profile.ordinary_limit(:unlocked, angle, limits)
+    >= profile.ordinary_limit(:locked, angle, limits)
 }
 
 // Whatever has happened since, an effort that wasn't a jam straight after learning isn't one now.
 pub proof fn allows_what_it_learned(profile: Profile, goal: End, angle: Angle, limits: Limits) {
-  claim profile.limit_at(goal, angle, limits) >= profile.as_learned().limit_at(goal, angle, limits)
+  claim profile.ordinary_limit(goal, angle, limits)
+    >= profile.as_learned().ordinary_limit(goal, angle, limits)
 }
 
 pub spec fn Profile.as_learned(self) -> Profile {
@@ -144,8 +160,8 @@ pub fn Profile.adapt(edit self, goal: End, steps_moved: Int, measured: Efforts) 
   end = @travel.angle_of(goal)
   furthest_back = min(steps_moved, @travel.steps()) + overshoot_steps
 
-  learned = if goal is :locked { @learned_locking } else { @learned_unlocking }
-  edit efforts = if goal is :locked { @locking } else { @unlocking }
+  learned = @learned_toward(goal)
+  edit efforts = @normal_toward(goal)
   for before in -overshoot_steps..=furthest_back {
     angle = direction.advance(end, -before)
     efforts[angle] = max(adapted(efforts[angle], filled[angle]), learned[angle])
@@ -169,8 +185,8 @@ pub fn Profile.refitted(self, throws: [Efforts; 3], withdrawals: [Efforts; 3]) -
 }
 
 fn Profile.normal_from(self, goal: End, passes: [Efforts; 3]) -> Efforts {
-  normal = if goal is :locked { @locking } else { @unlocking }
-  learned = if goal is :locked { @learned_locking } else { @learned_unlocking }
+  normal = @normal_toward(goal)
+  learned = @learned_toward(goal)
 
   // A fast motor on a short lock can finish a pass within its inrush, which teaches nothing.
   var efforts = middle(

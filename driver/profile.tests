@@ -26,19 +26,19 @@ test "a direction with no measurements makes no profile" {
 }
 
 test "the limit follows the angle and the direction, up to the most that's allowed" {
-  expect sample().limit_at(:locked, 15, Limits {}) == 650
-  expect sample().limit_at(:locked, 16, Limits {}) == 450
-  expect sample().limit_at(:unlocked, 9, Limits {}) == 400
-  expect sample().limit_at(:unlocked, 11, Limits {}) == 650
-  expect sample().limit_at(:locked, 15, Limits { max_current: 640 }) == 560
-  expect sample().limit_at(:unlocked, 15, Limits { margin: 65_535 }) == 900
+  expect sample().ordinary_limit(:locked, 15, Limits {}) == 650
+  expect sample().ordinary_limit(:locked, 16, Limits {}) == 450
+  expect sample().ordinary_limit(:unlocked, 9, Limits {}) == 400
+  expect sample().ordinary_limit(:unlocked, 11, Limits {}) == 650
+  expect sample().ordinary_limit(:locked, 15, Limits { max_current: 640 }) == 560
+  expect sample().ordinary_limit(:unlocked, 15, Limits { margin: 65_535 }) == 900
 }
 
 test "a latch that only unlocking has to pull doesn't raise the limit for locking" {
   var profile = sample()
   profile.unlocking[10] = 400
-  expect profile.limit_at(:unlocked, 10, Limits {}) == 650
-  expect profile.limit_at(:locked, 10, Limits {}) == 400
+  expect profile.ordinary_limit(:unlocked, 10, Limits {}) == 650
+  expect profile.ordinary_limit(:locked, 10, Limits {}) == 400
 }
 
 test "a profile has to leave a little room below the most that each direction may use" {
@@ -81,7 +81,8 @@ test "no movements bring a limit below what it was after learning" (
   for (goal, steps, effort) in movements { profile.adapt(goal, steps, [effort; 256]) }
   for goal in End.all {
     for angle in u8(7)..=21 {
-      expect profile.limit_at(goal, angle, Limits {}) >= learned.limit_at(goal, angle, Limits {})
+      expect profile.ordinary_limit(goal, angle, Limits {})
+        >= learned.ordinary_limit(goal, angle, Limits {})
     }
   }
 }

@@ -31,6 +31,9 @@ pub const max_stroke_steps = 255 - 2 * max_steps_per_tick
 // The effort at each angle, or 0 where there's none on record.
 pub type Efforts = [Milliamps; 256]
 
+// One stroke to a stop, in learning or a refit, and where the thumb turn came to rest after it.
+pub data Pass { end: Angle, efforts: Efforts }
+
 pub type DoorRule = must_be_shut | must_be_open | either
 
 pub data Plan {
@@ -98,7 +101,7 @@ pub fn run(plan: Plan, limit_at: pure fn(Angle) -> Milliamps) -> (Stroke, Ending
     invariant stroke.angle == angle_before(plan.from, Motor.read.calls, tick)
     invariant stroke.furthest == plan.from or was_read_at(stroke.furthest)
     invariant if stroke.has_moved { was_read_far_from(plan.from) }
-    invariant plan.direction.steps(plan.from, stroke.furthest) <= 246
+    invariant plan.direction.steps(plan.from, stroke.furthest) < max_stroke_steps
     invariant plan.direction.steps(stroke.angle, stroke.furthest) < turned_back_steps
     invariant tick == 0
       or stroke.has_just_missed(tick)

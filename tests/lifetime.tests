@@ -447,8 +447,8 @@ test "with a sensor that's frozen near its end, a bolt that's asked to stay ther
 
     // Both ways are judged by the frozen angle's limits, and the motor has to yield to a stretch
     // that let the run-up through but is a jam on the way home.
-    limit_home = F64(learned.limit_at(goal, angle, home.driver.limits))
-    limit_away = F64(learned.limit_at(goal.opposite(), angle, home.driver.limits))
+    limit_home = F64(learned.ordinary_limit(goal, angle, home.driver.limits))
+    limit_away = F64(learned.ordinary_limit(goal.opposite(), angle, home.driver.limits))
     if limit_home - 15.0 < highest < limit_away + 30.0 { continue }
 
     var tried = copy home
