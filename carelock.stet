@@ -12,7 +12,7 @@ pub module
 // `must not panic` would also cover the simulator, which panics on purpose.
 must only panic explicitly
 
-part calls/attempt, calls/check, calls/refit, calls/terms
+part calls/attempt, calls/check, calls/put_back, calls/refit, calls/refit_proof, calls/terms
 
 import ./driver/doubt { Doubt }
 import ./driver/force
@@ -174,24 +174,24 @@ pub fn Driver.unlock_firmly(edit self) -> Report uses Motor {
 // the bolt three times. The first problem ends that, and leaves the profile as it was. A bolt
 // that's then out is put back, if it can be.
 pub fn Driver.refit(edit self) -> Report uses Motor {
-  claim before Motor.engage_clutch {
-    Driver.pass failed _ or (last Motor.read returned some(seen) and seen.is_door_shut)
-  }
-
+  // It starts only from unlocked, makes each pass with the door shut, and moves nothing if refused.
   claim before Motor.engage_clutch {
     Motor.engage_clutch called or (old self).is_borne_out(:unlocked)
   }
 
+  claim before Motor.engage_clutch {
+    Driver.pass failed _ or (last Motor.read returned some(seen) and seen.is_door_shut)
+  }
+
   claim if result.problem is some(:not_learned | :not_unlocked) { Motor.engage_clutch never called }
   claim Driver.pass called or (Motor.engage_clutch never called and Motor.turn never called)
+
+  // It succeeds only after six good passes, on a door that isn't too stiff.
   claim if result.problem is none { door_stayed_shut() and has_made_passes(6) }
   claim if result.problem is none { @profile is some(learned) and learned.is_within(@limits) }
-  claim before Motor.wait_tick { (old self).is_gentle(:refitting) }
-  claim before Driver.pass { Driver.pass never failed }
-  claim Motor.wait_tick.calls.size * tick_ms <= 80_000
-  claim not @may_unlock_firmly
 
   // A pass that failed is followed only by putting the bolt back, once, if it allows that.
+  claim before Driver.pass { Driver.pass never failed }
   claim every Driver.pass failed setback { setback.may_put_back == (Driver.put_back called) }
   claim every Driver.pass(_, goal) failed setback {
     if goal is :unlocked and may_be_a_snag(setback.report.problem) { not setback.may_put_back }
@@ -210,7 +210,7 @@ pub fn Driver.refit(edit self) -> Report uses Motor {
   claim Driver.put_back called
     or after Driver.pass failed setback { result == setback.report and Motor.turn never called }
 
-  // These are as in `unlock`. Where the bolt was put back, each movement has its own claims.
+  // It reports as `unlock` does. Where the bolt was put back, each movement has its own claims.
   claim @is_true_report(:unlocked, result, old self)
   claim Driver.withdraw called or @doubt_follows(result.problem, old @doubt, :unlocked)
   claim Driver.withdraw called or stroke.reports_doubt(result.problem)
@@ -225,14 +225,13 @@ pub fn Driver.refit(edit self) -> Report uses Motor {
     failed.problem is not some(:no_reading) or force.has_missed_twice_running()
   }
 
+  claim not @may_unlock_firmly
+  claim before Motor.wait_tick { (old self).is_gentle(:refitting) }
+  claim Motor.wait_tick.calls.size * tick_ms <= 80_000
   claim terminates
 
   @may_unlock_firmly = false
   refitted = @measure_afresh() catch setback {
-    prove after Motor.turn returned _ { Motor.stop called }
-    prove @doubt is not :trusted or not Motor.turn called or stroke.angle_changed()
-    prove @limits == old @limits and @profile == old @profile
-    prove if setback.report.problem is some(:no_reading) { force.has_missed_twice_running() }
     return if setback.may_put_back { @put_back(setback.report) } else { setback.report }
   }
 
