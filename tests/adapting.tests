@@ -111,11 +111,11 @@ test "the normal effort comes back down once a door stops rubbing" {
 
 test "a short movement changes the profile only near its own path" {
   var home = installed()
-  before = home.driver.profile else panic("the lock was learned")
+  before = home.profile()
   home.door.rubbing = 100.0
   home.door.turn_by_hand(70.0)
   expect home.lock() == locked
 
-  after = home.driver.profile else panic("the lock was learned")
+  after = home.profile()
   expect after.locking[..8] == before.locking[..8] and after.locking[15] > before.locking[15]
 }

@@ -1,5 +1,5 @@
-import ../simulator { Door, Hand }
-import ./helpers { Misses, installed, locked, uncertain, unlocked }
+import ../simulator { Hand }
+import ./helpers { Misses, installed, locked, short_door, uncertain, unlocked }
 
 test "a sensor that's frozen at the locked end isn't believed once the bolt has moved unseen" {
   var home = installed()
@@ -151,9 +151,7 @@ test "learning raises a doubt if the sensor fails it, and removes one if it work
 }
 
 test "learning that withdraws a short bolt unseen doesn't leave it looking locked" {
-  var door = Door.new()
-  door.travel = 52.0
-  var home = installed(door)
+  var home = installed(short_door())
   home.door.is_shut = false
   home.door.turn_by_hand(52.0)
   home.door.sensor = :frozen(9)
@@ -175,8 +173,7 @@ test "missed readings raise no doubt, once the angle has moved" {
 }
 
 test "a frozen sensor that thaws during a miss doesn't clear a shift that was caught" {
-  var door = Door.new()
-  door.travel = 52.0
+  var door = short_door()
   door.locking = :counterclockwise
   door.friction = 20.0
   door.degrees_per_second = 250.0
@@ -186,7 +183,7 @@ test "a frozen sensor that thaws during a miss doesn't clear a shift that was ca
   expect home.lock() == uncertain(:out_of_range)
 
   // It shows the unlocked end until it thaws, and then the locked end with the bolt on the frame.
-  learned = home.driver.profile else panic("the lock was learned")
+  learned = home.profile()
   home.door.turn_by_hand(0.0)
   home.door.frame_at = 52.0 - 28.125
   home.door.sensor = :frozen(learned.travel.unlocked_at)

@@ -1,4 +1,7 @@
+// What the tests share: a driver that's fitted to a simulated door, and ways to watch it.
+
 import ../carelock { Driver, Limits, Problem, Report, State }
+import ../driver/profile { Profile }
 import ../motor { Direction, Motor, Reading, tick_ms }
 import ../simulator { Door }
 
@@ -6,6 +9,37 @@ pub const locked = Report { state: :locked, problem: none }
 pub const unlocked = Report { state: :unlocked, problem: none }
 
 pub fn uncertain(problem: Problem) -> Report { Report { state: :uncertain, problem } }
+
+// One step of the sensor.
+pub const step_degrees = 5.625
+
+// What the simulated motor draws with nothing to move.
+pub const idle_current = 80.0
+
+// The most that a door takes without its rubbing. Its friction doubles in the middle of the travel.
+pub fn own_effort(door: Door) -> F64 { idle_current + 2.0 * door.friction }
+
+pub fn door_with_travel(travel: F64, seed: Int = 0) -> Door {
+  var door = Door.new(seed)
+  door.travel = travel
+  door
+}
+
+// Its bolt travels little more than the least that can be learned.
+pub fn short_door(seed: Int = 0) -> Door { door_with_travel(52.0, seed) }
+
+// The motor can wind its stops up by several steps.
+pub fn springy_door() -> Door {
+  var door = Door.new()
+  door.stiffness = 30.0
+  door
+}
+
+pub fn fast_springy_door() -> Door {
+  var door = springy_door()
+  door.degrees_per_second = 800.0
+  door
+}
 
 // Misses the readings at these places in a count that starts again after `period`.
 pub data Misses { at: List<Int> = [], period: Int = 1_000_000, reads: Int = 0 }
@@ -79,6 +113,13 @@ pub fn swollen() -> Home {
   home
 }
 
+// Returns a home with the longest lock, whose motor only just has time to cross it.
+pub fn longest_and_slowest() -> Home {
+  var home = installed(door_with_travel(1260.0))
+  home.door.degrees_per_second = 152.0
+  home
+}
+
 // Checks that the profile is left as it was.
 pub fn failed_refit(edit home: Home) -> Report {
   before = home.driver.profile
@@ -128,6 +169,23 @@ pub fn Home.call(edit self, call: Call) -> Report {
   @expect_free()
   report
 }
+
+// What a call took: the time awake, the time spent pressing and the number of readings.
+pub data Rehearsal { ms: Int, pressing_ms: Int, reads: Int }
+
+// Makes a call on a copy of this home, so that a test can time a mishap within it.
+pub fn Home.rehearse(self, call: Call, expected: Report?) -> Rehearsal {
+  var stand_in = copy self
+  report = stand_in.call(call)
+  expect expected is none or report == expected
+  Rehearsal {
+    ms: stand_in.door.awake_ms - @door.awake_ms,
+    pressing_ms: stand_in.door.pressing_ms - @door.pressing_ms,
+    reads: stand_in.misses.reads - @misses.reads,
+  }
+}
+
+pub fn Home.profile(self) -> Profile { @driver.profile else panic("the lock was learned") }
 
 pub fn Home.status(edit self) -> State {
   with Motor = edit @door { @driver.status() }

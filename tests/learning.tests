@@ -1,7 +1,7 @@
+import ../carelock { Problem, State }
 import ../motor { Direction, Motor, Reading }
 import ../simulator { Door, Event, Sensor }
-import ../carelock { Problem, State }
-import ./helpers { fitted, installed, locked, unlocked }
+import ./helpers { door_with_travel, fitted, installed, locked, unlocked }
 
 test "short and long locks are learned, either way round and across the sensor's zero" {
   var door = Door.new()
@@ -74,9 +74,7 @@ test "a travel that the sensor can't follow is refused" {
     (3000.0, :travel_too_long),
   )
 
-  var door = Door.new()
-  door.travel = travel
-  var home = fitted(door)
+  var home = fitted(door_with_travel(travel))
   expect home.learning_problem() == problem
 }
 
@@ -152,7 +150,7 @@ test "something that drags on any one pass isn't learned as normal" {
   }
 
   // The lock's own effort is at most 280 mA, and the noise is 15.
-  learned = home.driver.profile else panic("the lock was learned")
+  learned = home.profile()
   expect drag.starts == 8
   expect learned.locking.all(effort => effort <= 295)
     and learned.unlocking.all(effort => effort <= 295)

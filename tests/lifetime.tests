@@ -4,13 +4,16 @@ import ../carelock { Report, State }
 import ../driver/travel { End }
 import ../motor { Direction, Motor, Reading }
 import ../simulator { Door, Hand }
-import ./helpers { Call, Home, Recorder, Misses, fitted, installed, locked, uncertain, unlocked }
+import ./helpers {
+  Call, Home, Misses, Recorder, fitted, idle_current, installed, locked, own_effort, step_degrees,
+  uncertain, unlocked,
+}
 
 // One step of the sensor, and its noise on either side.
-const resolution = 5.625 + 1.0
+const resolution = step_degrees + 1.0
 
 // Five steps, which is more than winding up at an end can make up for.
-const plain_shift = 5.0 * 5.625
+const plain_shift = 5.0 * step_degrees
 
 type Percent = Int where 0 <= it <= 100
 type Run = Int where 1 <= it <= 12
@@ -35,6 +38,12 @@ fn Build.door(self) -> Door {
   door.sensor_zero = F64(@sensor_zero) / 10.0
   door.friction = 20.0 + 2.0 * F64(@friction)
   door.degrees_per_second = 250.0 + 2.0 * F64(@speed)
+  door
+}
+
+// Cuts the travel to 115 degrees at most, for a test that makes very many calls.
+fn shortened(take door: Door) -> Door {
+  door.travel = 52.0 + door.travel / 20.0
   door
 }
 
@@ -119,11 +128,15 @@ fn Build.springy_door(self, springs: Springs) -> Door {
 }
 
 // Returns none if learning refuses the lock.
-fn Build.install_springy(self, springs: Springs) -> Home? {
-  var home = fitted(@springy_door(springs))
+fn installed_if_learned(take door: Door) -> Home? {
+  var home = fitted(door)
   if home.learning_problem() is not none { return none }
   home.door.is_shut = true
   home
+}
+
+fn Build.install_springy(self, springs: Springs) -> Home? {
+  installed_if_learned(@springy_door(springs))
 }
 
 test "however fast the motor and springy the stops, a lock works if it was learned" (
@@ -188,8 +201,7 @@ test "a lock that's as it was learned works, however light its movements have be
   first: LightSpell,
   second: LightSpell,
 ) {
-  var door = build.door()
-  door.travel = 52.0 + door.travel / 20.0  // A short lock makes many visits quick to run.
+  door = shortened(build.door())
   var home = installed(door)
   for spell in [first, second] {
     home.door.friction = door.friction - share(door.friction, spell.eased_by)
@@ -221,7 +233,7 @@ test "a swelling door that the motor has locked is one that it can unlock, whoev
 
 // The lock's own effort is at most 520 mA, and this adds rubbing up to a total of `most`.
 fn swell(edit home: Home, part: Percent, most: F64) {
-  home.door.rubbing = share(most - 80.0 - 2.0 * home.door.friction, part)
+  home.door.rubbing = share(most - own_effort(home.door), part)
 }
 
 test "two tries open any door that takes less than the most current" (
@@ -255,9 +267,7 @@ test "any swollen door that isn't too stiff is refitted, and then works" (
 test "help for up to a pass, at any time in a refit, isn't learned" (build: Build, from: Percent) {
   var home = build.install()
   swell(edit home, 100, 735.0)
-  var unhelped = copy home
-  expect unhelped.refit() == unlocked
-  refit_ms = unhelped.door.awake_ms - home.door.awake_ms
+  refit_ms = home.rehearse(:refit, unlocked).ms
   from_ms = refit_ms * from / 100
   home.door.schedule(from_ms, :hand(:helping))
   home.door.schedule(from_ms + refit_ms / 6, :hand(:away))
@@ -331,7 +341,7 @@ test "a refit pushes once on any snag, however the driver comes to notice it" (
   home.door.stall_current = 1600.0 - share(790.0, battery)
 
   // A withdrawal that runs out of time wasn't ended by the snag, so another follows it.
-  load = (80.0 + 2.0 * home.door.friction) / home.door.stall_current
+  load = own_effort(home.door) / home.door.stall_current
   if home.door.travel > 9.0 * home.door.degrees_per_second * (1.0 - load) { return }
 
   for out_by in [share(30.0, part), share(home.door.travel - resolution, part)] {
@@ -363,16 +373,14 @@ test "a door that opens at any time in a refit can be shut again" (
   var home = build.install_springy(springs) else return
   if answers is some(runs) { home.misses = single_misses(runs) }
   swell(edit home, rubbing, 735.0)
-  var rehearsal = copy home
-  expect rehearsal.refit() == unlocked
-  home.door.schedule((rehearsal.door.awake_ms - home.door.awake_ms) * when / 100, :door_opens)
+  home.door.schedule(home.rehearse(:refit, unlocked).ms * when / 100, :door_opens)
   expect home.refit().problem == :door_open and home.door.bolt < resolution
 }
 
 test "no frame that the sensor can tell from the end passes for it" {
   for seed in 0..60 {
     var door = Door.new(seed)
-    door.sensor_zero = F64(seed) * 5.625 / 60.0
+    door.sensor_zero = F64(seed) * step_degrees / 60.0
     var home = installed(door)
     for short_by in [resolution, 8.0, 12.0, 45.0, 89.0] {
       home.door.frame_at = 90.0 - short_by
@@ -385,13 +393,6 @@ test "no frame that the sensor can tell from the end passes for it" {
   }
 }
 
-// A lock of up to 115 degrees, so that a call is quick to run again for each of its ticks.
-fn Build.install_short(self) -> Home {
-  var door = @door()
-  door.travel = 52.0 + door.travel / 20.0
-  installed(door)
-}
-
 test "whenever a sensor sticks in a call, it can't show the end that the motor turned away from" (
   build: Build,
   call: Call,
@@ -400,7 +401,7 @@ test "whenever a sensor sticks in a call, it can't show the end that the motor t
   is_shut: Bool,
   stuck_at: End,
 ) {
-  var home = build.install_short()
+  var home = installed(shortened(build.door()))
   if call is :unlock | :unlock_firmly {
     home.door.turn_by_hand(home.door.travel)
     home.door.is_shut = is_shut
@@ -412,11 +413,9 @@ test "whenever a sensor sticks in a call, it can't show the end that the motor t
   // A firm unlock that has no leave doesn't run the motor.
   if call is :unlock_firmly and home.unlock().problem != :jammed { return }
 
-  learned = home.driver.profile else panic("the lock was learned")
-  var rehearsal = copy home
-  _ = rehearsal.call(call)
-
-  for ms in 10..=min(rehearsal.door.awake_ms - home.door.awake_ms, 1000) by 10 {
+  learned = home.profile()
+  call_ms = home.rehearse(call, expected: none).ms
+  for ms in 10..=min(call_ms, 1000) by 10 {
     var tried = copy home
     tried.door.schedule(ms, :sensor(:frozen(learned.travel.angle_of(stuck_at))))
     report = tried.call(call)
@@ -440,8 +439,8 @@ test "with a sensor that's frozen near its end, a bolt that's asked to stay ther
   }
 
   home.door.turn_by_hand(if goal is :locked { home.door.travel } else { 0.0 })
-  learned = home.driver.profile else panic("the lock was learned")
-  highest = 80.0 + 2.0 * home.door.friction + home.door.rubbing
+  learned = home.profile()
+  highest = own_effort(home.door) + home.door.rubbing
   for steps_past in -2..=3 {
     angle = learned.travel.direction_to(goal).advance(learned.travel.angle_of(goal), steps_past)
 
@@ -466,7 +465,7 @@ fn expect_retries_stay_put(edit home: Home) {
   first = home.door.bolt
   for _ in 0..20 {
     _ = home.lock()
-    expect (home.door.bolt - first).abs() <= 3.0 * 5.625
+    expect (home.door.bolt - first).abs() <= 3.0 * step_degrees
   }
 }
 
@@ -479,10 +478,8 @@ test "retries leave the bolt near its first jam, on any door that has plainly sw
   growth: Percent,
 ) {
   var door = build.springy_door(springs)
-  if is_short { door.travel = 52.0 + door.travel / 20.0 }
-  var home = fitted(door)
-  if home.learning_problem() is not none { return }
-  home.door.is_shut = true
+  if is_short { door = shortened(door) }
+  var home = installed_if_learned(door) else return
   if refitted_at is some(part) {
     swell(edit home, part, 735.0)
     expect home.refit() == unlocked
@@ -491,9 +488,9 @@ test "retries leave the bolt near its first jam, on any door that has plainly sw
   // A rub that's within noise of the limit may not be a jam on the next try. This one is clear of
   // it even at the locked end, where the lock's own friction is least. It takes up to 1,400 mA,
   // since a motor that's all but stalled can't back off.
-  highest = 80.0 + 2.0 * home.door.friction + home.door.rubbing
-  least = 1.25 * highest + 200.0 - (80.0 + home.door.friction)
-  most = 1400.0 - (80.0 + 2.0 * home.door.friction)
+  highest = own_effort(home.door) + home.door.rubbing
+  least = 1.25 * highest + 200.0 - (idle_current + home.door.friction)
+  most = 1400.0 - own_effort(home.door)
   home.door.rubbing = least + share(most - least, growth)
   home.door.turn_by_hand(share(home.door.travel, start))
   expect_retries_stay_put(edit home)
@@ -555,7 +552,7 @@ test "the rules hold through any history" (build: Build, steps: List<Step>) {
   history.live_through(steps)
 }
 
-test "they hold for a fast or springy lock too" (
+test "the rules hold through any history of a fast or springy lock" (
   build: Build,
   springs: Springs,
   steps: List<Step>,
@@ -564,7 +561,7 @@ test "they hold for a fast or springy lock too" (
   history.live_through(steps)
 }
 
-test "they hold when a frozen sensor lets the motor wind a soft stop up each way" {
+test "the rules hold when a frozen sensor lets the motor wind a soft stop up each way" {
   build = Build {
     travel: 520,
     locking: :clockwise,
@@ -579,7 +576,7 @@ test "they hold when a frozen sensor lets the motor wind a soft stop up each way
   history.live_through([:frame(0), :freezes(12, 0)])
 }
 
-test "they hold when a hand lets a working sensor's motor wind one soft stop up for over 200 ms" {
+test "the rules hold when a hand lets a working sensor's motor wind one soft stop up for over 200 ms" {
   var door = Door.new()
   door.friction = 220.0
   door.degrees_per_second = 250.0
@@ -749,7 +746,7 @@ fn History.take_step(edit self, step: Step) {
     }
     :misses(answers) => @home.misses = answers.map(runs => single_misses(runs)) else Misses {}
     :freezes(frozen_at, turned_to) => {
-      learned = @home.driver.profile else panic("the lock was learned")
+      learned = @home.profile()
       steps = learned.travel.steps() * frozen_at / 100
       @home.door.sensor = :frozen(learned.travel.locking.advance(learned.travel.unlocked_at, steps))
       @has_run_since_freezing = false
@@ -844,13 +841,13 @@ fn most_pressing_ms(door: Door) -> F64 {
 // that long to show a jam. Each has to wind up to this lock's own limit, and then be read twice.
 fn ordinary_press_ms(home: Home) -> F64 {
   door = home.door
-  learned = home.driver.profile else panic("the lock was learned")
+  learned = home.profile()
   normal = (learned.locking[..] + learned.unlocking[..]).max() else panic("there are efforts")
   limit = min(1.25 * F64(normal) + 150.0, 900.0) + door.current_noise
 
   // A hand that takes the friction off leaves more to wind up.
   may_be_helped = door.hand is :helping or door.events.any(((_, due)) => due is :hand(:helping))
-  moving = if may_be_helped { 80.0 } else { 80.0 + door.friction }
+  moving = if may_be_helped { idle_current } else { idle_current + door.friction }
   degrees = (limit - moving) / door.stiffness
   slowest = door.degrees_per_second * (1.0 - limit / 1600.0)
   1000.0 * degrees / slowest + if home.misses.at.is_empty() { 20.0 } else { 40.0 }

@@ -1,7 +1,7 @@
 import ../carelock { Report }
 import ../motor { Direction }
 import ../simulator { Door, Hand, Sensor }
-import ./helpers { fitted, installed, locked, uncertain, unlocked }
+import ./helpers { fitted, installed, locked, short_door, uncertain, unlocked }
 
 test "it locks and unlocks, from wherever the resident left the bolt" {
   var door = Door.new()
@@ -27,8 +27,7 @@ test "a quarter turn takes under half a second, and checking a thrown bolt takes
 }
 
 test "a bolt that a hand left where the sensor flickers into the end is pressed home" {
-  var door = Door.new(8)
-  door.travel = 52.0
+  var door = short_door(8)
   door.locking = :counterclockwise
   door.sensor_zero = 0.5
   var home = installed(door)
@@ -52,9 +51,7 @@ test "a bolt that's home is confirmed, though the sensor flickers short now and 
 test "the check after an arrival outlasts seven missed or short readings, and not eight" {
   var home = installed()
   home.door.angle_noise = 0.0
-  var rehearsal = copy home
-  expect rehearsal.lock() == locked
-  check_ms = rehearsal.door.awake_ms - home.door.awake_ms
+  check_ms = home.rehearse(:lock, locked).ms
 
   bad_readings = each(1..=8)
   home.door.schedule(check_ms, :sensor(each(Sensor.silent, :shifted(-6.0))))

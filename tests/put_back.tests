@@ -1,8 +1,11 @@
 // What a refit does with a bolt that a failed pass has left out.
 
 import ../carelock { Problem, Report }
-import ../simulator { Door, Hand }
-import ./helpers { Home, Misses, failed_refit, installed, swollen, uncertain, unlocked }
+import ../simulator { Hand }
+import ./helpers {
+  Home, Misses, failed_refit, installed, longest_and_slowest, springy_door, step_degrees, swollen,
+  uncertain, unlocked,
+}
 
 fn expect_put_back(edit home: Home, problem: Problem) {
   expect failed_refit(edit home) == Report { state: :unlocked, problem }
@@ -27,7 +30,7 @@ test "the bolt is put back from a frame anywhere, without meeting it again" {
     // From the last two, the thumb turn winds up to the end and springs back.
     problem: Problem = if frame_at < 81 { :jammed } else { :unconfirmed }
     expect failed_refit(edit tried) == Report { state: :unlocked, problem }
-    expect tried.door.bolt < 5.625 + 0.5  // Backing off may have left it at the end already.
+    expect tried.door.bolt < step_degrees + 0.5  // Backing off may have left it at the end already.
     expect tried.door.presses - home.door.presses <= 2
   }
 }
@@ -62,9 +65,7 @@ test "a tired battery puts the bolt back, which removes the doubt that its stall
 }
 
 test "the bolt is put back from a springy frame" {
-  var door = Door.new()
-  door.stiffness = 30.0
-  var home = installed(door)
+  var home = installed(springy_door())
   home.door.frame_at = 78.0
   expect_put_back(edit home, :unconfirmed)
 }
@@ -180,9 +181,7 @@ test "a snag that a tired battery can't show as a jam is pushed once" {
 }
 
 test "a springy snag that the thumb turn winds past is pushed once" {
-  var door = Door.new()
-  door.stiffness = 30.0
-  var home = installed(door)
+  var home = installed(springy_door())
   home.door.snag_at = 20.0
   expect failed_refit(edit home) == uncertain(:unconfirmed)
     and home.starts.size == 2
@@ -191,9 +190,7 @@ test "a springy snag that the thumb turn winds past is pushed once" {
 
 test "a flicker as the door opens doesn't hide a bolt that a withdrawal has brought home" {
   var home = installed()
-  var rehearsal = copy home
-  expect rehearsal.refit() == unlocked
-  check_ms = rehearsal.door.awake_ms - home.door.awake_ms
+  check_ms = home.rehearse(:refit, unlocked).ms
   home.door.schedule(check_ms, :door_opens)
   home.door.schedule(check_ms, :sensor(:shifted(6.5)))
   home.door.schedule(check_ms + 10, :sensor(:working))
@@ -202,15 +199,10 @@ test "a flicker as the door opens doesn't hide a bolt that a withdrawal has brou
 }
 
 test "the longest lock is put back from its last throw, by a motor that only just has time" {
-  var door = Door.new()
-  door.travel = 1260.0
-  var home = installed(door)
-  home.door.degrees_per_second = 152.0
-  var rehearsal = copy home
-  expect rehearsal.refit() == unlocked
-
+  var home = longest_and_slowest()
+  refit_ms = home.rehearse(:refit, unlocked).ms
   start = home.door.awake_ms
-  home.door.schedule((rehearsal.door.awake_ms - start) * 5 / 6 - 100, :door_opens)
+  home.door.schedule(refit_ms * 5 / 6 - 100, :door_opens)
   expect_put_back(edit home, :door_open)
   expect 58_000 < home.door.awake_ms - start <= 80_000
 }

@@ -2,7 +2,8 @@ import ../carelock { Report }
 import ../motor { Motor, Reading }
 import ../simulator { Door, Hand }
 import ./helpers {
-  Home, Misses, failed_refit, fitted, installed, locked, swollen, uncertain, unlocked,
+  Home, Misses, failed_refit, fast_springy_door, fitted, installed, locked, longest_and_slowest,
+  springy_door, swollen, uncertain, unlocked,
 }
 
 // Checks that the clutch never engages, and that the bolt stays where it is.
@@ -93,9 +94,7 @@ test "a door that rubs too hard isn't refitted" {
 }
 
 test "a springy frame that the thumb turn winds past isn't learned as normal" {
-  var door = Door.new()
-  door.stiffness = 30.0
-  var home = installed(door)
+  var home = installed(springy_door())
   home.door.frame_at = 78.0
   report = failed_refit(edit home)
   expect report.problem is some(:jammed | :unconfirmed) and report.state != :locked
@@ -143,9 +142,7 @@ test "a flicker at the unlocked end doesn't refuse a refit" {
 
 test "a refit bears any one missed reading" {
   home = swollen()
-  var rehearsal = copy home
-  expect rehearsal.refit() == unlocked
-  for missed in 0..rehearsal.misses.reads {
+  for missed in 0..home.rehearse(:refit, unlocked).reads {
     var tried = copy home
     tried.misses = Misses { at: [missed] }
     expect tried.refit() == unlocked
@@ -161,16 +158,10 @@ test "a refit stops if the door opens or the sensors fall silent" {
 }
 
 test "a door that opens for a moment ends a refit, whenever that is" {
-  var door = Door.new()
-  (speed, stiffness) = each((300.0, 250.0), (800.0, 30.0))
-  door.degrees_per_second = speed
-  door.stiffness = stiffness
-  home = installed(door)
-  var rehearsal = copy home
-  expect rehearsal.refit() == unlocked
+  home = installed(if each(true, false) { Door.new() } else { fast_springy_door() })
 
   // The longest time between two readings is 20 ms.
-  for opens_ms in 10..=rehearsal.door.awake_ms - home.door.awake_ms by 10 {
+  for opens_ms in 10..=home.rehearse(:refit, unlocked).ms by 10 {
     var tried = copy home
     tried.door.schedule(opens_ms, :door_opens)
     tried.door.schedule(opens_ms + 20, :door_shuts)
@@ -180,10 +171,9 @@ test "a door that opens for a moment ends a refit, whenever that is" {
 
 test "a refit yields to a resident's hand, in any pass" {
   var home = swollen()
-  var rehearsal = copy home
-  expect rehearsal.refit() == unlocked
-  pass_ms = (rehearsal.door.awake_ms - home.door.awake_ms) / 6
-  on_stop_ms = (rehearsal.door.pressing_ms - home.door.pressing_ms) / 6
+  rehearsal = home.rehearse(:refit, unlocked)
+  pass_ms = rehearsal.ms / 6
+  on_stop_ms = rehearsal.pressing_ms / 6
 
   // Each of the passes before the hand comes presses on its stop too.
   passes = each(0..6)
@@ -203,10 +193,7 @@ test "a snag ends a refit with the bolt partly thrown, and gives no leave to unl
 }
 
 test "the longest lock is refitted by a motor that only just has time" {
-  var door = Door.new()
-  door.travel = 1260.0
-  var home = installed(door)
-  home.door.degrees_per_second = 152.0
+  var home = longest_and_slowest()
   start = home.door.awake_ms
   expect home.refit() == unlocked
   expect 58_000 < home.door.awake_ms - start <= 70_000

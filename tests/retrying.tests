@@ -2,7 +2,7 @@
 
 import ../carelock { Report }
 import ../simulator { Door }
-import ./helpers { Home, Misses, Start, installed, locked, uncertain, unlocked }
+import ./helpers { Home, Misses, Start, installed, locked, step_degrees, uncertain, unlocked }
 
 fn swollen_while_locked() -> Home {
   var home = installed()
@@ -72,7 +72,7 @@ test "a retry locks the door once the jam has gone, for at most 100 ms more than
 test "a jam is a first one again once a hand or another call has moved the bolt" {
   var home = installed()
   home.door.frame_at = 15.0
-  expect home.lock().problem == :jammed and home.door.bolt < 5.625
+  expect home.lock().problem == :jammed and home.door.bolt < step_degrees
   home.door.frame_at = none
   match each(0..5) {
     0 => home.door.turn_by_hand(30.0)
@@ -114,7 +114,8 @@ test "calls that move nothing, or that are cut short, don't let retries work the
       }
     }
 
-    expect home.lock() == uncertain(:jammed) and (home.door.bolt - first).abs() <= 3.0 * 5.625
+    expect home.lock() == uncertain(:jammed)
+      and (home.door.bolt - first).abs() <= 3.0 * step_degrees
   }
 }
 

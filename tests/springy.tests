@@ -1,16 +1,9 @@
 import ../carelock { Problem }
 import ../simulator { Door }
-import ./helpers { Misses, fitted, installed, locked, uncertain, unlocked }
-
-fn fast_and_springy() -> Door {
-  var door = Door.new()
-  door.degrees_per_second = 800.0
-  door.stiffness = 30.0
-  door
-}
+import ./helpers { Misses, fast_springy_door, fitted, installed, locked, uncertain, unlocked }
 
 test "a fast motor that winds up a springy stop works" {
-  var home = installed(fast_and_springy())
+  var home = installed(fast_springy_door())
   for _ in 0..100 {
     expect home.lock() == locked and home.lock() == locked and home.door.bolt == 90.0
     expect home.unlock() == unlocked and home.unlock() == unlocked and home.door.bolt == 0.0
@@ -45,7 +38,7 @@ test "a shifted sensor that flickers back inside the travel isn't taken for a sp
 }
 
 test "winding a stop up to the end doesn't clear a sensor that was caught shifted" {
-  var home = installed(fast_and_springy())
+  var home = installed(fast_springy_door())
   home.door.sensor = :shifted(28.2)
   expect home.lock() == uncertain(:out_of_range)
 

@@ -32,7 +32,7 @@ test "a sensor that sticks at the locked end in a refit's withdrawal isn't belie
   expect home.refit() == uncertain(:turned_back) and home.status() == :uncertain
 }
 
-test "nor is one that sticks while the door is open, or that then falls silent for the check" {
+test "a sensor that sticks in an unlock isn't believed, even if the door opens or it falls silent" {
   var home = installed()
   expect home.lock() == locked
   home.door.schedule(80, :sensor(:frozen(16)))
@@ -44,16 +44,14 @@ test "nor is one that sticks while the door is open, or that then falls silent f
   expect home.status() == :uncertain
 }
 
-test "nor is one that sticks at the other end once the bolt has arrived" {
+test "a sensor that sticks at the other end once the bolt has arrived isn't believed" {
   var home = installed()
   expect home.lock() == locked
-  var rehearsal = copy home
-  expect rehearsal.unlock() == unlocked
-  home.door.schedule(rehearsal.door.awake_ms - home.door.awake_ms, :sensor(:frozen(16)))
+  home.door.schedule(home.rehearse(:unlock, unlocked).ms, :sensor(:frozen(16)))
   expect home.unlock() == uncertain(:unconfirmed) and home.status() == :uncertain
 }
 
-test "nor is one that first shows the unlocked end as a refit looks for the bolt" {
+test "a sensor that first shows the unlocked end as a refit looks for the bolt isn't believed" {
   var home = installed()
   home.door.schedule(200, :sensor(:silent))
   home.door.schedule(280, :sensor(:frozen(0)))
