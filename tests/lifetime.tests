@@ -1,51 +1,18 @@
 // Generated locks and histories, judged by where the simulated bolt really is.
 
-import ../carelock { Report, State }
+import ../carelock { State }
 import ../driver/travel { End }
-import ../motor { Direction, Motor, Reading }
+import ../motor { Motor, Reading }
 import ../simulator { Door, Hand }
+import ./generators {
+  Build, Percent, Run, Springs, installed_if_learned, resolution, share, shortened, single_misses,
+  swell,
+}
 import ./helpers {
-  Call, Home, Misses, Recorder, fitted, idle_current, installed, locked, own_effort, step_degrees,
+  Call, Home, Recorder, fitted, idle_current, installed, locked, own_effort, step_degrees,
   uncertain, unlocked,
 }
-
-// One step of the sensor, and its noise on either side.
-const resolution = step_degrees + 1.0
-
-// Five steps, which is more than winding up at an end can make up for.
-const plain_shift = 5.0 * step_degrees
-
-type Percent = Int where 0 <= it <= 100
-type Run = Int where 1 <= it <= 12
-type Shift = Int where -90 <= it <= 90
-type TenthsOfDegrees = Int where 520 <= it <= 12_540
-
-data Build {
-  travel: TenthsOfDegrees,
-  locking: Direction,
-  sensor_zero: u16,
-  friction: Percent,
-  speed: Percent,
-  seed: u16,
-}
-
-fn Build.install(self) -> Home { installed(@door()) }
-
-fn Build.door(self) -> Door {
-  var door = Door.new(@seed)
-  door.travel = F64(@travel) / 10.0
-  door.locking = @locking
-  door.sensor_zero = F64(@sensor_zero) / 10.0
-  door.friction = 20.0 + 2.0 * F64(@friction)
-  door.degrees_per_second = 250.0 + 2.0 * F64(@speed)
-  door
-}
-
-// Cuts the travel to 115 degrees at most, for a test that makes very many calls.
-fn shortened(take door: Door) -> Door {
-  door.travel = 52.0 + door.travel / 20.0
-  door
-}
+import ./history { History, Shift, Step, plain_shift }
 
 test "any lock in good order is learned, locked and unlocked" (build: Build, start: Percent) {
   var home = build.install()
@@ -54,17 +21,6 @@ test "any lock in good order is learned, locked and unlocked" (build: Build, sta
     expect home.lock() == locked and home.door.bolt > home.door.travel - resolution
     expect home.unlock() == unlocked and home.door.bolt == 0.0
   }
-}
-
-// Misses one reading after each of these numbers of answers, over and over.
-fn single_misses(answers: [Run]) -> Misses {
-  var at = List<Int>(), period = 0
-  for run in answers {
-    at.push(period + run)
-    period += run + 1
-  }
-
-  if at.is_empty() { Misses { at: [0], period: 2 } } else { Misses { at, period } }
 }
 
 test "any lock in good order works through any misses that come singly" (
@@ -115,28 +71,6 @@ test "however stiff a lock is, it works if it was learned" (build: Build, stiffn
   expect home.door.bolt == 0.0
   home.door.is_shut = true
   for _ in 0..2 { expect home.lock() == locked and home.unlock() == unlocked }
-}
-
-// The motor is from 250 to 1,050 degrees a second, and the stops have a stiffness of 10 to 260.
-data Springs { speed: Percent, give: Percent }
-
-fn Build.springy_door(self, springs: Springs) -> Door {
-  var door = @door()
-  door.degrees_per_second = 250.0 + share(800.0, springs.speed)
-  door.stiffness = 10.0 * F64(26).pow(share(1.0, 100 - springs.give))
-  door
-}
-
-// Returns none if learning refuses the lock.
-fn installed_if_learned(take door: Door) -> Home? {
-  var home = fitted(door)
-  if home.learning_problem() is not none { return none }
-  home.door.is_shut = true
-  home
-}
-
-fn Build.install_springy(self, springs: Springs) -> Home? {
-  installed_if_learned(@springy_door(springs))
 }
 
 test "however fast the motor and springy the stops, a lock works if it was learned" (
@@ -229,11 +163,6 @@ test "a swelling door that the motor has locked is one that it can unlock, whoev
     expect with_worker.unlock() == unlocked
     if day % (days_by_hand + 1) == 0 { home = with_worker } else { home.door.turn_by_hand(0.0) }
   }
-}
-
-// The lock's own effort is at most 520 mA, and this adds rubbing up to a total of `most`.
-fn swell(edit home: Home, part: Percent, most: F64) {
-  home.door.rubbing = share(most - own_effort(home.door), part)
 }
 
 test "two tries open any door that takes less than the most current" (
@@ -508,45 +437,6 @@ test "retries leave the bolt near its first jam on any frame" (
   expect_retries_stay_put(edit home)
 }
 
-// A mishap's number is how many ticks into the following calls it happens.
-type Step =
-  | lock
-  | unlock
-  | unlock_twice  // The second try is firm, whatever the first reports.
-  | unlock_firmly
-  | refit
-  | learn_again
-  | change_battery
-  | turn_by_hand(Percent)
-  | door(Percent, Bool)
-  | hand(Percent, Hand)
-  | sensor_silent(Percent, Bool)
-  | misses(List<Run>?)
-  | freezes(Percent, Percent)  // The sensor sticks at one place, and a hand turns to another.
-  | shifts(Shift)
-  | sensor_mended
-  | clutch_slips(Percent, Bool)
-  | frame(Percent?)
-  | snag(Percent?)
-  | rubbing(Percent)
-  | battery(Percent)
-
-// A home, and what its driver has had no way to know.
-data History {
-  home: Home,
-
-  // How far the sensor has shifted toward the locked end since the lock was learned, in degrees.
-  shift: F64 = 0.0,
-
-  // The driver has reported a sign of that shift, so it's no longer an excuse.
-  is_shift_caught: Bool = false,
-
-  has_run_since_freezing: Bool = false,
-
-  // The latest call that could move anything was an ordinary unlock that jammed.
-  has_just_jammed: Bool = false,
-}
-
 test "the rules hold through any history" (build: Build, steps: List<Step>) {
   var history = History { home: build.install() }
   history.live_through(steps)
@@ -705,196 +595,3 @@ test "no movement clears a caught shift on a fast or springy lock" (
     expect history.home.driver.doubt == :may_have_shifted
   }
 }
-
-fn History.live_through(edit self, steps: [Step]) {
-  for step in steps {
-    @take_step(step)
-
-    // Every step is followed by an attempt, so that mishaps seldom go unmet.
-    is_at_locked_side = @home.door.bolt > @home.door.travel / 2.0
-    wants_locked = step is :lock or (step is not :unlock and not is_at_locked_side)
-    @attempt(if wants_locked { :locked } else { :unlocked })
-  }
-}
-
-fn History.take_step(edit self, step: Step) {
-  travel = @home.door.travel
-  match step {
-    :lock | :unlock => {}
-    :unlock_twice => {
-      @attempt(:unlocked)
-      @unlock_firmly()
-    }
-    :unlock_firmly => @unlock_firmly()
-    :refit => @refit()
-    :learn_again => @learn_again()
-    :change_battery => {
-      before = @home.driver
-      @home.change_battery()
-      @has_just_jammed = false
-      after = @home.driver
-      expect after.limits == before.limits and after.doubt == before.doubt
-      expect after.profile == before.profile and not after.may_unlock_firmly
-    }
-    :turn_by_hand(part) => @home.door.turn_by_hand(share(travel, part))
-    :door(ticks, is_shut) => {
-      @home.door.schedule(ticks * 10, if is_shut { :door_shuts } else { :door_opens })
-    }
-    :hand(ticks, hand) => @home.door.schedule(ticks * 10, :hand(hand))
-    :sensor_silent(ticks, is_silent) => {
-      @home.door.schedule(ticks * 10, :sensor(if is_silent { :silent } else { :working }))
-    }
-    :misses(answers) => @home.misses = answers.map(runs => single_misses(runs)) else Misses {}
-    :freezes(frozen_at, turned_to) => {
-      learned = @home.profile()
-      steps = learned.travel.steps() * frozen_at / 100
-      @home.door.sensor = :frozen(learned.travel.locking.advance(learned.travel.unlocked_at, steps))
-      @has_run_since_freezing = false
-      @home.door.turn_by_hand(share(travel, turned_to))
-    }
-    :shifts(degrees) => @shift_sensor(F64(degrees))
-    :sensor_mended => {
-      @home.door.sensor = :working
-      @shift_sensor(0.0)
-    }
-    :clutch_slips(ticks, slips) => @home.door.schedule(ticks * 10, :clutch_slips(slips))
-    :frame(part) => @home.door.frame_at = part.map(percent => share(travel, percent))
-    :snag(part) => @home.door.snag_at = part.map(percent => share(travel, percent))
-    :rubbing(part) => @home.door.rubbing = share(800.0, part)
-    :battery(part) => @home.door.stall_current = 300.0 + share(1300.0, part)
-  }
-}
-
-// This moves the sensor's zero, so that the shift outlasts a spell of silence.
-fn History.shift_sensor(edit self, shift: F64) {
-  @home.door.sensor_zero += if @home.door.locking is :clockwise {
-    shift - @shift
-  } else {
-    @shift - shift
-  }
-
-  if shift != @shift { @is_shift_caught = false }
-  @shift = shift
-}
-
-fn History.attempt(edit self, goal: State) {
-  before = @home
-  report = if goal is :locked { @home.lock() } else { @home.unlock() }
-  @has_just_jammed = goal is :unlocked and report.problem == :jammed
-  @judge(report, goal, before)
-
-  if before.door.stall_current >= 1600.0 {
-    pressed = @home.door.pressing_ms - before.door.pressing_ms
-    presses = @home.door.presses - before.door.presses
-    expect pressed <= 200 or F64(pressed) <= F64(presses) * ordinary_press_ms(before)
-  }
-}
-
-fn History.unlock_firmly(edit self) {
-  before = @home
-  report = @home.unlock_firmly()
-  expect (report.problem == :not_jammed) != @has_just_jammed
-  expect @has_just_jammed or @home.door.started_at_ms == before.door.started_at_ms
-  expect @home.driver.profile == before.driver.profile
-  @has_just_jammed = false
-  @judge(report, :unlocked, before)
-}
-
-// The resident first withdraws the bolt, as far as it will go.
-fn History.refit(edit self) {
-  @home.door.turn_by_hand(0.0)
-  before = @home
-  report = @home.refit()
-  @has_just_jammed = false
-  @judge(report, :unlocked, before, movements: 6)
-}
-
-fn History.judge(edit self, report: Report, goal: State, before: Home, movements: Int = 1) {
-  @note_run_since(before.door)
-  if report.problem is some(:out_of_range | :sensor_jumped) and @shift.abs() >= plain_shift {
-    @is_shift_caught = true
-  }
-
-  @expect_truthful(report.state)
-  expect report.problem is not none or report.state == goal
-  expect @home.driver.profile?.travel == before.driver.profile?.travel
-  expect report.problem is none or @home.driver.profile == before.driver.profile
-  expect @home.door.awake_ms - before.door.awake_ms <= movements * 11_200
-
-  // A flat battery can't reach the current that shows a jam, so it presses until the motor is seen
-  // to be still.
-  pressed = @home.door.pressing_ms - before.door.pressing_ms
-  most = if @home.door.stall_current >= 1600.0 { most_pressing_ms(@home.door) } else { 800.0 }
-  expect F64(pressed) <= F64(movements) * most
-  @expect_status_truthful()
-}
-
-// With all the force that's allowed, a soft stop takes time to wind up to 900 mA, and then 30 ms to
-// be noticed. Backing off may meet a second one. That's within 200 ms unless the stiffness is below
-// about 70.
-fn most_pressing_ms(door: Door) -> F64 {
-  seconds = 1600.0 / (door.stiffness * door.degrees_per_second) * (1520.0 / 700.0).ln()
-  max(200.0, 2.0 * (1000.0 * seconds + 30.0))
-}
-
-// An ordinary lock or unlock may go over 200 ms only where the stops that it really met can take
-// that long to show a jam. Each has to wind up to this lock's own limit, and then be read twice.
-fn ordinary_press_ms(home: Home) -> F64 {
-  door = home.door
-  learned = home.profile()
-  normal = (learned.locking[..] + learned.unlocking[..]).max() else panic("there are efforts")
-  limit = min(1.25 * F64(normal) + 150.0, 900.0) + door.current_noise
-
-  // A hand that takes the friction off leaves more to wind up.
-  may_be_helped = door.hand is :helping or door.events.any(((_, due)) => due is :hand(:helping))
-  moving = if may_be_helped { idle_current } else { idle_current + door.friction }
-  degrees = (limit - moving) / door.stiffness
-  slowest = door.degrees_per_second * (1.0 - limit / 1600.0)
-  1000.0 * degrees / slowest + if home.misses.at.is_empty() { 20.0 } else { 40.0 }
-}
-
-// The installer opens the door and frees the bolt, but mishaps that are already due still happen.
-fn History.learn_again(edit self) {
-  before = @home
-  @has_just_jammed = false
-  @home.door.is_shut = false
-  @home.door.snag_at = none
-  @home.door.turn_by_hand(@home.door.travel)
-  if @home.learning_problem() is none {
-    @shift = 0.0
-    @is_shift_caught = false
-  } else {
-    expect @home.driver.profile == before.driver.profile
-  }
-
-  @note_run_since(before.door)
-  @home.door.is_shut = true
-  @expect_status_truthful()
-}
-
-fn History.note_run_since(edit self, before: Door) {
-  if @home.door.started_at_ms >= before.awake_ms { @has_run_since_freezing = true }
-}
-
-fn History.expect_status_truthful(edit self) {
-  state = @home.status()
-  @expect_truthful(state)
-}
-
-fn History.expect_truthful(self, state: State) {
-  door = @home.door
-  if state is :locked { expect door.is_shut }
-
-  // No driver can know that the sensor has frozen until the motor runs.
-  if door.sensor is :frozen(_) {
-    if @has_run_since_freezing { expect state == :uncertain }
-    return
-  }
-
-  // Until it catches a shifted sensor, it can't tell that from a bolt that's really further on.
-  bolt = door.bolt + if @is_shift_caught { 0.0 } else { @shift }
-  if state is :locked { expect bolt > door.travel - resolution }
-  if state is :unlocked { expect bolt < resolution }
-}
-
-fn share(whole: F64, percent: Percent) -> F64 { whole * F64(percent) / 100.0 }
