@@ -1,4 +1,5 @@
 import ../simulator { Door }
+import ./generators { Build, Percent, share, shortened }
 import ./helpers { installed, locked, uncertain, unlocked }
 
 test "a door that swells slowly keeps working, where a sudden change is a jam" {
@@ -118,4 +119,49 @@ test "a short movement changes the profile only near its own path" {
 
   after = home.profile()
   expect after.locking[..8] == before.locking[..8] and after.locking[15] > before.locking[15]
+}
+
+test "run-ups alone don't wear down the profile of a lock in good order" (build: Build) {
+  var home = build.install()
+  for _ in 0..150 { expect home.unlock() == unlocked }
+  for _ in 0..150 { expect home.lock() == locked }
+  expect home.unlock() == unlocked and home.lock() == locked
+}
+
+// The lock's own friction is lowered by this much, a hand may help, and the battery may be changed.
+data LightSpell { eased_by: Percent, is_helped: Bool, changes_battery: Bool }
+
+test "a lock that's as it was learned works, however light its movements have been" (
+  build: Build,
+  first: LightSpell,
+  second: LightSpell,
+) {
+  door = shortened(build.door())
+  var home = installed(door)
+  for spell in [first, second] {
+    home.door.friction = door.friction - share(door.friction, spell.eased_by)
+    home.door.hand = if spell.is_helped { :helping } else { :away }
+    for _ in 0..80 { expect home.lock() == locked and home.unlock() == unlocked }
+    if spell.changes_battery { home.change_battery() }
+  }
+
+  home.door.friction = door.friction
+  home.door.hand = :away
+  expect home.lock() == locked and home.unlock() == unlocked
+}
+
+test "a swelling door that the motor has locked is one that it can unlock, whoever usually does" (
+  build: Build,
+  growth: Percent,
+  days_by_hand: Percent,
+) {
+  var home = build.install()
+  for day in 1..=30 {
+    home.door.rubbing += 10.0 + share(40.0, growth)
+    if home.lock() != locked { return }
+
+    var with_worker = copy home
+    expect with_worker.unlock() == unlocked
+    if day % (days_by_hand + 1) == 0 { home = with_worker } else { home.door.turn_by_hand(0.0) }
+  }
 }

@@ -1,6 +1,7 @@
 import ../carelock { Limits, Report }
 import ../motor { Motor }
 import ../simulator { Door, Hand }
+import ./generators { Build, Percent, Run, Springs, resolution, single_misses, swell }
 import ./helpers { Home, Misses, fitted, installed, locked, uncertain, unlocked }
 
 // The resident has locked a swollen door by hand, and the worker's first try has failed.
@@ -140,4 +141,19 @@ test "a firm unlock carries on when the door is pushed open" {
   var home = locked_out()
   home.door.schedule(250, :door_opens)
   expect home.unlock_firmly() == unlocked and home.door.bolt == 0.0
+}
+
+test "two tries open any door that takes less than the most current" (
+  build: Build,
+  springs: Springs,
+  rubbing: Percent,
+  answers: List<Run>?,
+) {
+  var home = build.install_springy(springs) else return
+  if answers is some(runs) { home.misses = single_misses(runs) }
+  swell(edit home, rubbing, 880.0)
+  home.door.turn_by_hand(home.door.travel)
+  var report = home.unlock()
+  if report.problem == :jammed { report = home.unlock_firmly() }
+  expect report == unlocked and home.door.bolt < resolution
 }

@@ -1,6 +1,7 @@
 import ../carelock { Problem, State }
 import ../motor { Direction, Motor, Reading }
 import ../simulator { Door, Event, Sensor }
+import ./generators { Build, Percent }
 import ./helpers { door_with_travel, fitted, installed, locked, unlocked }
 
 test "short and long locks are learned, either way round and across the sensor's zero" {
@@ -154,4 +155,22 @@ test "something that drags on any one pass isn't learned as normal" {
   expect drag.starts == 8
   expect learned.locking.all(effort => effort <= 295)
     and learned.unlocking.all(effort => effort <= 295)
+}
+
+test "help for up to a pass, at any time in learning, isn't learned" (build: Build, from: Percent) {
+  var home = fitted(build.door()), unhelped = fitted(build.door())
+  _ = unhelped.learn()
+  learning_ms = unhelped.door.awake_ms
+  from_ms = learning_ms * from / 100
+  home.door.schedule(from_ms, :hand(:helping))
+  home.door.schedule(from_ms + learning_ms / 8, :hand(:away))
+  _ = home.learn()
+
+  // The hand may still be there, or yet to come.
+  with Motor = edit home.door {
+    for _ in 0..learning_ms / 10 { Motor.wait_tick() }
+  }
+
+  home.door.is_shut = true
+  expect home.lock() == locked and home.unlock() == unlocked
 }

@@ -1,5 +1,6 @@
 import ../carelock { Limits }
 import ../simulator { Door }
+import ./generators { Build, Percent, share }
 import ./helpers { fitted, installed, locked, uncertain, unlocked }
 
 test "a motor that stalls below the default limit works with a lower one" {
@@ -68,4 +69,18 @@ test "the margin decides how much new rubbing is a jam, in either direction" {
   expect home.lock() == if is_jam { uncertain(:jammed) } else { locked }
   home.door.turn_by_hand(70.0)
   expect home.unlock() == if is_jam { uncertain(:jammed) } else { unlocked }
+}
+
+test "however stiff a lock is, it works if it was learned" (build: Build, stiffness: Percent) {
+  var door = build.door()
+  door.friction += share(500.0, stiffness)
+  var home = fitted(door)
+  if home.learning_problem() is not none {
+    expect door.friction > 320.0  // Up to there, it takes no more than 720 mA.
+    return
+  }
+
+  expect home.door.bolt == 0.0
+  home.door.is_shut = true
+  for _ in 0..2 { expect home.lock() == locked and home.unlock() == unlocked }
 }

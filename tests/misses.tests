@@ -1,4 +1,5 @@
 import ../motor { Motor }
+import ./generators { Build, Percent, Run, resolution, share, single_misses }
 import ./helpers { Misses, fitted, installed, locked, uncertain, unlocked }
 
 test "a locked door is locked again or unlocked, whichever one reading is missed" {
@@ -47,4 +48,40 @@ test "one missed reading fails learning, wherever it falls" {
   with Motor = edit home.door {
     with Motor = edit misses { expect home.driver.learn(:clockwise) fails :no_reading }
   }
+}
+
+test "any lock in good order works through any misses that come singly" (
+  build: Build,
+  start: Percent,
+  answers: List<Run>,
+) {
+  var home = build.install()
+  home.misses = single_misses(answers)
+  home.door.turn_by_hand(share(home.door.travel, start))
+  for _ in 0..2 {
+    expect home.lock() == locked and home.door.bolt > home.door.travel - resolution
+  }
+
+  for _ in 0..2 { expect home.unlock() == unlocked and home.door.bolt == 0.0 }
+}
+
+test "misses that come singly hide no frame, and cost it at most three ticks of pressing" (
+  build: Build,
+  part: Percent,
+  answers: List<Run>,
+) {
+  var home = build.install()
+  frame = 20.0 + share(home.door.travel - 35.0, part)
+  home.door.frame_at = frame
+  var unmissed = copy home
+  expect unmissed.lock().problem == :jammed
+
+  before = home.driver.profile
+  home.misses = single_misses(answers)
+  expect home.lock().problem == :jammed and home.driver.profile == before
+  expect home.door.bolt < frame - 5.0
+
+  // Each of the two high readings may come a tick late. And one that's just at the limit may count
+  // in one run and not the other, by noise or by being judged at the next angle.
+  expect home.door.pressing_ms <= unmissed.door.pressing_ms + 30
 }

@@ -1,7 +1,8 @@
 import ../carelock { Report }
 import ../motor { Direction }
 import ../simulator { Door, Hand, Sensor }
-import ./helpers { fitted, installed, locked, short_door, uncertain, unlocked }
+import ./generators { Build, Percent, resolution }
+import ./helpers { fitted, installed, locked, short_door, step_degrees, uncertain, unlocked }
 
 test "it locks and unlocks, from wherever the resident left the bolt" {
   var door = Door.new()
@@ -172,4 +173,29 @@ test "a thumb turn that carries on past its learned end is stopped" {
   var home = installed()
   home.door.travel = 180.0
   expect home.lock() == uncertain(:out_of_range) and home.door.bolt < 120.0
+}
+
+test "any lock in good order is learned, locked and unlocked" (build: Build, start: Percent) {
+  var home = build.install()
+  home.door.turn_by_hand(home.door.travel * F64(start) / 100.0)
+  for _ in 0..2 {
+    expect home.lock() == locked and home.door.bolt > home.door.travel - resolution
+    expect home.unlock() == unlocked and home.door.bolt == 0.0
+  }
+}
+
+test "no frame that the sensor can tell from the end passes for it" {
+  for seed in 0..60 {
+    var door = Door.new(seed)
+    door.sensor_zero = F64(seed) * step_degrees / 60.0
+    var home = installed(door)
+    for short_by in [resolution, 8.0, 12.0, 45.0, 89.0] {
+      home.door.frame_at = 90.0 - short_by
+      for stiffness in [20.0, 80.0, 250.0] {
+        home.door.stiffness = stiffness
+        home.door.turn_by_hand(0.0)
+        expect home.lock().state != :locked and home.status() != :locked
+      }
+    }
+  }
 }

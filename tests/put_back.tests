@@ -1,10 +1,12 @@
 // What a refit does with a bolt that a failed pass has left out.
 
 import ../carelock { Problem, Report }
+import ../motor { Motor, Reading }
 import ../simulator { Hand }
+import ./generators { Build, Percent, Run, Springs, resolution, share, single_misses, swell }
 import ./helpers {
-  Home, Misses, failed_refit, installed, longest_and_slowest, springy_door, step_degrees, swollen,
-  uncertain, unlocked,
+  Home, Misses, Recorder, failed_refit, installed, longest_and_slowest, own_effort, springy_door,
+  step_degrees, swollen, uncertain, unlocked,
 }
 
 fn expect_put_back(edit home: Home, problem: Problem) {
@@ -205,4 +207,83 @@ test "the longest lock is put back from its last throw, by a motor that only jus
   home.door.schedule(refit_ms * 5 / 6 - 100, :door_opens)
   expect_put_back(edit home, :door_open)
   expect 58_000 < home.door.awake_ms - start <= 80_000
+}
+
+test "a refit that meets a frame puts the bolt back, on any door that it could unlock" (
+  build: Build,
+  springs: Springs,
+  rubbing: Percent,
+  part: Percent,
+  answers: List<Run>?,
+) {
+  var home = build.install_springy(springs) else return
+  if answers is some(runs) { home.misses = single_misses(runs) }
+  swell(edit home, rubbing, 880.0)
+  home.door.frame_at = 15.0 + share(home.door.travel - 15.0 - resolution, part)
+  report = home.refit()
+  expect report.problem is some(:jammed | :unconfirmed)
+  expect report.state == :unlocked and home.door.bolt < resolution
+}
+
+// The door opens just as the motor lets go after a refit's first withdrawal.
+data OpensAfterWithdrawal { releases: Int = 0 }
+
+OpensAfterWithdrawal is Motor {
+  forward engage_clutch, turn, stop, wait_tick
+
+  fn release_clutch(edit self) {
+    @releases += 1
+    Motor.release_clutch()
+  }
+
+  fn read(edit self) -> Reading? {
+    Motor.read().map(seen => Reading { ..seen, is_door_shut: @releases < 2 })
+  }
+}
+
+test "a refit pushes once on any snag, however the driver comes to notice it" (
+  build: Build,
+  springs: Springs,
+  battery: Percent,
+  part: Percent,
+  does_door_open: Bool,
+) {
+  var home = build.install_springy(springs) else return
+  home.door.stall_current = 1600.0 - share(790.0, battery)
+
+  // A withdrawal that runs out of time wasn't ended by the snag, so another follows it.
+  load = own_effort(home.door) / home.door.stall_current
+  if home.door.travel > 9.0 * home.door.degrees_per_second * (1.0 - load) { return }
+
+  for out_by in [share(30.0, part), share(home.door.travel - resolution, part)] {
+    var tried = copy home
+    tried.door.snag_at = resolution + out_by
+    var recorder = Recorder {}
+    report = with Motor = edit tried.door {
+      with Motor = edit recorder {
+        if does_door_open {
+          with Motor = OpensAfterWithdrawal {} { tried.driver.refit() }
+        } else {
+          tried.driver.refit()
+        }
+      }
+    }
+
+    pushes = recorder.starts.count(start => start.direction != build.locking)
+    expect report.problem is not none and pushes == 1
+  }
+}
+
+test "a door that opens at any time in a refit can be shut again" (
+  build: Build,
+  springs: Springs,
+  rubbing: Percent,
+  when: Percent,
+  answers: List<Run>?,
+) {
+  var home = build.install_springy(springs) else return
+  if answers is some(runs) { home.misses = single_misses(runs) }
+  swell(edit home, rubbing, 735.0)
+  home.door.schedule(home.rehearse(:refit, unlocked).ms * when / 100, :door_opens)
+  expect home.refit().problem == :door_open and home.door.bolt < resolution
 }

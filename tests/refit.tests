@@ -1,6 +1,7 @@
 import ../carelock { Report }
 import ../motor { Motor, Reading }
 import ../simulator { Door, Hand }
+import ./generators { Build, Percent, Run, Springs, resolution, share, single_misses, swell }
 import ./helpers {
   Home, Misses, failed_refit, fast_springy_door, fitted, installed, locked, longest_and_slowest,
   springy_door, swollen, uncertain, unlocked,
@@ -212,4 +213,51 @@ test "learning forgets a refit" {
 
   home.door.is_shut = true
   expect home.lock() == uncertain(:jammed)
+}
+
+test "any swollen door that isn't too stiff is refitted, and then works" (
+  build: Build,
+  springs: Springs,
+  rubbing: Percent,
+  answers: List<Run>?,
+) {
+  var home = build.install_springy(springs) else return
+  if answers is some(runs) { home.misses = single_misses(runs) }
+  swell(edit home, rubbing, 735.0)
+  expect home.refit() == unlocked and home.door.bolt < resolution
+  for _ in 0..2 { expect home.lock() == locked and home.unlock() == unlocked }
+}
+
+test "help for up to a pass, at any time in a refit, isn't learned" (build: Build, from: Percent) {
+  var home = build.install()
+  swell(edit home, 100, 735.0)
+  refit_ms = home.rehearse(:refit, unlocked).ms
+  from_ms = refit_ms * from / 100
+  home.door.schedule(from_ms, :hand(:helping))
+  home.door.schedule(from_ms + refit_ms / 6, :hand(:away))
+  expect home.refit() == unlocked
+
+  with Motor = edit home.door {
+    for _ in 0..refit_ms / 10 { Motor.wait_tick() }
+  }
+
+  expect home.lock() == locked and home.unlock() == unlocked
+}
+
+test "no refit learns a frame that the sensor can tell from the end" (
+  build: Build,
+  springs: Springs,
+  rubbing: Percent,
+  part: Percent,
+) {
+  var home = build.install_springy(springs) else return
+  swell(edit home, rubbing, 735.0)
+  before = home.driver.profile
+  for short_by in [resolution, resolution + share(30.0, part), share(home.door.travel, part)] {
+    var tried = copy home
+    tried.door.frame_at = home.door.travel - max(short_by, resolution)
+    report = tried.refit()
+    expect report.problem is not none and report.state != :locked
+    expect tried.driver.profile == before
+  }
 }

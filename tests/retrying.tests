@@ -2,7 +2,11 @@
 
 import ../carelock { Report }
 import ../simulator { Door }
-import ./helpers { Home, Misses, Start, installed, locked, step_degrees, uncertain, unlocked }
+import ./generators { Build, Percent, Springs, installed_if_learned, share, shortened, swell }
+import ./helpers {
+  Home, Misses, Start, idle_current, installed, locked, own_effort, step_degrees, uncertain,
+  unlocked,
+}
 
 fn swollen_while_locked() -> Home {
   var home = installed()
@@ -186,4 +190,53 @@ test "a lock is still a retry after learning that's refused" {
   var home = jammed_on_frame()
   expect home.learn() fails :door_shut
   expect home.lock() == uncertain(:jammed) and home.starts.size == 3
+}
+
+// Locks until that first jams, and then twenty times more.
+fn expect_retries_stay_put(edit home: Home) {
+  if not [1, 2, 3].any(_ => home.lock().problem == :jammed) { return }
+  first = home.door.bolt
+  for _ in 0..20 {
+    _ = home.lock()
+    expect (home.door.bolt - first).abs() <= 3.0 * step_degrees
+  }
+}
+
+test "retries leave the bolt near its first jam, on any door that has plainly swollen" (
+  build: Build,
+  springs: Springs,
+  is_short: Bool,
+  refitted_at: Percent?,
+  start: Percent,
+  growth: Percent,
+) {
+  var door = build.springy_door(springs)
+  if is_short { door = shortened(door) }
+  var home = installed_if_learned(door) else return
+  if refitted_at is some(part) {
+    swell(edit home, part, 735.0)
+    expect home.refit() == unlocked
+  }
+
+  // A rub that's within noise of the limit may not be a jam on the next try. This one is clear of
+  // it even at the locked end, where the lock's own friction is least. It takes up to 1,400 mA,
+  // since a motor that's all but stalled can't back off.
+  highest = own_effort(home.door) + home.door.rubbing
+  least = 1.25 * highest + 200.0 - (idle_current + home.door.friction)
+  most = 1400.0 - own_effort(home.door)
+  home.door.rubbing = least + share(most - least, growth)
+  home.door.turn_by_hand(share(home.door.travel, start))
+  expect_retries_stay_put(edit home)
+}
+
+test "retries leave the bolt near its first jam on any frame" (
+  build: Build,
+  springs: Springs,
+  part: Percent,
+  start: Percent,
+) {
+  var home = build.install_springy(springs) else return
+  home.door.frame_at = share(home.door.travel - 20.0, part)
+  home.door.turn_by_hand(share(home.door.travel, start))
+  expect_retries_stay_put(edit home)
 }

@@ -1,5 +1,6 @@
 import ../carelock { Problem }
 import ../simulator { Door }
+import ./generators { Build, Percent, Run, Springs, resolution, share, single_misses }
 import ./helpers { Misses, fast_springy_door, fitted, installed, locked, uncertain, unlocked }
 
 test "a fast motor that winds up a springy stop works" {
@@ -50,5 +51,34 @@ test "winding a stop up to the end doesn't clear a sensor that was caught shifte
 
     tried.door.frame_at = 64.0
     expect tried.lock().state == :uncertain
+  }
+}
+
+test "however fast the motor and springy the stops, a lock works if it was learned" (
+  build: Build,
+  springs: Springs,
+  starts: List<Percent>,
+  answers: List<Run>?,
+) {
+  var home = fitted(build.springy_door(springs))
+  if home.learning_problem() is some(problem) {
+    is_crossed_in_60_ms = home.door.travel < home.door.degrees_per_second * 0.06
+    expect (problem is :too_springy and home.door.stiffness < 50.0)
+      or (problem is :too_fast and is_crossed_in_60_ms)
+    return
+  }
+
+  home.door.is_shut = true
+  if answers is some(runs) { home.misses = single_misses(runs) }
+  for start in [0] + starts {
+    home.door.turn_by_hand(share(home.door.travel, start))
+    for _ in 0..2 {
+      expect home.lock() == locked and home.door.bolt > home.door.travel - resolution
+    }
+
+    home.door.turn_by_hand(share(home.door.travel, 100 - start))
+    for _ in 0..2 {
+      expect home.unlock() == unlocked and home.door.bolt < resolution
+    }
   }
 }
