@@ -1,3 +1,5 @@
+// How the normal effort follows wear and weather.
+
 import ../simulator { Door }
 import ./generators { Build, Percent, share, shortened }
 import ./helpers { installed, locked, uncertain, unlocked }

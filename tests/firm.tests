@@ -1,3 +1,5 @@
+// The firm unlock that may follow a jam.
+
 import ../carelock { Limits, Report }
 import ../motor { Motor }
 import ../simulator { Door, Hand }

@@ -1,3 +1,5 @@
+// Other limits than the defaults, and locks that are stiff for them.
+
 import ../carelock { Limits }
 import ../simulator { Door }
 import ./generators { Build, Percent, share }

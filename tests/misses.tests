@@ -1,3 +1,5 @@
+// Readings that go unanswered.
+
 import ../motor { Motor }
 import ./generators { Build, Percent, Run, resolution, share, single_misses }
 import ./helpers { Misses, fitted, installed, locked, uncertain, unlocked }

@@ -1,3 +1,5 @@
+// Ordinary locking and unlocking, and the jams that they meet.
+
 import ../carelock { Report }
 import ../motor { Direction }
 import ../simulator { Door, Hand, Sensor }

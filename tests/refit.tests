@@ -1,3 +1,5 @@
+// Measuring the normal effort afresh.
+
 import ../carelock { Report }
 import ../motor { Motor, Reading }
 import ../simulator { Door, Hand }

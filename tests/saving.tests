@@ -1,3 +1,5 @@
+// Saving a driver, and restoring it.
+
 import ../carelock { Damaged, Driver }
 import ./helpers { installed, locked, uncertain, unlocked }
 

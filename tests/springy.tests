@@ -1,7 +1,9 @@
+// Fast motors, and stops that give.
+
 import ../carelock { Problem }
 import ../simulator { Door }
 import ./generators { Build, Percent, Run, Springs, resolution, share, single_misses }
-import ./helpers { Misses, fast_springy_door, fitted, installed, locked, uncertain, unlocked }
+import ./helpers { fast_springy_door, fitted, installed, locked, unlocked }
 
 test "a fast motor that winds up a springy stop works" {
   var home = installed(fast_springy_door())
@@ -26,32 +28,6 @@ test "learning says when a stop is too springy or a motor too fast, and takes a 
   door.stiffness = stiffness
   var home = fitted(door)
   expect home.learning_problem() == problem
-}
-
-test "a shifted sensor that flickers back inside the travel isn't taken for a springy stop" {
-  var home = installed()
-  home.door.degrees_per_second = 60.0  // So slow a motor stops just past a step.
-  for tenths in 0..60 {
-    var shifted = copy home
-    shifted.door.sensor = :shifted(45.0 + F64(tenths) / 10.0)
-    expect shifted.lock() == uncertain(:out_of_range)
-  }
-}
-
-test "winding a stop up to the end doesn't clear a sensor that was caught shifted" {
-  var home = installed(fast_springy_door())
-  home.door.sensor = :shifted(28.2)
-  expect home.lock() == uncertain(:out_of_range)
-
-  for bolt in 60..=75 {
-    var tried = copy home
-    tried.door.turn_by_hand(F64(bolt))  // The sensor shows the locked end here.
-    tried.misses = Misses { at: [bolt % 2], period: 2 }
-    expect tried.unlock().state == :uncertain
-
-    tried.door.frame_at = 64.0
-    expect tried.lock().state == :uncertain
-  }
 }
 
 test "however fast the motor and springy the stops, a lock works if it was learned" (

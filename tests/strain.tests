@@ -1,3 +1,5 @@
+// The strain, which tells when to send a joiner.
+
 import ../carelock { Driver, Limits }
 import ./helpers { installed, locked, unlocked }
 
