@@ -232,6 +232,7 @@ pub fn Driver.refit(edit self) -> Report uses Motor {
 
   @may_unlock_firmly = false
   refitted = @measure_afresh() catch setback {
+    prove @has_ended_passes(old self)
     return if setback.may_put_back { @put_back(setback.report) } else { setback.report }
   }
 

@@ -84,6 +84,13 @@ fn Driver.look_for_state(self, door: DoorRule) -> Reading? {
 // Returns the first of a few readings that's at the unlocked end, or else the last. Unlike the
 // state, this says where the angle is even while that's in doubt.
 fn look_for_bolt(ends: Travel) -> Reading? {
+  claim Motor.read called and Motor.wait_tick.calls.size <= most_looks
+  claim if last Motor.read returned some(latest) {
+    result == latest
+  } else {
+    result is none and force.has_missed_twice_running()
+  }
+
   early = look(most_looks - 1, seen => ends.is_at(:unlocked, seen.angle))
   if early is some(seen) and ends.is_at(:unlocked, seen.angle) { return seen }
 

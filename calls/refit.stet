@@ -43,6 +43,8 @@ fn Driver.start_of_refit(self) -> Angle fails Problem {
   }
 
   claim if fails :no_reading { force.has_missed_twice_running() }
+  claim if fails problem { problem is :no_reading | :door_open | :not_unlocked }
+  claim Motor.wait_tick.calls.size <= most_looks
 
   var seen = movement.read_at_rest() else fail :no_reading
   if seen.is_door_shut and @state_at(seen) is :uncertain {

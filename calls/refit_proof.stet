@@ -60,7 +60,10 @@ spec fn Driver.has_made_trips(self, trips: Int, from: Angle, was: Driver) -> Boo
     and force.has_come_to_rest()
     and stroke.reports_doubt(none)
     and if trips == 0 {
-      was.is_borne_out(:unlocked) and Motor.turn never called
+      was.is_borne_out(:unlocked)
+        and Motor.turn never called
+        and Motor.stop never called
+        and Motor.release_clutch never called
     } else {
       Motor.engage_clutch called
         and Motor.release_clutch called

@@ -185,6 +185,11 @@ pub fn move_from(
 // Makes one pass of a refit, from where the bolt was just seen at the other end, so it needs no
 // run-up. The caller has to let go afterward.
 pub fn pass_to(goal: End, from: Angle, learned: Profile, limits: Limits) -> Drive {
+  proved require learned.travel.is_at(goal.opposite(), from)
+  claim result.outcome.doubt_after(:trusted) is not :trusted
+    or stroke.was_read_far_from(from)
+    or stroke.angle_changed()
+
   Motor.engage_clutch()
   drive_home(goal, :refitting, from, learned, limits)
 }
