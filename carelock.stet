@@ -211,7 +211,9 @@ pub fn Driver.refit(edit self) -> Report uses Motor {
     or after Driver.pass failed setback { result == setback.report and Motor.turn never called }
 
   // It reports as `unlock` does. Where the bolt was put back, each movement has its own claims.
-  claim @is_true_report(:unlocked, result, old self)
+  claim @is_borne_out(result.state)
+  claim if result.state is :locked { not @last_turned_from(:locked) }
+  claim if result.problem is none { result.state == :unlocked } else { @profile == old @profile }
   claim Driver.withdraw called or @doubt_follows(result.problem, old @doubt, :unlocked)
   claim Driver.withdraw called or stroke.reports_doubt(result.problem)
   claim if result.problem is some(:jammed) { Driver.withdraw called or movement.has_backed_off() }
@@ -232,7 +234,6 @@ pub fn Driver.refit(edit self) -> Report uses Motor {
 
   @may_unlock_firmly = false
   refitted = @measure_afresh() catch setback {
-    prove @has_ended_passes(old self)
     return if setback.may_put_back { @put_back(setback.report) } else { setback.report }
   }
 

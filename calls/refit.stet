@@ -10,6 +10,8 @@ data Setback { report: Report, may_put_back: Bool }
 fn Driver.measure_afresh(edit self) -> Profile fails Setback {
   // These are only for the proof of `refit`.
   claim before Motor.wait_tick { (old self).is_gentle(:refitting) }
+  claim before Motor.turn { force.has_come_to_rest() }
+  claim before Motor.turn { last Motor.read returned some(_) }
   claim @has_ended_passes(old self)
   claim if succeeds { @has_made_all_passes() }
   claim if fails setback { @has_met_setback(setback, old self) }
@@ -104,6 +106,8 @@ fn Driver.pass(edit self, goal: End, from: Angle, learned: Profile) -> Pass fail
 
   // These are only for the proof of `refit`.
   claim before Motor.wait_tick { force.is_gentle(:refitting, learned, old @limits) }
+  claim before Motor.turn { force.has_come_to_rest() }
+  claim before Motor.turn { Motor.read never called or last Motor.read returned some(_) }
   claim @has_ended_pass(from, old self)
   claim if succeeds { @has_passed_to(goal, result.end) } else { @record_matches_motor() }
 

@@ -17,6 +17,7 @@ spec fn Driver.is_stopped_and_unchanged(self, was: Driver) -> Bool {
 spec fn Driver.has_ended_passes(self, was: Driver) -> Bool {
   @is_stopped_and_unchanged(was)
     and @doubts_a_stuck_sensor()
+    and force.has_come_to_rest()
     and Motor.wait_tick.calls.size <= 4 + 6 * most_pass_ticks
 }
 
@@ -79,6 +80,7 @@ spec fn Driver.has_ended_pass(self, from: Angle, was: Driver) -> Bool {
     and Motor.release_clutch called
     and (after Motor.release_clutch returned _ { Motor.read called })
     and has_sprung_back()
+    and force.has_come_to_rest()
     and @doubts_end_motor_left()
     and (@doubt is not :trusted or stroke.was_read_far_from(from) or stroke.angle_changed())
     and Motor.wait_tick.calls.size <= most_pass_ticks
